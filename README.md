@@ -1,0 +1,3 @@
+# What the Cranes Remember
+
+A migration world, served over TCP. SPEC.md describes it.

@@ -1,0 +1,35 @@
+// cranes --listen HOST:PORT [--data DIR]
+//
+// What the Cranes Remember: a migration world that players reach with a line-by-line client.
+import cli
+import net
+import system
+import tasks
+import server/listener
+import server/saved_state
+import ./state { database }
+import ./talk
+
+data Options is cli.Cli {
+  listen: net.Address,  // where players connect
+  data: cli.File?,      // the folder that holds the world (data by default)
+}
+
+fn serve(options: Options) {
+  has_listened = listener.serve(
+    options.listen.host,
+    options.listen.port,
+    talk.options,
+    port => Console.line("listening on {options.listen.line_with_port(port)}"),
+    connection => talk.handle_connection(edit connection),
+    talk.send_goodbye,
+  )
+  if not has_listened { tasks.quit(1) }
+}
+
+fn main() {
+  system.private_file_modes()
+  options = cli.read<Options>("cranes")
+  folder: Path = options.data?.path() else "data"
+  with saved_state.Store = database.open_in(folder) { database.upkeep().run(() => serve(options)) }
+}
