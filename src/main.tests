@@ -1,6 +1,6 @@
 // These tests run the real main on a simulated network, disk and clock.
 import tasks
-import server/scenarios { power_loss, start, write_bytes }
+import server/scenarios { checkpoint, count_writes_containing, power_loss, start, write_bytes }
 
 with scenarios
 
@@ -13,12 +13,20 @@ fn send(connection: Str, line: Str) -> Text {
   write_bytes(connection, "{line}\n", 1s).bytes().utf8_lossy()
 }
 
+// Founds a family on a connection of the same name, and returns the line that signs in to it.
+fn found(family: Str) -> Text {
+  reply = send(family, "found {family}")
+  line = reply.lines().first_where(it => it.starts_with("  login")) else panic("no key was given")
+  line.trim()
+}
+
 test "a family outlasts a power failure" {
   with_server(() => {
-    expect send("ann", "found Reed").contains("You guide the Reed family")
+    login = found("reed")
     power_loss()
     start([])
     expect send("bo", "FOUND reed").contains("already has that name")
+    expect send("ann", login).contains("Welcome back to the Reed family")
   })
 }
 
@@ -27,5 +35,34 @@ test "when several players want one name at once, one gets it" {
     replies = simulate(only: [], () => tasks.map_index(3, i => send("player-{i}", "found reed")))
     expect replies.count(reply => reply.contains("You guide")) == 1
     expect replies.count(reply => reply.contains("already has that name")) == 2
+  })
+}
+
+test "another family's key is refused, and closes the connection" {
+  with_server(() => {
+    login = found("reed")
+    _ = found("moss")
+    reply = write_bytes("thief", "{login.replace("reed", each("moss", "nobody"))}\n", 1s)
+    expect reply.contains("don't match") and reply.is_closed()
+  })
+}
+
+test "a key is neither saved nor logged" {
+  with_server(() => {
+    since = checkpoint()
+    login = found("reed")
+    key = login.last_bytes(32)
+    expect count_writes_containing("reed") > 0
+    expect count_writes_containing(key) == 0 and not since.was_logged(key)
+  })
+}
+
+test "a line that isn't a command closes a stranger's connection, but not a player's" {
+  with_server(() => {
+    expect write_bytes("stranger", "EHLO there\nfound reed\n", 1s).is_closed()
+    _ = found("reed")
+    expect send("reed", "\ndance") == "That isn't a command. `help` lists them.\n\n"
+    expect send("reed", "help").contains("login NAME KEY")
+    expect write_bytes("reed", "quit\n", 1s).is_closed()
   })
 }

@@ -25,3 +25,10 @@ pub fn State.found(edit self, name: FamilyName, key: Str) {
   if @accounts.has(name) { fail Refusal.name_taken }
   @accounts.insert(name, Account { key_hash: hash_of(key) })
 }
+
+// What a player signed in with.
+pub data Login { family: FamilyName, key: Text }
+
+pub fn State.check_login(self, login: Login) {
+  if @accounts.get(login.family)?.key_hash != hash_of(login.key) { fail Refusal.wrong_key }
+}
