@@ -1,0 +1,23 @@
+// Pieces stretches together into routes.
+import graph
+import ./land { Leg, Place, Stretch }
+
+// The safest route over `known` to the goal. If there's none, it goes to the open place that's
+// nearest to the goal, and is empty if it can't get any nearer than `from`.
+pub fn toward(goal: Place, from: Place, known: [Stretch], closed: [Place]) -> List<Leg> {
+  claim every leg in result { known.has(leg.stretch) and not closed.has(leg.to) }
+
+  legs = land.legs_of(known).filter(leg => not closed.has(leg.to))
+  best_path(goal, from, legs).map(index => legs[index])
+}
+
+// Returns indexes into `legs`.
+fn best_path(goal: Place, from: Place, legs: [Leg]) -> List<u32> {
+  edges = legs.map(leg => (Int(leg.from), Int(leg.to)))
+  network = graph.Network.from_edges(Place.all.size, edges) else panic("a leg joins two places")
+  paths = network.shortest_paths([Int(from)], legs.map(leg => leg.stretch.danger.flock_risk))
+  choices = Place.all.filter_map(place => (place.rows_from(goal), try paths.path(Int(place))))
+  (_, best) = choices.min_by(((rows_left, path)) => (rows_left, path.cost))
+    else panic("staying put is always a choice")
+  best.edges
+}
