@@ -1,4 +1,5 @@
 // The places where cranes can land, and the stretches between them. This never changes.
+import server/store
 import ./names { capitalized }
 
 // Marshes dry up and passes close, but a haven is always open.
@@ -28,6 +29,8 @@ pub table Place | terrain: Terrain | row: Int | column: Int {
   willow        | :marsh           | 5        | 2
   tundra        | :haven           | 6        | 0
 }
+
+pub Place is store.Row
 
 pub Place is Shown {
   fn text(self) -> Text {

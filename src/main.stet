@@ -7,7 +7,8 @@ import system
 import tasks
 import server/listener
 import server/saved_state
-import ./state { database }
+import ./founding
+import ./state { change, database }
 import ./talk
 
 data Options is cli.Cli {
@@ -31,5 +32,8 @@ fn main() {
   system.private_file_modes()
   options = cli.read<Options>("cranes")
   folder: Path = options.data?.path() else "data"
-  with saved_state.Store = database.open_in(folder) { database.upkeep().run(() => serve(options)) }
+  with saved_state.Store = database.open_in(folder) {
+    change((state, rng) => founding.begin_world(edit state.world, edit rng))
+    database.upkeep().run(() => serve(options))
+  }
 }

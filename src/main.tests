@@ -23,10 +23,13 @@ fn found(family: Str) -> Text {
 test "a family outlasts a power failure" {
   with_server(() => {
     login = found("reed")
+    birds = send("reed", "flock")
+    expect birds.starts_with("The Reed flock, at the Delta:")
     power_loss()
     start([])
     expect send("bo", "FOUND reed").contains("already has that name")
     expect send("ann", login).contains("Welcome back to the Reed family")
+    expect send("ann", "flock") == birds
   })
 }
 
@@ -64,5 +67,12 @@ test "a line that isn't a command closes a stranger's connection, but not a play
     expect send("reed", "\ndance") == "That isn't a command. `help` lists them.\n\n"
     expect send("reed", "help").contains("login NAME KEY")
     expect write_bytes("reed", "quit\n", 1s).is_closed()
+  })
+}
+
+test "nobody can take over the wild flock" {
+  with_server(() => {
+    expect send("ann", "found wild").contains("already has that name")
+    expect send("ann", "login wild 0").contains("don't match")
   })
 }

@@ -1,15 +1,20 @@
 // Turns a player's line into a request.
 import unicode
+import ./land { Place, Stretch }
 import ./names { FamilyName }
 import ./refusal { Refusal }
 
-pub type Request = found(FamilyName) | login(FamilyName, key: Text) | help | quit
+pub type Request = found(FamilyName) | login(FamilyName, key: Text) | query(Query) | help | quit
 
-table Verb | form: Str        | purpose: Str {
-  found    | "found NAME"     | "start a family, and get its key"
-  login    | "login NAME KEY" | "come back to your family"
-  help     | "help"           | "this list"
-  quit     | "quit"           | "leave your flock to itself"
+pub type Query = flock(FamilyName?) | trace(Stretch, bird: Text?)
+
+table Verb | form: Str                  | purpose: Str {
+  found    | "found NAME"               | "start a family, and get its key"
+  login    | "login NAME KEY"           | "come back to your family"
+  flock    | "flock [FAMILY]"           | "each bird, and what it knows"
+  trace    | "trace PLACE PLACE [BIRD]" | "a stretch's teachers, back to its scout"
+  help     | "help"                     | "this list"
+  quit     | "quit"                     | "leave your flock to itself"
 }
 
 pub fn help() -> Text {
@@ -18,13 +23,17 @@ pub fn help() -> Text {
 }
 
 pub fn parse(line: [u8]) -> Request fails Refusal {
-  text = line.lower_ascii().utf8_lossy()
+  text = line.lower_ascii().utf8_lossy().replace("-", " ")  // Stretches are shown as Fern-Knife.
   words = text.words().list()
   first = words.first() else fail Refusal.unknown_command
   verb = Verb.from_name(first) else fail Refusal.unknown_command
   match (verb, words[1..]) {
     (:found, [name]) => :found(family_name(name))
     (:login, [name, key]) => :login(family_name(name), key)
+    (:flock, []) => :query(:flock(none))
+    (:flock, [name]) => :query(:flock(family_name(name)))
+    (:trace, [from, to]) => :query(:trace(stretch(from, to), none))
+    (:trace, [from, to, bird]) => :query(:trace(stretch(from, to), bird))
     (:help, []) => :help
     (:quit, []) => :quit
     else => fail Refusal.usage(verb.form)
@@ -32,3 +41,13 @@ pub fn parse(line: [u8]) -> Request fails Refusal {
 }
 
 fn family_name(word: Str) -> FamilyName { FamilyName.of(word) else fail Refusal.bad_name }
+
+// Any start of a name will do, since no two places have the same first letter.
+fn place(word: Str) -> Place {
+  Place.all.first_where(it => it.name.starts_with(word)) else fail Refusal.no_such_place
+}
+
+fn stretch(from: Str, to: Str) -> Stretch {
+  (start, end) = (place(from), place(to))
+  land.leg_between(start, end)?.stretch else fail Refusal.no_stretch(start, end)
+}

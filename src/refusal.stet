@@ -1,4 +1,5 @@
 // Why a command was refused, in the words that the player sees. A refusal changes nothing.
+import ./land { Place }
 
 pub type Refusal =
   | unknown_command
@@ -7,6 +8,11 @@ pub type Refusal =
   | name_taken
   | wrong_key
   | founding_too_fast
+  | not_signed_in
+  | no_such_family
+  | no_such_bird
+  | no_such_place
+  | no_stretch(Place, Place)
 
 pub Refusal is Shown {
   fn text(self) -> Text {
@@ -17,6 +23,11 @@ pub Refusal is Shown {
       :name_taken => "A family already has that name."
       :wrong_key => "That name and key don't match."
       :founding_too_fast => "Too many families were founded from your address. Try again later."
+      :not_signed_in => "First `found NAME` or `login NAME KEY`."
+      :no_such_family => "There's no such family."
+      :no_such_bird => "Your family has no bird of that name. `flock` lists them."
+      :no_such_place => "There's no such place."
+      :no_stretch(from, to) => "No stretch leads from {from} to {to}."
     }
   }
 }

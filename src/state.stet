@@ -1,14 +1,21 @@
 // All that's saved, and the rules that every change to it has to follow.
 import codec
+import random
 import sha256
+import server/rules
 import server/saved_state
 import server/store
+import ./founding
 import ./names { FamilyName }
 import ./refusal { Refusal }
+import ./world { World }
 
 data Account { key_hash: Text }
 
-pub type State { accounts: store.Table<FamilyName, Account> = store.Table() }
+pub type State {
+  accounts: store.Table<FamilyName, Account> = store.Table(),
+  pub world: World = World.new(),
+}
 
 pub State is store.Tables
 
@@ -18,12 +25,24 @@ pub State is saved_state.Stored {
   fn rules(_before: State, _after: State, edit _tx: saved_state.Tx) {}
 }
 
+// Makes one change, with fresh luck, and returns once it's on disk. A refusal saves nothing.
+pub fn change<T: Copy + Owned, E: Copy + Owned>(
+  apply: pure fn(edit State, edit random.Rng) -> T fails E uses nothing,
+) -> T {
+  seed = Random.bytes(8).load_le64(0)
+  database.change(rules.no_caller(), (state, _) => {
+    var rng = random.new(seed)
+    apply(edit state, edit rng)
+  })
+}
+
 // Keys are long and random, so a fast hash is enough.
 fn hash_of(key: Str) -> Text { codec.hex(sha256.sha256(key)) }
 
-pub fn State.found(edit self, name: FamilyName, key: Str) {
-  if @accounts.has(name) { fail Refusal.name_taken }
+pub fn State.found(edit self, name: FamilyName, key: Str, edit rng: random.Rng) {
+  if @world.families.has(name) { fail Refusal.name_taken }
   @accounts.insert(name, Account { key_hash: hash_of(key) })
+  founding.found(edit @world, name, edit rng)
 }
 
 // What a player signed in with.

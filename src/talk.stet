@@ -4,11 +4,11 @@ import error
 import net
 import server/listener
 import server/rate
-import server/rules
+import ./commands
 import ./names { FamilyName, capitalized }
 import ./protocol
 import ./refusal { Refusal }
-import ./state { Login, database }
+import ./state { Login, change, database }
 
 const max_line_size = 256
 const foundings = rate.Rate { name: "foundings", n: 20, per: 1h }  // for each public address
@@ -69,6 +69,7 @@ fn Session.run(edit self, request: protocol.Request, peer: net.PeerKey?) -> Text
       @login = login
       "Welcome back to the {capitalized(family)} family."
     }
+    :query(query) => commands.answer(database.state().world, @login?.family, query)
     :help => protocol.help()
     :quit => {
       @is_over = true
@@ -83,7 +84,7 @@ fn Session.found(edit self, family: FamilyName, peer: net.PeerKey?) -> Text {
   }
 
   key = codec.hex(Random.bytes(16))
-  database.change(rules.no_caller(), (state, _) => state.found(family, key))
+  change((state, rng) => state.found(family, key, edit rng))
   @login = Login { family, key }
   "You guide the {capitalized(family)} family. Keep this line, as it's your only way back:\n"
     + "  login {family} {key}"

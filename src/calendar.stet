@@ -1,0 +1,24 @@
+import ./land { Place }
+
+// A crossing is six stretches, which leaves days to scout and to wait out storms.
+pub const days_in_season = 14
+
+pub type Day = Int where 1 <= it <= days_in_season
+
+pub table Season | goal: Place {
+  spring         | :tundra
+  autumn         | :delta
+}
+
+pub data Date { year: Int = 1, season: Season = :spring, day: Day = 1 }
+
+pub fn Date.next(self) -> Date {
+  if @day < days_in_season { return Date { ..self, day: @day + 1 } }
+  match @season {
+    :spring => Date { year: @year, season: :autumn }
+    :autumn => Date { year: @year + 1, season: :spring }
+  }
+}
+
+expect Date { day: 14 }.next() == Date { year: 1, season: :autumn, day: 1 }
+expect Date { season: :autumn, day: 14 }.next() == Date { year: 2, season: :spring, day: 1 }

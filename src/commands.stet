@@ -1,0 +1,18 @@
+// Carries out what a player asks of the world. Nothing here waits.
+import ./names { FamilyName }
+import ./protocol { Query }
+import ./refusal { Refusal }
+import ./views
+import ./world { World }
+
+// `viewer` is none for someone who hasn't signed in.
+pub fn answer(world: World, viewer: FamilyName?, query: Query) -> Text {
+  match query {
+    :flock(name) => views.flock(world, name else own(viewer))
+    :trace(stretch, none) => views.lineage(world, stretch, viewer, none)
+    :trace(stretch, some(bird)) =>
+      views.lineage(world, stretch, viewer, world.own_bird(own(viewer), bird))
+  }
+}
+
+fn own(viewer: FamilyName?) -> FamilyName { viewer else fail Refusal.not_signed_in }

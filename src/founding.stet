@@ -1,0 +1,54 @@
+// How families come into the world.
+import random
+import ./birds
+import ./land { Place, Stretch }
+import ./names { FamilyName }
+import ./world { Family, World }
+
+pub const wild: FamilyName = "wild"
+
+const founders_ages = [8, 5, 3, 1, 0]
+const wild_ages = [7, 5, 3, 1]  // apart from their scout
+const wild_scouts_age = 10
+
+// It's far from the safest way, so that there's something to scout for.
+const old_way: List<Stretch> = [
+  :delta_bittern,
+  :bittern_fern,
+  :fern_knife,
+  :knife_plover,
+  :plover_sedge,
+  :sedge_tundra,
+]
+
+// Gives a new world its past, in which one wild bird scouted a way and led its young along it.
+pub fn begin_world(edit world: World, edit rng: random.Rng) {
+  if world.birds_ever > 0 { return }
+  world.families.insert(wild, Family { place: :delta })
+  scout = world.add_bird(wild, wild_scouts_age, edit rng)
+  for stretch in old_way {
+    world.lore.scout(stretch, scout, scout.hatched + birds.grown_age)
+  }
+
+  for age in wild_ages {
+    chick = world.add_bird(wild, age, edit rng)
+    for stretch in old_way { _ = world.lore.fly(stretch, [scout, chick], chick.hatched) }
+  }
+}
+
+pub fn found(edit world: World, name: FamilyName, edit rng: random.Rng) {
+  world.families.put(name, Family { place: landing_place(world) })
+  for age in founders_ages { _ = world.add_bird(name, age, edit rng) }
+}
+
+// Newcomers know nothing, so they start beside the flock that knows most. If no flock knows
+// anything, they start where they're safe until the next crossing.
+fn landing_place(world: World) -> Place {
+  choices = world.families.all()
+    .to_list()
+    .map(((name, family)) => (world.lore.known_to(world.flock(name)).size, family.place))
+  match choices.max_by(((known, _)) => known) {
+    some((known, place)) if known > 0 => place
+    else => world.date.season.goal
+  }
+}

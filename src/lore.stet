@@ -1,0 +1,47 @@
+// All that the cranes remember: a tradition for each stretch that has ever been scouted.
+import server/store
+import ./birds { Bird, BirdId }
+import ./land { Stretch }
+import ./tradition { Teaching, Tradition }
+
+pub type Lore { traditions: store.Table<Text, Tradition> = store.Table() }  // by a stretch's name
+
+pub Lore is store.Tables
+
+pub fn Lore.new() -> Lore { Lore {} }
+
+pub fn Lore.tradition(self, stretch: Stretch) -> Tradition {
+  @traditions.get(stretch.name) else Tradition.new()
+}
+
+pub fn Lore.knows(self, bird: BirdId, stretch: Stretch) -> Bool {
+  claim result == @tradition(stretch).knowers.has(bird)
+
+  @traditions.read(stretch.name, way => way.knowers.has(bird)) else false
+}
+
+pub fn Lore.count_knowers(self, stretch: Stretch) -> Int {
+  @traditions.read(stretch.name, way => way.knowers.size) else 0
+}
+
+// The stretches that these birds know between them.
+pub fn Lore.known_to(self, flock: [Bird]) -> List<Stretch> {
+  claim every stretch in result {
+    any bird in flock { @knows(bird.id, stretch) }
+  }
+
+  Stretch.all.filter(stretch => flock.any(bird => @knows(bird.id, stretch)))
+}
+
+pub fn Lore.scout(edit self, stretch: Stretch, bird: Bird, year: Int) {
+  var way = @tradition(stretch)
+  way.scout(bird, year)
+  @traditions.put(stretch.name, way)
+}
+
+pub fn Lore.fly(edit self, stretch: Stretch, skein: [Bird], year: Int) -> Teaching {
+  var way = @tradition(stretch)
+  teaching = way.fly(skein, year) else panic("a flight set out with nobody who knows the way")
+  if not teaching.pupils.is_empty() { @traditions.put(stretch.name, way) }
+  teaching
+}

@@ -1,0 +1,75 @@
+// What players see of the world. Nothing here changes it.
+import unicode
+import ./birds { Bird }
+import ./land { Stretch }
+import ./names { FamilyName, capitalized }
+import ./tradition { Lesson }
+import ./world { World }
+
+const max_lessons_shown = 20
+
+fn columns(rows: [List<Text>]) -> Text { unicode.format_table(rows, []).trim_end() }
+
+pub fn flock(world: World, name: FamilyName) -> Text {
+  world.check_family(name)
+  var rows = List<List<Text>>()
+  for bird in world.flock(name).sorted_by(it => it.hatched) {
+    known = world.lore.known_to([bird])
+    knowledge = if known.is_empty() { "nothing" } else { chains(known) }
+    rows.push(["  {capitalized(bird.name)}", about(world, bird), "knows {knowledge}"])
+  }
+
+  "The {capitalized(name)} flock, at {world.family(name).place}:\n{columns(rows)}"
+}
+
+fn about(world: World, bird: Bird) -> Text {
+  var facts: List<Text> = ["age {bird.age(world.date.year)}"]
+  if bird.is_youngster(world.date.year) { facts.push("youngster") }
+  facts.join(", ")
+}
+
+// Joins stretches that meet, as in "Delta-Bittern-Fern". They have to be listed from the south.
+fn chains(stretches: [Stretch]) -> Text {
+  var runs = List<List<land.Place>>()
+  for stretch in stretches {
+    match runs.find_where(run => run.last() == stretch.south) {
+      some(index) => runs[index].push(stretch.north)
+      none => runs.push([stretch.south, stretch.north])
+    }
+  }
+
+  runs.map(run => run.map(place => capitalized(place.name)).join("-")).join(", ")
+}
+
+// Who knows a stretch, and how one of them came to: the chosen bird, or else the youngest knower,
+// from the viewer's family if it has one.
+pub fn lineage(world: World, stretch: Stretch, viewer: FamilyName?, chosen: Bird?) -> Text {
+  way = world.lore.tradition(stretch)
+  knowers = way.knowers.map(id => world.bird(id))
+  youngest = knowers.max_by(bird => (viewer == bird.family, bird.hatched))
+    else return "No living bird knows {stretch}. It has to be scouted."
+  subject = chosen else youngest
+  if not way.knowers.has(subject.id) { return "{subject} doesn't know {stretch}." }
+
+  families =
+    knowers.group_by(bird => bird.family).map((name, kin) => "{capitalized(name)} {kin.size}")
+  var lines = way.lineage(subject.id).map(lesson => describe_lesson(world, lesson))
+  if lines.size > max_lessons_shown {
+    end = max_lessons_shown / 2
+    gap = "  ... and so on through {lines.size - max_lessons_shown} more, to"
+    lines = lines.first_items(end) + [gap] + lines.last_items(end)
+  }
+
+  count = knowers.size.with_noun("bird", "birds")
+  "{stretch} is known to {count} ({families.join(", ")}).\n{lines.join("\n")}"
+}
+
+fn describe_lesson(world: World, lesson: Lesson) -> Text {
+  who = if world.birds.has(lesson.bird.id) { "{lesson.bird}" } else { "{lesson.bird} (dead)" }
+  time = if lesson.year < 1 { "before the chronicle began" } else { "in year {lesson.year}" }
+  if lesson.teacher is none {
+    "  {who}, who scouted it {time}."
+  } else {
+    "  {who}, who learned it {time} from"
+  }
+}

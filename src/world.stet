@@ -1,0 +1,73 @@
+// The world's tables, and the ways to look things up in them.
+import random
+import server/store
+import ./birds { Bird, BirdId, unused_name }
+import ./calendar { Date }
+import ./land { Place }
+import ./lore { Lore }
+import ./names { FamilyName }
+import ./refusal { Refusal }
+
+pub data Family {
+  place: Place,  // where its flock is
+}
+
+pub data BirdIndexes { family: store.Index<Text>, flock: store.Index<Text> }
+
+pub BirdIndexes is store.Indexes<BirdId, Bird> {
+  fn add_keys(edit self, _id: BirdId, bird: Bird) {
+    @family.add(bird.family)
+    @flock.add(bird.flock)
+  }
+}
+
+pub type World {
+  pub date: Date = Date {},
+  pub families: store.Table<FamilyName, Family> = store.Table(),
+
+  // Only the living.
+  pub readonly birds: store.Table<BirdId, Bird, store.InMemory, BirdIndexes> = store.Table(),
+  pub readonly birds_ever: Int = 0,
+  pub lore: Lore = Lore.new(),
+}
+
+pub World is store.Tables
+
+pub fn World.new() -> World { World {} }
+
+// ## Families
+
+// Call this on a name that a player gave. The other lookups expect the family to exist.
+pub fn World.check_family(self, name: FamilyName) {
+  if not @families.has(name) { fail Refusal.no_such_family }
+}
+
+pub fn World.family(self, name: FamilyName) -> Family {
+  @families.get(name) else panic("there's no such family")
+}
+
+// ## Birds
+
+// The birds that fly with a family, including any that were lent to it.
+pub fn World.flock(self, name: FamilyName) -> List<Bird> {
+  @birds.all_with_key(it => it.flock, name).values()
+}
+
+// A family's own birds, wherever they are.
+pub fn World.kin(self, name: FamilyName) -> List<Bird> {
+  @birds.all_with_key(it => it.family, name).values()
+}
+
+pub fn World.bird(self, id: BirdId) -> Bird { @birds.get(id) else panic("that bird isn't alive") }
+
+pub fn World.own_bird(self, family: FamilyName, name: Str) -> Bird {
+  @kin(family).first_where(bird => bird.name == name) else fail Refusal.no_such_bird
+}
+
+pub fn World.add_bird(edit self, family: FamilyName, age: Int, edit rng: random.Rng) -> Bird {
+  @birds_ever += 1
+  name = unused_name(@kin(family), edit rng)
+  bird = Bird { id: BirdId(@birds_ever), name, hatched: @date.year - age, family, flock: family }
+  @birds.insert(bird.id, bird)
+  bird
+}
