@@ -8,6 +8,8 @@ import ./world { World }
 // `viewer` is none for someone who hasn't signed in.
 pub fn answer(world: World, viewer: FamilyName?, query: Query) -> Text {
   match query {
+    :look => views.look(world, own(viewer))
+    :journal => views.dated(world.news.read(:journal(own(viewer))))
     :flock(name) => views.flock(world, name else own(viewer))
     :trace(stretch, none) => views.lineage(world, stretch, viewer, none)
     :trace(stretch, some(bird)) =>

@@ -2,6 +2,7 @@
 import random
 import ./birds { Bird }
 import ./founding
+import ./land { Stretch }
 import ./world { World }
 
 // The first day of spring, with the wild flock and these new families at the Delta.
@@ -14,4 +15,13 @@ pub fn world_with(families: [Str]) -> World {
 
 pub fn eldest(world: World, family: Str) -> Bird {
   world.kin(family).min_by(bird => bird.hatched) else panic("the family has died out")
+}
+
+// Has a bird know these stretches, as if it had scouted them.
+pub fn scouted(edit world: World, bird: Bird, stretches: [Stretch]) {
+  for stretch in stretches { world.lore.scout(stretch, bird, world.date.year) }
+}
+
+pub fn was_told(world: World, family: Str, words: Str) -> Bool {
+  world.news.unread(family, 0).any(entry => entry.text.contains(words))
 }

@@ -1,4 +1,4 @@
-// cranes --listen HOST:PORT [--data DIR]
+// cranes --listen HOST:PORT [--data DIR] [--day 60s]
 //
 // What the Cranes Remember: a migration world that players reach with a line-by-line client.
 import cli
@@ -8,12 +8,16 @@ import tasks
 import server/listener
 import server/saved_state
 import ./founding
+import ./pace
 import ./state { change, database }
 import ./talk
 
+type DayLength = Duration where it > 0s, "has to be more than 0s"
+
 data Options is cli.Cli {
-  listen: net.Address,  // where players connect
-  data: cli.File?,      // the folder that holds the world (data by default)
+  listen: net.Address,   // where players connect
+  data: cli.File?,       // the folder that holds the world (data by default)
+  day: DayLength = 60s,  // the longest that a day in the world lasts
 }
 
 fn serve(options: Options) {
@@ -24,6 +28,7 @@ fn serve(options: Options) {
     port => Console.line("listening on {options.listen.line_with_port(port)}"),
     connection => talk.handle_connection(edit connection),
     talk.send_goodbye,
+    background: () => pace.run_days(options.day),
   )
   if not has_listened { tasks.quit(1) }
 }

@@ -1,6 +1,8 @@
 // These tests run the real main on a simulated network, disk and clock.
 import tasks
-import server/scenarios { checkpoint, count_writes_containing, power_loss, start, write_bytes }
+import server/scenarios {
+  checkpoint, count_writes_containing, power_loss, start, wait, write_bytes,
+}
 
 with scenarios
 
@@ -74,5 +76,16 @@ test "nobody can take over the wild flock" {
   with_server(() => {
     expect send("ann", "found wild").contains("already has that name")
     expect send("ann", "login wild 0").contains("don't match")
+  })
+}
+
+test "a player is told of each new day, and days pass with nobody there" {
+  with_server(() => {
+    _ = found("reed")
+    wait(60s)
+    expect send("reed", "").contains("Year 1, spring, day 2 of 14")
+    _ = send("reed", "quit")
+    wait(60s)
+    expect send("visitor", "flock wild").contains("at Fern Marsh")
   })
 }

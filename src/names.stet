@@ -8,3 +8,11 @@ pub fn capitalized(name: Str) -> Text {
 }
 
 expect capitalized("reed") == "Reed"
+
+pub fn listed(names: [Text]) -> Text {
+  if names.size < 2 { return names.join("") }
+  "{names[..names.size - 1].join(", ")} and {names[names.size - 1]}"
+}
+
+expect listed(["Ash"]) == "Ash"
+expect listed(["Ash", "Ivy", "Oat"]) == "Ash, Ivy and Oat"

@@ -6,11 +6,13 @@ import ./refusal { Refusal }
 
 pub type Request = found(FamilyName) | login(FamilyName, key: Text) | query(Query) | help | quit
 
-pub type Query = flock(FamilyName?) | trace(Stretch, bird: Text?)
+pub type Query = look | journal | flock(FamilyName?) | trace(Stretch, bird: Text?)
 
 table Verb | form: Str                  | purpose: Str {
   found    | "found NAME"               | "start a family, and get its key"
   login    | "login NAME KEY"           | "come back to your family"
+  look     | "look"                     | "where your flock is, and the ways from there"
+  journal  | "journal"                  | "what has happened to your family lately"
   flock    | "flock [FAMILY]"           | "each bird, and what it knows"
   trace    | "trace PLACE PLACE [BIRD]" | "a stretch's teachers, back to its scout"
   help     | "help"                     | "this list"
@@ -30,6 +32,8 @@ pub fn parse(line: [u8]) -> Request fails Refusal {
   match (verb, words[1..]) {
     (:found, [name]) => :found(family_name(name))
     (:login, [name, key]) => :login(family_name(name), key)
+    (:look, []) => :query(:look)
+    (:journal, []) => :query(:journal)
     (:flock, []) => :query(:flock(none))
     (:flock, [name]) => :query(:flock(family_name(name)))
     (:trace, [from, to]) => :query(:trace(stretch(from, to), none))

@@ -4,11 +4,14 @@ import error
 import net
 import server/listener
 import server/rate
+import ./calendar { Date }
 import ./commands
 import ./names { FamilyName, capitalized }
 import ./protocol
 import ./refusal { Refusal }
 import ./state { Login, change, database }
+import ./views
+import ./world { World }
 
 const max_line_size = 256
 const foundings = rate.Rate { name: "foundings", n: 20, per: 1h }  // for each public address
@@ -26,21 +29,58 @@ const greeting = """
   Type `found NAME` to start a family, `login NAME KEY` to return, or `help`.
   """
 
-type Session { login: Login? = none, is_over: Bool = false }
+// How much of the world's news a player has been sent.
+data Seen { date: Date? = none, entry: Int = 0 }
+
+fn Seen.is_behind(self, world: World, family: FamilyName) -> Bool {
+  @date != world.date or not world.news.unread(family, @entry).is_empty()
+}
+
+type Session { login: Login? = none, seen: Seen = Seen {}, is_over: Bool = false }
 
 pub fn handle_connection(edit connection: listener.Connection) {
   var session = Session {}
   connection.send("{greeting}\n\n")
   while not session.is_over {
-    // A player may just watch the days go by. TCP keepalive drops a dead connection.
-    if session.login is not none { connection.idle_timeout = forever }
-
-    connection.mark_idle()
-    line = connection.read_line(max_line_size)
+    line = session.read_line(edit connection)
     if line.trim().is_empty() { continue }
     reply = session.respond(line, Net.peer_key(connection.socket))
     connection.send("{reply}\n\n")
   }
+}
+
+// Sends a player the news as it happens, until they type a line.
+fn Session.read_line(edit self, edit connection: listener.Connection) -> List<u8> {
+  while copy @login is some(login) {
+    connection.idle_timeout = forever  // A player may only watch. TCP keepalive drops a dead one.
+    if @catch_up(login) is some(news) { connection.send("{news}\n\n") }
+
+    seen = @seen
+    watch = database.watch(state => seen.is_behind(state.world, login.family)) catch _ {
+      fail listener.EndReason.aborted
+    }
+
+    connection.mark_idle()
+    return connection.read_line_or(max_line_size, watch.key, () => watch.is_due()) else continue
+  }
+
+  connection.mark_idle()
+  connection.read_line(max_line_size)
+}
+
+// Returns what the player hasn't been told yet.
+fn Session.catch_up(edit self, login: Login) -> Text? {
+  state = database.state()
+  world = state.world
+  var lines = world.news.unread(login.family, @seen.entry).map(entry => "* {entry.text}")
+  if @seen.date != world.date { lines.push(views.look(world, login.family)) }
+  @seen = Seen { date: world.date, entry: world.news.latest }
+  if lines.is_empty() { none } else { lines.join("\n") }
+}
+
+fn Session.sign_in(edit self, login: Login) {
+  @login = login
+  @seen = Seen { entry: database.state().world.news.latest }
 }
 
 fn Session.respond(edit self, line: [u8], peer: net.PeerKey?) -> Text {
@@ -66,8 +106,8 @@ fn Session.run(edit self, request: protocol.Request, peer: net.PeerKey?) -> Text
     :login(family, key) => {
       login = Login { family, key }
       database.state().check_login(login)
-      @login = login
-      "Welcome back to the {capitalized(family)} family."
+      @sign_in(login)
+      "Welcome back to the {capitalized(family)} family. `journal` says what you missed."
     }
     :query(query) => commands.answer(database.state().world, @login?.family, query)
     :help => protocol.help()
@@ -85,7 +125,7 @@ fn Session.found(edit self, family: FamilyName, peer: net.PeerKey?) -> Text {
 
   key = codec.hex(Random.bytes(16))
   change((state, rng) => state.found(family, key, edit rng))
-  @login = Login { family, key }
+  @sign_in(Login { family, key })
   "You guide the {capitalized(family)} family. Keep this line, as it's your only way back:\n"
     + "  login {family} {key}"
 }

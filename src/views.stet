@@ -1,14 +1,66 @@
 // What players see of the world. Nothing here changes it.
 import unicode
 import ./birds { Bird }
-import ./land { Stretch }
+import ./calendar
+import ./flights
+import ./land { Leg, Stretch }
 import ./names { FamilyName, capitalized }
+import ./news { Entry }
 import ./tradition { Lesson }
 import ./world { World }
 
 const max_lessons_shown = 20
 
 fn columns(rows: [List<Text>]) -> Text { unicode.format_table(rows, []).trim_end() }
+
+// ## Today
+
+pub fn look(world: World, name: FamilyName) -> Text {
+  date = world.date
+  place = world.family(name).place
+  var lines: List<Text> = [
+    "-- Year {date.year}, {date.season.name}, day {date.day} of {calendar.days_in_season} --",
+  ]
+  if place == date.season.goal {
+    lines.push("Your flock is safe at {place} until the season turns.")
+  } else {
+    to_go = place.rows_from(date.season.goal).with_noun("stretch", "stretches")
+    lines.push("Your flock is at {place}, {to_go} from {date.season.goal}.")
+    lines.push(columns(land.legs_from(place).map(leg => describe_leg(world, name, leg))))
+    lines.push(describe_plan(world, name))
+  }
+
+  lines.join("\n")
+}
+
+fn describe_leg(world: World, name: FamilyName, leg: Leg) -> List<Text> {
+  goal = world.date.season.goal
+  way = if leg.to.rows_from(goal) < leg.from.rows_from(goal) { "on" } else { "back" }
+  guides = world.flock(name).filter(bird => world.lore.knows(bird.id, leg.stretch))
+  knowledge = match guides {
+    [] if world.lore.count_knowers(leg.stretch) == 0 => "no living bird knows it"
+    [] => "only other flocks know it"
+    [only] => "of your flock, only {capitalized(only.name)} knows it"
+    else => "{guides.size} of your flock know it"
+  }
+
+  ["  {way} to {leg.to}", leg.stretch.danger.name, knowledge]
+}
+
+fn describe_plan(world: World, name: FamilyName) -> Text {
+  route = flights.own_route(world, name)
+  end = route.last() else return "It knows no way on, so left to itself it will stay here."
+  stops = route.map(leg => capitalized(leg.to.name)).join(", ")
+  ending = if end.to == world.date.season.goal { "" } else { ", and be stuck there" }
+  "Left to itself it will fly to {stops}{ending}."
+}
+
+pub fn dated(entries: [Entry]) -> Text {
+  if entries.is_empty() { return "  Nothing has happened yet." }
+  columns(entries.map(entry => ["  Year {entry.date.year}, {entry.date.season.name}", entry.text]))
+}
+
+// ## Birds and what they know
 
 pub fn flock(world: World, name: FamilyName) -> Text {
   world.check_family(name)

@@ -6,6 +6,7 @@ import ./calendar { Date }
 import ./land { Place }
 import ./lore { Lore }
 import ./names { FamilyName }
+import ./news { News }
 import ./refusal { Refusal }
 
 pub data Family {
@@ -29,6 +30,7 @@ pub type World {
   pub readonly birds: store.Table<BirdId, Bird, store.InMemory, BirdIndexes> = store.Table(),
   pub readonly birds_ever: Int = 0,
   pub lore: Lore = Lore.new(),
+  pub news: News = News.new(),
 }
 
 pub World is store.Tables
@@ -44,6 +46,14 @@ pub fn World.check_family(self, name: FamilyName) {
 
 pub fn World.family(self, name: FamilyName) -> Family {
   @families.get(name) else panic("there's no such family")
+}
+
+pub fn World.edit_family(edit self, name: FamilyName, make_edit: fn(edit Family)) {
+  if not @families.update(name, make_edit) { panic("there's no such family") }
+}
+
+pub fn World.tell(edit self, name: FamilyName, text: Str) {
+  @news.write(:journal(name), @date, text)
 }
 
 // ## Birds

@@ -1,0 +1,43 @@
+// A day's flying: where each flock goes, and who learns the way.
+import ./land { Leg }
+import ./names { FamilyName, capitalized, listed }
+import ./routes
+import ./tradition { Teaching }
+import ./world { World }
+
+// The route that a flock pieces together when it's left to itself.
+pub fn own_route(world: World, name: FamilyName) -> List<Leg> {
+  claim every leg in result {
+    any bird in world.flock(name) { world.lore.knows(bird.id, leg.stretch) }
+  }
+
+  known = world.lore.known_to(world.flock(name))
+  routes.toward(world.date.season.goal, world.family(name).place, known, [])
+}
+
+// Where a flock flies today, if it does.
+pub fn heading(world: World, name: FamilyName) -> Leg? { own_route(world, name).first() }
+
+pub fn fly_all(edit world: World) {
+  // Every heading is settled before anyone moves.
+  departures = world.families.all().keys().filter_map(name => (try heading(world, name), name))
+  for leg, group in departures.group_by(departure => departure.0) {
+    fly_together(edit world, leg, group.map(departure => departure.1))
+  }
+}
+
+// Flocks that fly the same leg on the same day make one skein, with one leader.
+fn fly_together(edit world: World, leg: Leg, names: [FamilyName]) {
+  skein = names.flat_map(name => world.flock(name))
+  teaching = world.lore.fly(leg.stretch, skein, world.date.year)
+  for name in names {
+    world.edit_family(name, family => { family.place = leg.to })
+    world.tell(name, report(leg, teaching, name))
+  }
+}
+
+fn report(leg: Leg, teaching: Teaching, name: FamilyName) -> Text {
+  flight = "{teaching.teacher} led your flock to {leg.to}."
+  pupils = teaching.pupils.filter(bird => bird.flock == name).map(bird => capitalized(bird.name))
+  if pupils.is_empty() { flight } else { "{flight} {listed(pupils)} learned the way." }
+}

@@ -1,0 +1,26 @@
+import ./fixtures { eldest, scouted, was_told, world_with }
+
+test "an unattended flock doesn't tag along on a stretch that none of its birds knows" {
+  var world = world_with(["reed"])
+  fly_all(edit world)
+  expect world.family("wild").place == :bittern
+  expect world.family("reed").place == :delta
+}
+
+test "a flock pieces a route together from what different birds know" {
+  var world = world_with(["reed"])
+  kin = world.kin("reed")
+  scouted(edit world, kin[0], [:delta_cattail, :heron_moon])
+  scouted(edit world, kin[1], [:cattail_heron, :quill_willow])
+  for _ in 0..5 { fly_all(edit world) }
+  expect world.family("reed").place == :moon
+  expect world.lore.known_to([kin[4]]) == [:delta_cattail, :cattail_heron, :heron_moon]
+  expect world.lore.known_to([kin[2]]).is_empty()
+}
+
+test "flocks that go the same way fly together, behind the eldest who knows it" {
+  var world = world_with(["reed"])
+  scouted(edit world, eldest(world, "reed"), [:delta_bittern])
+  fly_all(edit world)
+  expect was_told(world, "reed", "{eldest(world, "wild")} led your flock to Bittern Marsh.")
+}

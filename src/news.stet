@@ -1,0 +1,55 @@
+// What has happened lately: the chronicle, which everyone reads, and each family's own journal.
+import server/store
+import ./calendar { Date }
+import ./names { FamilyName }
+
+const max_chronicle_entries = 1_000
+const max_journal_entries = 40
+
+pub type Book = chronicle | journal(FamilyName)
+
+fn Book.key(self) -> Text {
+  match self {
+    :chronicle => ""  // No family has this name.
+    :journal(family) => family
+  }
+}
+
+// Entries are numbered from 1, across all the books.
+pub data Entry { number: Int, date: Date, text: Text }
+
+pub type News {
+  entries: store.Table<(Text, Int), Entry> = store.Table(),
+  pub readonly latest: Int = 0,
+}
+
+pub News is store.Tables
+
+pub fn News.new() -> News { News {} }
+
+pub fn News.write(edit self, book: Book, date: Date, text: Str) {
+  @latest += 1
+  @entries.insert((book.key(), @latest), Entry { number: @latest, date, text })
+  limit = if book is :chronicle { max_chronicle_entries } else { max_journal_entries }
+  if @entries.count_under(book.key()) > limit {
+    for oldest in @entries.all().under(book.key()).limit(1).keys() { @entries.remove(oldest) }
+  }
+}
+
+// Oldest first.
+pub fn News.read(self, book: Book, after: Int = 0) -> List<Entry> {
+  @entries.all().under(book.key()).after((book.key(), after)).values()
+}
+
+// All that a family's player has to be told, after the entry with this number.
+pub fn News.unread(self, family: FamilyName, after: Int) -> List<Entry> {
+  (@read(:chronicle, after) + @read(:journal(family), after)).sorted_by(entry => entry.number)
+}
+
+test "a journal keeps its latest entries, and is only for its family" {
+  var news = News.new()
+  news.write(:chronicle, Date {}, "for all")
+  for i in 1..=45 { news.write(:journal("reed"), Date {}, "{i}") }
+  expect news.read(:journal("reed")).map(entry => entry.text) == List.filled_by(40, i => "{i + 6}")
+  expect news.unread("ree", 0).map(entry => entry.text) == ["for all"]
+}
