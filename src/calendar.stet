@@ -10,6 +10,11 @@ pub table Season | goal: Place {
   autumn         | :delta
 }
 
+pub table Weather | risk_factor: Int {
+  clear           | 1
+  stormy          | 3
+}
+
 pub data Date { year: Int = 1, season: Season = :spring, day: Day = 1 }
 
 pub fn Date.next(self) -> Date {

@@ -10,6 +10,7 @@ pub fn answer(world: World, viewer: FamilyName?, query: Query) -> Text {
   match query {
     :look => views.look(world, own(viewer))
     :journal => views.dated(world.news.read(:journal(own(viewer))))
+    :chronicle(in_full) => views.chronicle(world, in_full)
     :flock(name) => views.flock(world, name else own(viewer))
     :trace(stretch, none) => views.lineage(world, stretch, viewer, none)
     :trace(stretch, some(bird)) =>

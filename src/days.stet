@@ -1,8 +1,13 @@
 // All that happens between one dawn and the next.
+import random
 import ./flights
+import ./luck { happens }
 import ./world { World }
 
-pub fn pass(edit world: World) {
-  flights.fly_all(edit world)
+const storm_chance = 20
+
+pub fn pass(edit world: World, edit rng: random.Rng) {
+  flights.fly_all(edit world, edit rng)
   world.date = world.date.next()
+  world.weather = if happens(edit rng, storm_chance) { :stormy } else { :clear }
 }

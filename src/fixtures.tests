@@ -25,3 +25,18 @@ pub fn scouted(edit world: World, bird: Bird, stretches: [Stretch]) {
 pub fn was_told(world: World, family: Str, words: Str) -> Bool {
   world.news.unread(family, 0).any(entry => entry.text.contains(words))
 }
+
+// Luck whose first few rolls bring no accident, in any weather.
+pub fn good_luck() -> random.Rng { luck_where(roll => roll >= 60) }
+
+// Luck whose first roll brings any accident that's possible.
+pub fn bad_luck() -> random.Rng { luck_where(roll => roll == 0, rolls: 1) }
+
+fn luck_where(suits: fn(Int) -> Bool, rolls: Int = 6) -> random.Rng {
+  var seed = 0
+  loop {
+    var rng = random.new(seed)
+    if List.filled_by(rolls, _ => rng.below(100)).all(suits) { return random.new(seed) }
+    seed += 1
+  }
+}

@@ -1,5 +1,7 @@
 // A day's flying: where each flock goes, and who learns the way.
+import random
 import ./land { Leg }
+import ./luck { happens }
 import ./names { FamilyName, capitalized, listed }
 import ./routes
 import ./tradition { Teaching }
@@ -18,12 +20,14 @@ pub fn own_route(world: World, name: FamilyName) -> List<Leg> {
 // Where a flock flies today, if it does.
 pub fn heading(world: World, name: FamilyName) -> Leg? { own_route(world, name).first() }
 
-pub fn fly_all(edit world: World) {
+pub fn fly_all(edit world: World, edit rng: random.Rng) {
   // Every heading is settled before anyone moves.
   departures = world.families.all().keys().filter_map(name => (try heading(world, name), name))
   for leg, group in departures.group_by(departure => departure.0) {
     fly_together(edit world, leg, group.map(departure => departure.1))
   }
+
+  for (leg, name) in departures { face_danger(edit world, leg, name, edit rng) }
 }
 
 // Flocks that fly the same leg on the same day make one skein, with one leader.
@@ -40,4 +44,11 @@ fn report(leg: Leg, teaching: Teaching, name: FamilyName) -> Text {
   flight = "{teaching.teacher} led your flock to {leg.to}."
   pupils = teaching.pupils.filter(bird => bird.flock == name).map(bird => capitalized(bird.name))
   if pupils.is_empty() { flight } else { "{flight} {listed(pupils)} learned the way." }
+}
+
+fn face_danger(edit world: World, leg: Leg, name: FamilyName, edit rng: random.Rng) {
+  if not happens(edit rng, world.weather.risk_factor * leg.stretch.danger.flock_risk) { return }
+  victim = rng.choice(world.flock(name)) else panic("an empty flock flew")
+  cause = if world.weather is :stormy { "in the storm" } else { "on the wing" }
+  world.lose_bird(victim, "was lost {cause} near {leg.to}")
 }

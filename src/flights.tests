@@ -1,8 +1,13 @@
-import ./fixtures { eldest, scouted, was_told, world_with }
+import ./fixtures { bad_luck, eldest, good_luck, scouted, was_told, world_with }
+
+fn fly_safely(edit world: World) {
+  var rng = good_luck()
+  fly_all(edit world, edit rng)
+}
 
 test "an unattended flock doesn't tag along on a stretch that none of its birds knows" {
   var world = world_with(["reed"])
-  fly_all(edit world)
+  fly_safely(edit world)
   expect world.family("wild").place == :bittern
   expect world.family("reed").place == :delta
 }
@@ -12,7 +17,7 @@ test "a flock pieces a route together from what different birds know" {
   kin = world.kin("reed")
   scouted(edit world, kin[0], [:delta_cattail, :heron_moon])
   scouted(edit world, kin[1], [:cattail_heron, :quill_willow])
-  for _ in 0..5 { fly_all(edit world) }
+  for _ in 0..5 { fly_safely(edit world) }
   expect world.family("reed").place == :moon
   expect world.lore.known_to([kin[4]]) == [:delta_cattail, :cattail_heron, :heron_moon]
   expect world.lore.known_to([kin[2]]).is_empty()
@@ -21,6 +26,13 @@ test "a flock pieces a route together from what different birds know" {
 test "flocks that go the same way fly together, behind the eldest who knows it" {
   var world = world_with(["reed"])
   scouted(edit world, eldest(world, "reed"), [:delta_bittern])
-  fly_all(edit world)
+  fly_safely(edit world)
   expect was_told(world, "reed", "{eldest(world, "wild")} led your flock to Bittern Marsh.")
+}
+
+test "a flight can cost a bird, and staying put can't" {
+  var world = world_with(["reed"]), rng = bad_luck()
+  fly_all(edit world, edit rng)
+  expect world.kin("wild").size == 4 and world.lore.count_knowers(:fern_knife) == 4
+  expect world.kin("reed").size == 5
 }

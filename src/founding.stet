@@ -2,7 +2,7 @@
 import random
 import ./birds
 import ./land { Place, Stretch }
-import ./names { FamilyName }
+import ./names { FamilyName, capitalized }
 import ./world { Family, World }
 
 pub const wild: FamilyName = "wild"
@@ -39,6 +39,7 @@ pub fn begin_world(edit world: World, edit rng: random.Rng) {
 pub fn found(edit world: World, name: FamilyName, edit rng: random.Rng) {
   world.families.put(name, Family { place: landing_place(world) })
   for age in founders_ages { _ = world.add_bird(name, age, edit rng) }
+  world.record("The {capitalized(name)} family joined the flyway.")
 }
 
 // Newcomers know nothing, so they start beside the flock that knows most. If no flock knows

@@ -24,6 +24,14 @@ pub fn Lore.count_knowers(self, stretch: Stretch) -> Int {
   @traditions.read(stretch.name, way => way.knowers.size) else 0
 }
 
+// The one bird who knows a stretch, if just one does.
+pub fn Lore.last_knower(self, stretch: Stretch) -> BirdId? {
+  claim (result is not none) == (@tradition(stretch).knowers.size == 1)
+  claim if result is some(bird) { @knows(bird, stretch) }
+
+  if @count_knowers(stretch) == 1 { @tradition(stretch).knowers.keys()[0] } else { none }
+}
+
 // The stretches that these birds know between them.
 pub fn Lore.known_to(self, flock: [Bird]) -> List<Stretch> {
   claim every stretch in result {
@@ -44,4 +52,12 @@ pub fn Lore.fly(edit self, stretch: Stretch, skein: [Bird], year: Int) -> Teachi
   teaching = way.fly(skein, year) else panic("a flight set out with nobody who knows the way")
   if not teaching.pupils.is_empty() { @traditions.put(stretch.name, way) }
   teaching
+}
+
+pub fn Lore.forget(edit self, stretch: Stretch, dead: BirdId) {
+  claim not @knows(dead, stretch)
+
+  var way = @tradition(stretch)
+  way.forget(dead)
+  @traditions.put(stretch.name, way)
 }

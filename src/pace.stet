@@ -5,7 +5,7 @@ import ./state { change }
 
 pub fn run_days(day_length: Duration) {
   while tasks.sleep(day_length) is :woke {
-    change((state, _) => days.pass(edit state.world)) catch e {
+    change((state, rng) => days.pass(edit state.world, edit rng)) catch e {
       Log.line("can't save the end of the day: {e}")
     }
   }

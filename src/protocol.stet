@@ -6,17 +6,23 @@ import ./refusal { Refusal }
 
 pub type Request = found(FamilyName) | login(FamilyName, key: Text) | query(Query) | help | quit
 
-pub type Query = look | journal | flock(FamilyName?) | trace(Stretch, bird: Text?)
+pub type Query =
+  | look
+  | journal
+  | chronicle(in_full: Bool)
+  | flock(FamilyName?)
+  | trace(Stretch, bird: Text?)
 
-table Verb | form: Str                  | purpose: Str {
-  found    | "found NAME"               | "start a family, and get its key"
-  login    | "login NAME KEY"           | "come back to your family"
-  look     | "look"                     | "where your flock is, and the ways from there"
-  journal  | "journal"                  | "what has happened to your family lately"
-  flock    | "flock [FAMILY]"           | "each bird, and what it knows"
-  trace    | "trace PLACE PLACE [BIRD]" | "a stretch's teachers, back to its scout"
-  help     | "help"                     | "this list"
-  quit     | "quit"                     | "leave your flock to itself"
+table Verb  | form: Str                  | purpose: Str {
+  found     | "found NAME"               | "start a family, and get its key"
+  login     | "login NAME KEY"           | "come back to your family"
+  look      | "look"                     | "where your flock is, and the ways from there"
+  journal   | "journal"                  | "what has happened to your family lately"
+  flock     | "flock [FAMILY]"           | "each bird, and what it knows"
+  trace     | "trace PLACE PLACE [BIRD]" | "a stretch's teachers, back to its scout"
+  chronicle | "chronicle [all]"          | "history, and what is down to one last bird"
+  help      | "help"                     | "this list"
+  quit      | "quit"                     | "leave your flock to itself"
 }
 
 pub fn help() -> Text {
@@ -38,6 +44,8 @@ pub fn parse(line: [u8]) -> Request fails Refusal {
     (:flock, [name]) => :query(:flock(family_name(name)))
     (:trace, [from, to]) => :query(:trace(stretch(from, to), none))
     (:trace, [from, to, bird]) => :query(:trace(stretch(from, to), bird))
+    (:chronicle, []) => :query(:chronicle(false))
+    (:chronicle, ["all"]) => :query(:chronicle(true))
     (:help, []) => :help
     (:quit, []) => :quit
     else => fail Refusal.usage(verb.form)

@@ -10,6 +10,7 @@ import ./tradition { Lesson }
 import ./world { World }
 
 const max_lessons_shown = 20
+const recent_entries = 15
 
 fn columns(rows: [List<Text>]) -> Text { unicode.format_table(rows, []).trim_end() }
 
@@ -18,8 +19,9 @@ fn columns(rows: [List<Text>]) -> Text { unicode.format_table(rows, []).trim_end
 pub fn look(world: World, name: FamilyName) -> Text {
   date = world.date
   place = world.family(name).place
+  day = "day {date.day} of {calendar.days_in_season}"
   var lines: List<Text> = [
-    "-- Year {date.year}, {date.season.name}, day {date.day} of {calendar.days_in_season} --",
+    "-- Year {date.year}, {date.season.name}, {day}: {world.weather.name} --",
   ]
   if place == date.season.goal {
     lines.push("Your flock is safe at {place} until the season turns.")
@@ -124,4 +126,28 @@ fn describe_lesson(world: World, lesson: Lesson) -> Text {
   } else {
     "  {who}, who learned it {time} from"
   }
+}
+
+// ## The whole flyway
+
+pub fn chronicle(world: World, in_full: Bool) -> Text {
+  var rows = List<List<Text>>()
+  for stretch in Stretch.all {
+    bird = world.bird(world.lore.last_knower(stretch) else continue)
+    rows.push(["  {stretch}", "{bird}", about(world, bird)])
+  }
+
+  remembered = Stretch.all.count(stretch => world.lore.count_knowers(stretch) > 0)
+  entries = world.news.read(:chronicle)
+  lines: List<Text> = [
+    "The chronicle:",
+    dated(entries.last_items(if in_full { entries.size } else { recent_entries })),
+    "The cranes remember {remembered} of the {Stretch.all.size} stretches.",
+    if rows.is_empty() {
+      "None is down to one last bird."
+    } else {
+      "Down to one last bird:\n{columns(rows)}"
+    },
+  ]
+  lines.join("\n")
 }

@@ -20,3 +20,20 @@ test "a trace ends at the scout" {
   expect lineage(world, :moon_quill, none, none).starts_with("No living bird knows")
   expect lineage(world, :fern_knife, "reed", eldest(world, "reed")).contains("doesn't know")
 }
+
+test "the chronicle names a stretch's last bird, and then records its loss" {
+  var world = world_with([])
+  kin = world.kin("wild")
+  for bird in kin[..3] { world.lose_bird(bird, "died") }
+  expect chronicle(world, false).ends_with("None is down to one last bird.")
+
+  world.lose_bird(kin[3], "died")
+  expect chronicle(world, false).cut_text("Down to one last bird:\n").1 is some(list)
+    and list.count("{kin[4]}") == 6
+  expect lineage(world, :fern_knife, none, none).contains("{kin[0]} (dead), who scouted it")
+
+  world.lose_bird(kin[4], "died")
+  text = chronicle(world, false)
+  expect text.contains("Fern-Knife is forgotten. {kin[4]} was the last to know it.")
+  expect text.ends_with("remember 0 of the 34 stretches.\nNone is down to one last bird.")
+}

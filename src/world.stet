@@ -2,10 +2,10 @@
 import random
 import server/store
 import ./birds { Bird, BirdId, unused_name }
-import ./calendar { Date }
+import ./calendar { Date, Weather }
 import ./land { Place }
 import ./lore { Lore }
-import ./names { FamilyName }
+import ./names { FamilyName, capitalized }
 import ./news { News }
 import ./refusal { Refusal }
 
@@ -24,6 +24,7 @@ pub BirdIndexes is store.Indexes<BirdId, Bird> {
 
 pub type World {
   pub date: Date = Date {},
+  pub weather: Weather = :clear,
   pub families: store.Table<FamilyName, Family> = store.Table(),
 
   // Only the living.
@@ -36,6 +37,8 @@ pub type World {
 pub World is store.Tables
 
 pub fn World.new() -> World { World {} }
+
+pub fn World.record(edit self, text: Str) { @news.write(:chronicle, @date, text) }
 
 // ## Families
 
@@ -50,6 +53,10 @@ pub fn World.family(self, name: FamilyName) -> Family {
 
 pub fn World.edit_family(edit self, name: FamilyName, make_edit: fn(edit Family)) {
   if not @families.update(name, make_edit) { panic("there's no such family") }
+}
+
+pub fn World.has_died_out(self, name: FamilyName) -> Bool {
+  @birds.count_by(it => it.family, name) == 0
 }
 
 pub fn World.tell(edit self, name: FamilyName, text: Str) {
@@ -80,4 +87,25 @@ pub fn World.add_bird(edit self, family: FamilyName, age: Int, edit rng: random.
   bird = Bird { id: BirdId(@birds_ever), name, hatched: @date.year - age, family, flock: family }
   @birds.insert(bird.id, bird)
   bird
+}
+
+// The only way that a bird leaves the world, so what it knew always goes with it. `how` follows the
+// bird's name in a sentence.
+pub fn World.lose_bird(edit self, bird: Bird, how: Str) {
+  @birds.remove(bird.id)
+  @tell(bird.family, "{bird} {how}.")
+  if bird.flock != bird.family { @tell(bird.flock, "{bird} {how}.") }
+
+  for stretch in @lore.known_to([bird]) {
+    @lore.forget(stretch, bird.id)
+    if @lore.count_knowers(stretch) == 0 {
+      @record("{stretch} is forgotten. {bird} was the last to know it.")
+    } else if @lore.last_knower(stretch) is some(last) {
+      @record("Only {@bird(last)} still remembers {stretch}.")
+    }
+  }
+
+  if @has_died_out(bird.family) {
+    @record("The {capitalized(bird.family)} family has died out.")
+  }
 }
