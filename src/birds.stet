@@ -3,6 +3,7 @@ import server/store
 import ./names { FamilyName, capitalized }
 
 pub const grown_age = 3
+pub const old_age = 10
 
 // An id is never used again, so it can stand for a dead bird too.
 pub type BirdId = distinct Int

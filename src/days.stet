@@ -1,13 +1,16 @@
 // All that happens between one dawn and the next.
 import random
+import ./calendar
 import ./flights
 import ./luck { happens }
+import ./seasons
 import ./world { World }
 
 const storm_chance = 20
 
 pub fn pass(edit world: World, edit rng: random.Rng) {
   flights.fly_all(edit world, edit rng)
+  if world.date.day == calendar.days_in_season { seasons.turn(edit world, edit rng) }
   world.date = world.date.next()
   world.weather = if happens(edit rng, storm_chance) { :stormy } else { :clear }
 }

@@ -14,7 +14,7 @@ pub fn own_route(world: World, name: FamilyName) -> List<Leg> {
   }
 
   known = world.lore.known_to(world.flock(name))
-  routes.toward(world.date.season.goal, world.family(name).place, known, [])
+  routes.toward(world.date.season.goal, world.family(name).place, known, world.closed())
 }
 
 // Where a flock flies today, if it does.

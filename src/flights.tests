@@ -1,4 +1,5 @@
 import ./fixtures { bad_luck, eldest, good_luck, scouted, was_told, world_with }
+import ./troubles { Trouble }
 
 fn fly_safely(edit world: World) {
   var rng = good_luck()
@@ -35,4 +36,14 @@ test "a flight can cost a bird, and staying put can't" {
   fly_all(edit world, edit rng)
   expect world.kin("wild").size == 4 and world.lore.count_knowers(:fern_knife) == 4
   expect world.kin("reed").size == 5
+}
+
+test "a flock waits before a closed pass, and goes on when it opens" {
+  var world = world_with([])
+  world.troubles = [Trouble { place: :knife, is_closed: true }]
+  for _ in 0..4 { fly_safely(edit world) }
+  expect world.family("wild").place == :fern
+  world.troubles = []
+  fly_safely(edit world)
+  expect world.family("wild").place == :knife
 }

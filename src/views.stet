@@ -46,7 +46,8 @@ fn describe_leg(world: World, name: FamilyName, leg: Leg) -> List<Text> {
     else => "{guides.size} of your flock know it"
   }
 
-  ["  {way} to {leg.to}", leg.stretch.danger.name, knowledge]
+  warning = world.trouble_at(leg.to).map(trouble => " ({trouble.condition()})") else ""
+  ["  {way} to {leg.to}{warning}", leg.stretch.danger.name, knowledge]
 }
 
 fn describe_plan(world: World, name: FamilyName) -> Text {
@@ -79,6 +80,7 @@ pub fn flock(world: World, name: FamilyName) -> Text {
 fn about(world: World, bird: Bird) -> Text {
   var facts: List<Text> = ["age {bird.age(world.date.year)}"]
   if bird.is_youngster(world.date.year) { facts.push("youngster") }
+  if bird.age(world.date.year) >= birds.old_age { facts.push("old") }
   facts.join(", ")
 }
 

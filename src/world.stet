@@ -8,6 +8,7 @@ import ./lore { Lore }
 import ./names { FamilyName, capitalized }
 import ./news { News }
 import ./refusal { Refusal }
+import ./troubles { Trouble }
 
 pub data Family {
   place: Place,  // where its flock is
@@ -25,6 +26,7 @@ pub BirdIndexes is store.Indexes<BirdId, Bird> {
 pub type World {
   pub date: Date = Date {},
   pub weather: Weather = :clear,
+  pub troubles: List<Trouble> = [],
   pub families: store.Table<FamilyName, Family> = store.Table(),
 
   // Only the living.
@@ -37,6 +39,12 @@ pub type World {
 pub World is store.Tables
 
 pub fn World.new() -> World { World {} }
+
+pub fn World.closed(self) -> List<Place> { troubles.closed(@troubles) }
+
+pub fn World.trouble_at(self, place: Place) -> Trouble? {
+  @troubles.first_where(it => it.place == place)
+}
 
 pub fn World.record(edit self, text: Str) { @news.write(:chronicle, @date, text) }
 

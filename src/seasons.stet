@@ -1,0 +1,76 @@
+// The turn of a season: hardship for the stranded, chicks in summer, old age in winter, and changes
+// in the land.
+import random
+import ./birds
+import ./luck { happens }
+import ./names { FamilyName, capitalized, listed }
+import ./troubles
+import ./world { World }
+
+// each bird's percent risk, for each stretch that its flock is short
+const hardship_per_stretch = 3
+const frailty_per_year = 15  // each old bird's percent risk, for each winter of its old age
+const small_family = 7       // A family with fewer birds than this raises two chicks and not one.
+
+pub fn turn(edit world: World, edit rng: random.Rng) {
+  for name in world.families.all().keys() {
+    endure(edit world, name, edit rng)
+    match world.date.season {
+      :spring => nest(edit world, name, edit rng)
+      :autumn => grow_old(edit world, name, edit rng)
+    }
+  }
+
+  change_land(edit world, edit rng)
+}
+
+fn endure(edit world: World, name: FamilyName, edit rng: random.Rng) {
+  place = world.family(name).place
+  shortfall = place.rows_from(world.date.season.goal)
+  flock = world.flock(name)
+  if shortfall == 0 or flock.is_empty() { return }
+
+  ordeal = if world.date.season is :spring { "summer" } else { "winter" }
+  world.tell(name, "Your flock had to spend the {ordeal} at {place}.")
+  for bird in flock {
+    if happens(edit rng, hardship_per_stretch * shortfall) {
+      world.lose_bird(bird, "didn't survive the {ordeal}")
+    }
+  }
+}
+
+// One grown bird is enough, since it finds a mate on the nesting grounds.
+fn nest(edit world: World, name: FamilyName, edit rng: random.Rng) {
+  has_parent =
+    world.flock(name).any(it => it.family == name and not it.is_youngster(world.date.year))
+  if world.family(name).place is not :tundra or not has_parent { return }
+  brood = if world.kin(name).size < small_family { 2 } else { 1 }
+  chicks = List.filled_by(brood, _ => capitalized(world.add_bird(name, 0, edit rng).name))
+  world.tell(name, "{listed(chicks)} hatched this summer.")
+}
+
+fn grow_old(edit world: World, name: FamilyName, edit rng: random.Rng) {
+  for bird in world.kin(name) {
+    age = bird.age(world.date.year)
+    if age >= birds.old_age and happens(edit rng, frailty_per_year * (age - birds.old_age + 1)) {
+      world.lose_bird(bird, "died of old age, at {age}")
+    }
+  }
+}
+
+fn change_land(edit world: World, edit rng: random.Rng) {
+  next = troubles.next_season(world.troubles, edit rng)
+  before = replace(edit world.troubles, next)
+  for trouble in before {
+    if next.all(it => it.place != trouble.place) {
+      world.record("{trouble.place} is no longer {trouble.condition()}.")
+    }
+  }
+
+  for trouble in next {
+    warning = if trouble.is_closed { "" } else { " It will last one more crossing." }
+    if not before.has(trouble) {
+      world.record("{trouble.place} is {trouble.condition()}.{warning}")
+    }
+  }
+}
