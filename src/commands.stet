@@ -1,9 +1,18 @@
 // Carries out what a player asks of the world. Nothing here waits.
 import ./names { FamilyName }
-import ./protocol { Query }
+import ./orders
+import ./protocol { Command, Query }
 import ./refusal { Refusal }
 import ./views
 import ./world { World }
+
+pub fn run(edit world: World, family: FamilyName, command: Command) -> Text {
+  match command {
+    :fly(to) => orders.fly(edit world, family, to)
+    :follow(leader) => orders.follow(edit world, family, leader)
+    :rest => orders.rest(edit world, family)
+  }
+}
 
 // `viewer` is none for someone who hasn't signed in.
 pub fn answer(world: World, viewer: FamilyName?, query: Query) -> Text {

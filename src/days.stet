@@ -3,6 +3,7 @@ import random
 import ./calendar
 import ./flights
 import ./luck { happens }
+import ./orders
 import ./seasons
 import ./world { World }
 
@@ -13,4 +14,5 @@ pub fn pass(edit world: World, edit rng: random.Rng) {
   if world.date.day == calendar.days_in_season { seasons.turn(edit world, edit rng) }
   world.date = world.date.next()
   world.weather = if happens(edit rng, storm_chance) { :stormy } else { :clear }
+  orders.expire_all(edit world)
 }

@@ -1,6 +1,7 @@
 // Worlds for the other tests to start from.
 import random
 import ./birds { Bird }
+import ./days
 import ./founding
 import ./land { Stretch }
 import ./world { World }
@@ -39,4 +40,9 @@ fn luck_where(suits: fn(Int) -> Bool, rolls: Int = 6) -> random.Rng {
     if List.filled_by(rolls, _ => rng.below(100)).all(suits) { return random.new(seed) }
     seed += 1
   }
+}
+
+pub fn pass_safely(edit world: World) {
+  var rng = good_luck()
+  days.pass(edit world, edit rng)
 }

@@ -18,11 +18,48 @@ pub fn own_route(world: World, name: FamilyName) -> List<Leg> {
 }
 
 // Where a flock flies today, if it does.
-pub fn heading(world: World, name: FamilyName) -> Leg? { own_route(world, name).first() }
+fn heading(world: World, name: FamilyName) -> Leg? {
+  // An unattended flock uses only stretches that one of its living members knows.
+  claim if world.family(name).order is none and result is some(leg) {
+    any bird in world.flock(name) { world.lore.knows(bird.id, leg.stretch) }
+  }
+
+  if world.flock(name).is_empty() { return none }
+  leader = try leader_of(world, name)
+  match world.family(leader).order {
+    none => own_route(world, leader).first()
+
+    // The bird who knew the way may have left the flock since the order was given.
+    some(:fly(leg)) => if world.flock_knows(leader, leg.stretch) { leg } else { none }
+    some(:follow(_) | :rest) => none
+  }
+}
+
+// The flock at the front of a line of followers, or none if they follow each other in a ring.
+fn leader_of(world: World, name: FamilyName) -> FamilyName? {
+  claim if world.family(name).order is none { result == name }
+
+  var leader = name, followers = Set<FamilyName>()
+  while world.family(leader).order is some(:follow(next)) {
+    if not followers.add(leader) { return none }
+
+    // The flock that it follows may be gone since the order was given.
+    if world.families.get(next)?.place != world.family(name).place { return none }
+    leader = next
+  }
+
+  leader
+}
 
 pub fn fly_all(edit world: World, edit rng: random.Rng) {
   // Every heading is settled before anyone moves.
   departures = world.families.all().keys().filter_map(name => (try heading(world, name), name))
+  for (name, family) in world.families.all().to_list() {
+    if family.order is some(:fly(_) | :follow(_)) and departures.all(it => it.1 != name) {
+      world.tell(name, "Nobody led the way, so your flock stayed where it was.")
+    }
+  }
+
   for leg, group in departures.group_by(departure => departure.0) {
     fly_together(edit world, leg, group.map(departure => departure.1))
   }

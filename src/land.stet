@@ -89,6 +89,8 @@ pub table Stretch | south: Place | north: Place | danger: Danger {
   willow_tundra   | :willow      | :tundra      | :gentle
 }
 
+pub Stretch is store.Row
+
 pub Stretch is Shown {
   fn text(self) -> Text { "{capitalized(@south.name)}-{capitalized(@north.name)}" }
 }

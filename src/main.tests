@@ -89,3 +89,10 @@ test "a player is told of each new day, and days pass with nobody there" {
     expect send("visitor", "flock wild").contains("at Fern Marsh")
   })
 }
+
+test "a visitor can read about the world, but can't give orders" {
+  with_server(() => {
+    expect send("visitor", "chronicle").contains("The cranes remember 6 of the 34 stretches.")
+    expect send("visitor", each("look", "rest", "follow wild")).starts_with("First `found NAME`")
+  })
+}

@@ -4,7 +4,13 @@ import ./land { Place, Stretch }
 import ./names { FamilyName }
 import ./refusal { Refusal }
 
-pub type Request = found(FamilyName) | login(FamilyName, key: Text) | query(Query) | help | quit
+pub type Request =
+  | found(FamilyName)
+  | login(FamilyName, key: Text)
+  | query(Query)
+  | command(Command)
+  | help
+  | quit
 
 pub type Query =
   | look
@@ -13,9 +19,14 @@ pub type Query =
   | flock(FamilyName?)
   | trace(Stretch, bird: Text?)
 
+pub type Command = fly(Place?) | follow(FamilyName) | rest
+
 table Verb  | form: Str                  | purpose: Str {
   found     | "found NAME"               | "start a family, and get its key"
   login     | "login NAME KEY"           | "come back to your family"
+  fly       | "fly [PLACE]"              | "today: fly a stretch that one of your flock knows"
+  follow    | "follow FAMILY"            | "today: fly behind another flock, so your youngsters learn"
+  rest      | "rest"                     | "today: stay where you are"
   look      | "look"                     | "where your flock is, and the ways from there"
   journal   | "journal"                  | "what has happened to your family lately"
   flock     | "flock [FAMILY]"           | "each bird, and what it knows"
@@ -38,6 +49,10 @@ pub fn parse(line: [u8]) -> Request fails Refusal {
   match (verb, words[1..]) {
     (:found, [name]) => :found(family_name(name))
     (:login, [name, key]) => :login(family_name(name), key)
+    (:fly, []) => :command(:fly(none))
+    (:fly, [to]) => :command(:fly(place(to)))
+    (:follow, [name]) => :command(:follow(family_name(name)))
+    (:rest, []) => :command(:rest)
     (:look, []) => :query(:look)
     (:journal, []) => :query(:journal)
     (:flock, []) => :query(:flock(none))

@@ -13,6 +13,11 @@ pub type Refusal =
   | no_such_bird
   | no_such_place
   | no_stretch(Place, Place)
+  | closed(Place)
+  | has_arrived
+  | no_leader
+  | own_family
+  | not_here
 
 pub Refusal is Shown {
   fn text(self) -> Text {
@@ -28,6 +33,11 @@ pub Refusal is Shown {
       :no_such_bird => "Your family has no bird of that name. `flock` lists them."
       :no_such_place => "There's no such place."
       :no_stretch(from, to) => "No stretch leads from {from} to {to}."
+      :closed(place) => "No crane can land at {place} this season."
+      :has_arrived => "This crossing is already over for that flock."
+      :no_leader => "None of your flock knows the way. Follow another flock, or send a scout."
+      :own_family => "That's your own family."
+      :not_here => "That flock isn't here."
     }
   }
 }

@@ -5,8 +5,10 @@ import sha256
 import server/rules
 import server/saved_state
 import server/store
+import ./commands
 import ./founding
 import ./names { FamilyName }
+import ./protocol { Command }
 import ./refusal { Refusal }
 import ./world { World }
 
@@ -50,4 +52,9 @@ pub data Login { family: FamilyName, key: Text }
 
 pub fn State.check_login(self, login: Login) {
   if @accounts.get(login.family)?.key_hash != hash_of(login.key) { fail Refusal.wrong_key }
+}
+
+pub fn State.run(edit self, login: Login, command: Command) -> Text {
+  @check_login(login)
+  commands.run(edit @world, login.family, command)
 }

@@ -110,6 +110,10 @@ fn Session.run(edit self, request: protocol.Request, peer: net.PeerKey?) -> Text
       "Welcome back to the {capitalized(family)} family. `journal` says what you missed."
     }
     :query(query) => commands.answer(database.state().world, @login?.family, query)
+    :command(command) => {
+      login = @login else fail Refusal.not_signed_in
+      change((state, _) => state.run(login, command))
+    }
     :help => protocol.help()
     :quit => {
       @is_over = true

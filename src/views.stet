@@ -4,15 +4,21 @@ import ./birds { Bird }
 import ./calendar
 import ./flights
 import ./land { Leg, Stretch }
-import ./names { FamilyName, capitalized }
+import ./names { FamilyName, capitalized, listed }
 import ./news { Entry }
 import ./tradition { Lesson }
 import ./world { World }
 
 const max_lessons_shown = 20
+const max_names_shown = 8
 const recent_entries = 15
 
 fn columns(rows: [List<Text>]) -> Text { unicode.format_table(rows, []).trim_end() }
+
+fn first_few(items: [Text]) -> List<Text> {
+  if items.size <= max_names_shown { return items }
+  items[..max_names_shown] + ["{items.size - max_names_shown} more"]
+}
 
 // ## Today
 
@@ -30,6 +36,8 @@ pub fn look(world: World, name: FamilyName) -> Text {
     lines.push("Your flock is at {place}, {to_go} from {date.season.goal}.")
     lines.push(columns(land.legs_from(place).map(leg => describe_leg(world, name, leg))))
     lines.push(describe_plan(world, name))
+    neighbors = world.neighbors(name).map(other => capitalized(other))
+    if not neighbors.is_empty() { lines.push("Here too: {listed(first_few(neighbors))}.") }
   }
 
   lines.join("\n")

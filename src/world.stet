@@ -3,15 +3,19 @@ import random
 import server/store
 import ./birds { Bird, BirdId, unused_name }
 import ./calendar { Date, Weather }
-import ./land { Place }
+import ./land { Leg, Place, Stretch }
 import ./lore { Lore }
 import ./names { FamilyName, capitalized }
 import ./news { News }
 import ./refusal { Refusal }
 import ./troubles { Trouble }
 
+// What a player wants their flock to do today.
+pub type Order = fly(Leg) | follow(FamilyName) | rest
+
 pub data Family {
-  place: Place,  // where its flock is
+  place: Place,          // where its flock is
+  order: Order? = none,  // With none, the flock is unattended.
 }
 
 pub data BirdIndexes { family: store.Index<Text>, flock: store.Index<Text> }
@@ -63,6 +67,18 @@ pub fn World.edit_family(edit self, name: FamilyName, make_edit: fn(edit Family)
   if not @families.update(name, make_edit) { panic("there's no such family") }
 }
 
+pub fn World.has_arrived(self, name: FamilyName) -> Bool {
+  @family(name).place == @date.season.goal
+}
+
+// The other flocks that are at the same place.
+pub fn World.neighbors(self, name: FamilyName) -> List<FamilyName> {
+  place = @family(name).place
+  @families.all().keys().filter(other => {
+    other != name and @family(other).place == place and @birds.count_by(it => it.flock, other) > 0
+  })
+}
+
 pub fn World.has_died_out(self, name: FamilyName) -> Bool {
   @birds.count_by(it => it.family, name) == 0
 }
@@ -81,6 +97,10 @@ pub fn World.flock(self, name: FamilyName) -> List<Bird> {
 // A family's own birds, wherever they are.
 pub fn World.kin(self, name: FamilyName) -> List<Bird> {
   @birds.all_with_key(it => it.family, name).values()
+}
+
+pub fn World.flock_knows(self, name: FamilyName, stretch: Stretch) -> Bool {
+  @flock(name).any(bird => @lore.knows(bird.id, stretch))
 }
 
 pub fn World.bird(self, id: BirdId) -> Bird { @birds.get(id) else panic("that bird isn't alive") }

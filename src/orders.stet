@@ -1,0 +1,53 @@
+// A player's order for the day. It's checked here, and carried out when the day ends. Until then,
+// another order replaces it. Each function returns what to tell the player.
+import ./flights
+import ./land { Leg, Place }
+import ./names { FamilyName, capitalized }
+import ./refusal { Refusal }
+import ./world { Order, World }
+
+fn give(edit world: World, name: FamilyName, order: Order) {
+  world.edit_family(name, family => { family.order = order })
+}
+
+// With no place, the flock takes the way that it would have chosen.
+pub fn fly(edit world: World, name: FamilyName, to: Place?) -> Text {
+  leg = match to {
+    some(place) => open_leg(world, name, place)
+    none if world.has_arrived(name) => fail Refusal.has_arrived
+    none => flights.own_route(world, name).first() else fail Refusal.no_leader
+  }
+
+  if not world.flock_knows(name, leg.stretch) { fail Refusal.no_leader }
+  give(edit world, name, :fly(leg))
+  "Your flock will fly to {leg.to}."
+}
+
+pub fn follow(edit world: World, name: FamilyName, leader: FamilyName) -> Text {
+  world.check_family(leader)
+  if leader == name { fail Refusal.own_family }
+  if not world.neighbors(name).has(leader) { fail Refusal.not_here }
+  give(edit world, name, :follow(leader))
+  "Your flock will go where the {capitalized(leader)} flock goes today."
+}
+
+pub fn rest(edit world: World, name: FamilyName) -> Text {
+  give(edit world, name, :rest)
+  "Your flock will rest at {world.family(name).place}."
+}
+
+fn open_leg(world: World, name: FamilyName, to: Place) -> Leg {
+  from = world.family(name).place
+  leg = land.leg_between(from, to) else fail Refusal.no_stretch(from, to)
+  if world.closed().has(to) { fail Refusal.closed(to) }
+  leg
+}
+
+// An order lasts one day, so that a flock never goes on following after its player has left.
+pub fn expire_all(edit world: World) {
+  for name in world.families.all().keys() {
+    if world.family(name).order is not none {
+      world.edit_family(name, family => { family.order = none })
+    }
+  }
+}

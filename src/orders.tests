@@ -1,0 +1,48 @@
+import ./fixtures { eldest, pass_safely, scouted, was_told, world_with }
+import ./troubles { Trouble }
+
+test "following teaches the youngsters, and lasts one day" {
+  var world = world_with(["reed"])
+  _ = follow(edit world, "reed", "wild")
+  for _ in 0..2 { pass_safely(edit world) }
+  expect world.family("reed").place == :bittern and world.family("wild").place == :fern
+  expect world.kin("reed").map(bird => world.lore.known_to([bird]).size) == [0, 0, 0, 1, 1]
+  expect follow(edit world, "reed", "wild") fails :not_here
+  expect follow(edit world, "reed", "reed") fails :own_family
+}
+
+test "a line of followers all fly, and a ring of them all stay" {
+  var world = world_with(["reed", "moss"])
+  leader = each("wild", "moss")
+  _ = follow(edit world, "moss", "reed")
+  _ = follow(edit world, "reed", leader)
+  pass_safely(edit world)
+  expect world.family("moss").place == if leader == "wild" { :bittern } else { :delta }
+  expect was_told(world, "moss", "Nobody led the way") == (leader == "moss")
+}
+
+test "a flock can be sent only along a known stretch to an open place" {
+  var world = world_with(["reed"])
+  expect fly(edit world, "reed", none) fails :no_leader
+  scouted(edit world, eldest(world, "reed"), [:delta_alder, :delta_cattail])
+  expect fly(edit world, "reed", :bittern) fails :no_leader
+  expect fly(edit world, "reed", :fern) fails :no_stretch(:delta, :fern)
+  world.troubles = [Trouble { place: :alder, is_closed: true }]
+  expect fly(edit world, "reed", :alder) fails :closed(:alder)
+
+  world.troubles = [Trouble { place: :alder, is_closed: false }]
+  expect fly(edit world, "reed", none) == "Your flock will fly to Cattail Marsh."
+  _ = fly(edit world, "reed", :alder)
+  pass_safely(edit world)
+  expect world.family("reed").place == :alder
+}
+
+test "a flock rests for a day, and then goes on by itself" {
+  var world = world_with(["reed"])
+  scouted(edit world, eldest(world, "reed"), [:delta_alder])
+  _ = rest(edit world, "reed")
+  pass_safely(edit world)
+  expect world.family("reed").place == :delta
+  pass_safely(edit world)
+  expect world.family("reed").place == :alder
+}
