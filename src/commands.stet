@@ -10,6 +10,7 @@ pub fn run(edit world: World, family: FamilyName, command: Command) -> Text {
   match command {
     :fly(to) => orders.fly(edit world, family, to)
     :follow(leader) => orders.follow(edit world, family, leader)
+    :scout(bird, to) => orders.scout(edit world, family, bird, to)
     :rest => orders.rest(edit world, family)
   }
 }

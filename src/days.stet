@@ -4,6 +4,7 @@ import ./calendar
 import ./flights
 import ./luck { happens }
 import ./orders
+import ./scouting
 import ./seasons
 import ./world { World }
 
@@ -11,6 +12,7 @@ const storm_chance = 20
 
 pub fn pass(edit world: World, edit rng: random.Rng) {
   flights.fly_all(edit world, edit rng)
+  scouting.send_all(edit world, edit rng)
   if world.date.day == calendar.days_in_season { seasons.turn(edit world, edit rng) }
   world.date = world.date.next()
   world.weather = if happens(edit rng, storm_chance) { :stormy } else { :clear }

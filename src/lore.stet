@@ -24,6 +24,8 @@ pub fn Lore.count_knowers(self, stretch: Stretch) -> Int {
   @traditions.read(stretch.name, way => way.knowers.size) else 0
 }
 
+pub fn Lore.was_ever_known(self, stretch: Stretch) -> Bool { @traditions.has(stretch.name) }
+
 // The one bird who knows a stretch, if just one does.
 pub fn Lore.last_knower(self, stretch: Stretch) -> BirdId? {
   claim (result is not none) == (@tradition(stretch).knowers.size == 1)

@@ -4,6 +4,7 @@ import ./flights
 import ./land { Leg, Place }
 import ./names { FamilyName, capitalized }
 import ./refusal { Refusal }
+import ./scouting
 import ./world { Order, World }
 
 fn give(edit world: World, name: FamilyName, order: Order) {
@@ -29,6 +30,14 @@ pub fn follow(edit world: World, name: FamilyName, leader: FamilyName) -> Text {
   if not world.neighbors(name).has(leader) { fail Refusal.not_here }
   give(edit world, name, :follow(leader))
   "Your flock will go where the {capitalized(leader)} flock goes today."
+}
+
+pub fn scout(edit world: World, name: FamilyName, bird_name: Str, to: Place) -> Text {
+  bird = world.grown_bird_at_home(name, bird_name)
+  leg = open_leg(world, name, to)
+  if world.lore.knows(bird.id, leg.stretch) { fail Refusal.already_knows }
+  give(edit world, name, :scout(bird.id, leg))
+  "{capitalized(bird.name)} will scout {to}, with a {scouting.risk(world, leg)}% risk of never coming back."
 }
 
 pub fn rest(edit world: World, name: FamilyName) -> Text {

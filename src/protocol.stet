@@ -19,13 +19,14 @@ pub type Query =
   | flock(FamilyName?)
   | trace(Stretch, bird: Text?)
 
-pub type Command = fly(Place?) | follow(FamilyName) | rest
+pub type Command = fly(Place?) | follow(FamilyName) | scout(bird: Text, Place) | rest
 
 table Verb  | form: Str                  | purpose: Str {
   found     | "found NAME"               | "start a family, and get its key"
   login     | "login NAME KEY"           | "come back to your family"
   fly       | "fly [PLACE]"              | "today: fly a stretch that one of your flock knows"
   follow    | "follow FAMILY"            | "today: fly behind another flock, so your youngsters learn"
+  scout     | "scout BIRD PLACE"         | "today: risk a grown bird to learn a stretch"
   rest      | "rest"                     | "today: stay where you are"
   look      | "look"                     | "where your flock is, and the ways from there"
   journal   | "journal"                  | "what has happened to your family lately"
@@ -52,6 +53,7 @@ pub fn parse(line: [u8]) -> Request fails Refusal {
     (:fly, []) => :command(:fly(none))
     (:fly, [to]) => :command(:fly(place(to)))
     (:follow, [name]) => :command(:follow(family_name(name)))
+    (:scout, [bird, to]) => :command(:scout(bird, place(to)))
     (:rest, []) => :command(:rest)
     (:look, []) => :query(:look)
     (:journal, []) => :query(:journal)

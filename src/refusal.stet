@@ -18,6 +18,9 @@ pub type Refusal =
   | no_leader
   | own_family
   | not_here
+  | too_young
+  | lent_out
+  | already_knows
 
 pub Refusal is Shown {
   fn text(self) -> Text {
@@ -38,6 +41,9 @@ pub Refusal is Shown {
       :no_leader => "None of your flock knows the way. Follow another flock, or send a scout."
       :own_family => "That's your own family."
       :not_here => "That flock isn't here."
+      :too_young => "That bird is too young to leave the flock."
+      :lent_out => "That bird is away with another flock."
+      :already_knows => "That bird already knows the way."
     }
   }
 }

@@ -11,7 +11,7 @@ import ./refusal { Refusal }
 import ./troubles { Trouble }
 
 // What a player wants their flock to do today.
-pub type Order = fly(Leg) | follow(FamilyName) | rest
+pub type Order = fly(Leg) | follow(FamilyName) | scout(BirdId, Leg) | rest
 
 pub data Family {
   place: Place,          // where its flock is
@@ -107,6 +107,13 @@ pub fn World.bird(self, id: BirdId) -> Bird { @birds.get(id) else panic("that bi
 
 pub fn World.own_bird(self, family: FamilyName, name: Str) -> Bird {
   @kin(family).first_where(bird => bird.name == name) else fail Refusal.no_such_bird
+}
+
+pub fn World.grown_bird_at_home(self, family: FamilyName, name: Str) -> Bird {
+  bird = @own_bird(family, name)
+  if bird.is_youngster(@date.year) { fail Refusal.too_young }
+  if bird.flock != family { fail Refusal.lent_out }
+  bird
 }
 
 pub fn World.add_bird(edit self, family: FamilyName, age: Int, edit rng: random.Rng) -> Bird {
