@@ -37,7 +37,7 @@ pub fn begin_world(edit world: World, edit rng: random.Rng) {
 }
 
 pub fn found(edit world: World, name: FamilyName, edit rng: random.Rng) {
-  world.families.put(name, Family { place: landing_place(world) })
+  world.families.put(name, Family { place: landing_place(world), is_awaited: true })
   for age in founders_ages { _ = world.add_bird(name, age, edit rng) }
   world.record("The {capitalized(name)} family joined the flyway.")
 }

@@ -96,3 +96,18 @@ test "a visitor can read about the world, but can't give orders" {
     expect send("visitor", each("look", "rest", "follow wild")).starts_with("First `found NAME`")
   })
 }
+
+test "players who give orders at once end the day early, and fly together" {
+  with_server(() => {
+    players: List<Text> = ["reed", "moss", "fen"]
+    for name in players { _ = found(name) }
+    heard = simulate(only: [], () => tasks.map(players, name => {
+      reply = send(name, "follow wild")
+      wait(10s)
+      reply + send(name, "")
+    }))
+
+    expect heard.all(text => text.count("of Wild led your flock to Bittern Marsh") == 1)
+    expect send("reed", "look").contains("day 2 of 14")
+  })
+}

@@ -5,7 +5,7 @@ import ./land { Leg, Place }
 import ./names { FamilyName, capitalized }
 import ./refusal { Refusal }
 import ./scouting
-import ./world { Order, World }
+import ./world { Family, Order, World }
 
 fn give(edit world: World, name: FamilyName, order: Order) {
   world.edit_family(name, family => { family.order = order })
@@ -52,11 +52,26 @@ fn open_leg(world: World, name: FamilyName, to: Place) -> Leg {
   leg
 }
 
+// ## Waiting for players
+
+pub fn await_player(edit world: World, name: FamilyName) {
+  world.edit_family(name, family => { family.is_awaited = true })
+}
+
+// Whether someone is playing, and nobody who is playing still has to give an order.
+pub fn are_all_in(world: World) -> Bool {
+  families = world.families.all().values()
+  families.any(family => family.order is not none)
+    and not families.any(family => family.is_awaited and family.order is none)
+}
+
 // An order lasts one day, so that a flock never goes on following after its player has left.
+// Whoever gave one is awaited the next day, unless their flock has arrived, and has only to rest.
 pub fn expire_all(edit world: World) {
-  for name in world.families.all().keys() {
-    if world.family(name).order is not none {
-      world.edit_family(name, family => { family.order = none })
-    }
+  for (name, family) in world.families.all().to_list() {
+    is_awaited = family.order is not none
+    order: Order? = if is_awaited and world.has_arrived(name) { :rest } else { none }
+    next = Family { ..family, order, is_awaited }
+    if next != family { world.families.put(name, next) }
   }
 }

@@ -46,3 +46,38 @@ test "a flock rests for a day, and then goes on by itself" {
   pass_safely(edit world)
   expect world.family("reed").place == :alder
 }
+
+test "the day waits for whoever gave an order yesterday, and for nobody else" {
+  var world = world_with(["reed", "moss"])
+  _ = rest(edit world, "reed")
+  expect not are_all_in(world)
+  _ = rest(edit world, "moss")
+  expect are_all_in(world)
+
+  pass_safely(edit world)
+  _ = rest(edit world, "reed")
+  expect not are_all_in(world)
+
+  pass_safely(edit world)
+  _ = rest(edit world, "reed")
+  expect are_all_in(world)
+
+  for _ in 0..2 { pass_safely(edit world) }
+  expect not are_all_in(world)
+}
+
+test "a flock that has arrived needs no orders until the next crossing" {
+  var world = world_with(["reed"])
+  for _ in 0..6 {
+    _ = follow(edit world, "reed", "wild")
+    pass_safely(edit world)
+  }
+
+  expect fly(edit world, "reed", none) fails :has_arrived
+  for _ in 6..14 {
+    expect are_all_in(world)
+    pass_safely(edit world)
+  }
+
+  expect world.date.season == :autumn and not are_all_in(world)
+}

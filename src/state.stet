@@ -8,6 +8,7 @@ import server/store
 import ./commands
 import ./founding
 import ./names { FamilyName }
+import ./orders
 import ./protocol { Command }
 import ./refusal { Refusal }
 import ./world { World }
@@ -52,6 +53,11 @@ pub data Login { family: FamilyName, key: Text }
 
 pub fn State.check_login(self, login: Login) {
   if @accounts.get(login.family)?.key_hash != hash_of(login.key) { fail Refusal.wrong_key }
+}
+
+pub fn State.sign_in(edit self, login: Login) {
+  @check_login(login)
+  orders.await_player(edit @world, login.family)
 }
 
 pub fn State.run(edit self, login: Login, command: Command) -> Text {

@@ -105,7 +105,7 @@ fn Session.run(edit self, request: protocol.Request, peer: net.PeerKey?) -> Text
     :found(family) => @found(family, peer)
     :login(family, key) => {
       login = Login { family, key }
-      database.state().check_login(login)
+      change((state, _) => state.sign_in(login))
       @sign_in(login)
       "Welcome back to the {capitalized(family)} family. `journal` says what you missed."
     }

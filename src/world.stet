@@ -14,8 +14,9 @@ import ./troubles { Trouble }
 pub type Order = fly(Leg) | follow(FamilyName) | scout(BirdId, Leg) | rest
 
 pub data Family {
-  place: Place,          // where its flock is
-  order: Order? = none,  // With none, the flock is unattended.
+  place: Place,              // where its flock is
+  order: Order? = none,      // With none, the flock is unattended.
+  is_awaited: Bool = false,  // whether the day waits for its player to give an order
 }
 
 pub data BirdIndexes { family: store.Index<Text>, flock: store.Index<Text> }
