@@ -1,4 +1,5 @@
 // Carries out what a player asks of the world. Nothing here waits.
+import ./loans
 import ./names { FamilyName }
 import ./orders
 import ./protocol { Command, Query }
@@ -12,6 +13,7 @@ pub fn run(edit world: World, family: FamilyName, command: Command) -> Text {
     :follow(leader) => orders.follow(edit world, family, leader)
     :scout(bird, to) => orders.scout(edit world, family, bird, to)
     :rest => orders.rest(edit world, family)
+    :lend(bird, borrower) => loans.lend(edit world, family, bird, borrower)
   }
 }
 

@@ -111,3 +111,23 @@ test "players who give orders at once end the day early, and fly together" {
     expect send("reed", "look").contains("day 2 of 14")
   })
 }
+
+test "a bird that's lent to two flocks at once goes to one, which is told" {
+  with_server(() => {
+    login = found("reed")
+    hosts: List<Text> = ["moss", "fen"]
+    for host in hosts {
+      _ = found(host)
+      _ = send("to-{host}", login)
+    }
+
+    listing = send("visitor", "flock reed")
+    bird = listing.lines().first_where(line => line.contains("age 8"))?.words().first()
+      else panic("no bird is 8")
+    replies =
+      simulate(only: [], () => tasks.map(hosts, host => send("to-{host}", "lend {bird} {host}")))
+    expect replies.count(reply => reply.contains("until the season turns")) == 1
+    expect replies.count(reply => reply.contains("away with another flock")) == 1
+    expect hosts.map(host => send(host, "")).count(news => news.contains("has been lent")) == 1
+  })
+}

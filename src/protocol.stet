@@ -19,7 +19,12 @@ pub type Query =
   | flock(FamilyName?)
   | trace(Stretch, bird: Text?)
 
-pub type Command = fly(Place?) | follow(FamilyName) | scout(bird: Text, Place) | rest
+pub type Command =
+  | fly(Place?)
+  | follow(FamilyName)
+  | scout(bird: Text, Place)
+  | rest
+  | lend(bird: Text, FamilyName)
 
 table Verb  | form: Str                  | purpose: Str {
   found     | "found NAME"               | "start a family, and get its key"
@@ -28,6 +33,7 @@ table Verb  | form: Str                  | purpose: Str {
   follow    | "follow FAMILY"            | "today: fly behind another flock, so your youngsters learn"
   scout     | "scout BIRD PLACE"         | "today: risk a grown bird to learn a stretch"
   rest      | "rest"                     | "today: stay where you are"
+  lend      | "lend BIRD FAMILY"         | "send a leader to another flock until the season turns"
   look      | "look"                     | "where your flock is, and the ways from there"
   journal   | "journal"                  | "what has happened to your family lately"
   flock     | "flock [FAMILY]"           | "each bird, and what it knows"
@@ -55,6 +61,7 @@ pub fn parse(line: [u8]) -> Request fails Refusal {
     (:follow, [name]) => :command(:follow(family_name(name)))
     (:scout, [bird, to]) => :command(:scout(bird, place(to)))
     (:rest, []) => :command(:rest)
+    (:lend, [bird, name]) => :command(:lend(bird, family_name(name)))
     (:look, []) => :query(:look)
     (:journal, []) => :query(:journal)
     (:flock, []) => :query(:flock(none))

@@ -21,6 +21,8 @@ pub type Refusal =
   | too_young
   | lent_out
   | already_knows
+  | empty_flock
+  | out_of_reach
 
 pub Refusal is Shown {
   fn text(self) -> Text {
@@ -44,6 +46,8 @@ pub Refusal is Shown {
       :too_young => "That bird is too young to leave the flock."
       :lent_out => "That bird is away with another flock."
       :already_knows => "That bird already knows the way."
+      :empty_flock => "That flock has no birds."
+      :out_of_reach => "That bird knows no open way to where that flock is."
     }
   }
 }

@@ -7,7 +7,7 @@ import ./land { Leg, Place, Stretch }
 pub fn toward(goal: Place, from: Place, known: [Stretch], closed: [Place]) -> List<Leg> {
   claim every leg in result { known.has(leg.stretch) and not closed.has(leg.to) }
 
-  legs = land.legs_of(known).filter(leg => not closed.has(leg.to))
+  legs = open_legs(known, closed)
   best_path(goal, from, legs).map(index => legs[index])
 }
 
@@ -20,4 +20,13 @@ fn best_path(goal: Place, from: Place, legs: [Leg]) -> List<u32> {
   (_, best) = choices.min_by(((rows_left, path)) => (rows_left, path.cost))
     else panic("staying put is always a choice")
   best.edges
+}
+
+pub fn connects(from: Place, to: Place, known: [Stretch], closed: [Place]) -> Bool {
+  legs = open_legs(known, closed)
+  graph.reachable([from], place => legs.filter(leg => leg.from == place).map(leg => leg.to)).has(to)
+}
+
+fn open_legs(known: [Stretch], closed: [Place]) -> List<Leg> {
+  land.legs_of(known).filter(leg => not closed.has(leg.to))
 }

@@ -2,6 +2,7 @@
 // in the land.
 import random
 import ./birds
+import ./loans
 import ./luck { happens }
 import ./names { FamilyName, capitalized, listed }
 import ./troubles
@@ -13,8 +14,10 @@ const frailty_per_year = 15  // each old bird's percent risk, for each winter of
 const small_family = 7       // A family with fewer birds than this raises two chicks and not one.
 
 pub fn turn(edit world: World, edit rng: random.Rng) {
-  for name in world.families.all().keys() {
-    endure(edit world, name, edit rng)
+  families = world.families.all().keys()
+  for name in families { endure(edit world, name, edit rng) }
+  loans.send_all_home(edit world)
+  for name in families {
     match world.date.season {
       :spring => nest(edit world, name, edit rng)
       :autumn => grow_old(edit world, name, edit rng)

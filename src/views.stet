@@ -76,12 +76,15 @@ pub fn dated(entries: [Entry]) -> Text {
 pub fn flock(world: World, name: FamilyName) -> Text {
   world.check_family(name)
   var rows = List<List<Text>>()
-  for bird in world.flock(name).sorted_by(it => it.hatched) {
+  guests = world.flock(name).filter(bird => bird.family != name)
+  for bird in (world.kin(name) + guests).sorted_by(it => it.hatched) {
     known = world.lore.known_to([bird])
     knowledge = if known.is_empty() { "nothing" } else { chains(known) }
-    rows.push(["  {capitalized(bird.name)}", about(world, bird), "knows {knowledge}"])
+    title = if bird.family == name { capitalized(bird.name) } else { "{bird}" }
+    rows.push(["  {title}", about(world, bird), "knows {knowledge}"])
   }
 
+  if rows.is_empty() { return "The {capitalized(name)} family has died out." }
   "The {capitalized(name)} flock, at {world.family(name).place}:\n{columns(rows)}"
 }
 
@@ -89,6 +92,7 @@ fn about(world: World, bird: Bird) -> Text {
   var facts: List<Text> = ["age {bird.age(world.date.year)}"]
   if bird.is_youngster(world.date.year) { facts.push("youngster") }
   if bird.age(world.date.year) >= birds.old_age { facts.push("old") }
+  if bird.flock != bird.family { facts.push("lent to {capitalized(bird.flock)}") }
   facts.join(", ")
 }
 

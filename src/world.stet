@@ -125,6 +125,10 @@ pub fn World.add_bird(edit self, family: FamilyName, age: Int, edit rng: random.
   bird
 }
 
+pub fn World.move_bird(edit self, id: BirdId, flock: FamilyName) {
+  if not @birds.update(id, bird => { bird.flock = flock }) { panic("that bird isn't alive") }
+}
+
 // The only way that a bird leaves the world, so what it knew always goes with it. `how` follows the
 // bird's name in a sentence.
 pub fn World.lose_bird(edit self, bird: Bird, how: Str) {

@@ -1,0 +1,47 @@
+// Lending a leader. Until it goes home, it's a full member of the borrower's flock: it guides that
+// flock even when it's unattended, teaches its youngsters, and shares its dangers.
+import ./birds { Bird }
+import ./names { FamilyName, capitalized }
+import ./refusal { Refusal }
+import ./routes
+import ./world { World }
+
+pub fn lend(edit world: World, owner: FamilyName, bird_name: Str, borrower: FamilyName) -> Text {
+  bird = world.grown_bird_at_home(owner, bird_name)
+  world.check_family(borrower)
+  if borrower == owner { fail Refusal.own_family }
+  if world.flock(borrower).is_empty() { fail Refusal.empty_flock }
+  if world.has_arrived(borrower) { fail Refusal.has_arrived }
+  if not can_join(world, bird, borrower) { fail Refusal.out_of_reach }
+
+  world.move_bird(bird.id, borrower)
+  world.tell(borrower, "{bird} has been lent to your flock for this crossing.")
+  "{capitalized(bird.name)} flies with the {capitalized(borrower)} flock until the season turns."
+}
+
+// A bird that travels alone has only its own memory to go by.
+fn can_join(world: World, bird: Bird, flock: FamilyName) -> Bool {
+  from = world.family(bird.flock).place
+  routes.connects(from, world.family(flock).place, world.lore.known_to([bird]), world.closed())
+}
+
+pub fn send_all_home(edit world: World) {
+  for bird in world.birds.all().values().filter(it => it.flock != it.family) {
+    // If there's no flock left to go home to, the family starts again from where this bird is.
+    if world.flock(bird.family).is_empty() {
+      place = world.family(bird.flock).place
+      world.edit_family(bird.family, family => { family.place = place })
+    }
+
+    if can_join(world, bird, bird.family) {
+      world.move_bird(bird.id, bird.family)
+      world.tell(bird.flock, "{bird} has gone home.")
+      world.tell(bird.family, "{bird} has come home.")
+    } else {
+      world.tell(
+        bird.family,
+        "{bird} knows no way home, and stays with the {capitalized(bird.flock)} flock.",
+      )
+    }
+  }
+}

@@ -1,0 +1,59 @@
+import ./fixtures { eldest, pass_safely, scouted, was_told, world_with }
+import ./orders
+
+// Reed's eldest knows the way to Fern, and Moss knows nothing.
+fn world_with_leader() -> (World, Bird) {
+  var world = world_with(["reed", "moss"])
+  leader = eldest(world, "reed")
+  scouted(edit world, leader, [:delta_alder, :alder_fern])
+  (world, leader)
+}
+
+test "a lent leader guides and teaches its hosts while its own flock is stuck, and then goes home" {
+  var (world, leader) = world_with_leader()
+  _ = lend(edit world, "reed", leader.name, "moss")
+  for _ in 0..2 { pass_safely(edit world) }
+  expect world.family("moss").place == :fern and world.family("reed").place == :delta
+  line = world.lore.tradition(:alder_fern).lineage(world.kin("moss")[4].id)
+  expect line.map(lesson => lesson.bird.family) == ["moss", "reed"]
+
+  send_all_home(edit world)
+  expect world.bird(leader.id).flock == "reed"
+}
+
+test "nobody can send a lent bird scouting, or lend it again" {
+  var (world, leader) = world_with_leader()
+  _ = lend(edit world, "reed", leader.name, "moss")
+  expect orders.scout(edit world, "moss", leader.name, :cattail) fails :no_such_bird
+  expect lend(edit world, "moss", leader.name, "wild") fails :no_such_bird
+  expect orders.scout(edit world, "reed", leader.name, :cattail) fails :lent_out
+  expect lend(edit world, "reed", leader.name, "wild") fails :lent_out
+}
+
+test "an order comes to nothing if the bird that it needs is then lent out" {
+  var (world, leader) = world_with_leader()
+  _ = if each(true, false) {
+    orders.fly(edit world, "reed", :alder)
+  } else {
+    orders.scout(edit world, "reed", leader.name, :cattail)
+  }
+
+  _ = lend(edit world, "reed", leader.name, "moss")
+  pass_safely(edit world)
+  expect world.family("reed").place == :delta and world.lore.count_knowers(:delta_cattail) == 0
+}
+
+test "a bird travels between flocks only by a way that it knows" {
+  var (world, leader) = world_with_leader()
+  pass_safely(edit world)
+  expect lend(edit world, "reed", leader.name, "wild") fails :out_of_reach
+  _ = lend(edit world, "reed", leader.name, "moss")
+
+  world.edit_family("moss", family => { family.place = :moon })
+  send_all_home(edit world)
+  expect world.bird(leader.id).flock == "moss" and was_told(world, "reed", "knows no way home")
+
+  for bird in world.flock("reed") { world.lose_bird(bird, "died") }
+  send_all_home(edit world)
+  expect world.bird(leader.id).flock == "reed" and world.family("reed").place == :moon
+}
