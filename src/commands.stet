@@ -1,4 +1,6 @@
 // Carries out what a player asks of the world. Nothing here waits.
+import random
+import ./founding
 import ./loans
 import ./names { FamilyName }
 import ./orders
@@ -7,13 +9,14 @@ import ./refusal { Refusal }
 import ./views
 import ./world { World }
 
-pub fn run(edit world: World, family: FamilyName, command: Command) -> Text {
+pub fn run(edit world: World, family: FamilyName, command: Command, edit rng: random.Rng) -> Text {
   match command {
     :fly(to) => orders.fly(edit world, family, to)
     :follow(leader) => orders.follow(edit world, family, leader)
     :scout(bird, to) => orders.scout(edit world, family, bird, to)
     :rest => orders.rest(edit world, family)
     :lend(bird, borrower) => loans.lend(edit world, family, bird, borrower)
+    :anew => founding.start_anew(edit world, family, edit rng)
   }
 }
 

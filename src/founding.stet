@@ -3,6 +3,7 @@ import random
 import ./birds
 import ./land { Place, Stretch }
 import ./names { FamilyName, capitalized }
+import ./refusal { Refusal }
 import ./world { Family, World }
 
 pub const wild: FamilyName = "wild"
@@ -37,9 +38,18 @@ pub fn begin_world(edit world: World, edit rng: random.Rng) {
 }
 
 pub fn found(edit world: World, name: FamilyName, edit rng: random.Rng) {
-  world.families.put(name, Family { place: landing_place(world), is_awaited: true })
+  // Birds that were lent to a family can outlive it, and mustn't be carried off when it starts
+  // anew.
+  place = if world.flock(name).is_empty() { landing_place(world) } else { world.family(name).place }
+  world.families.put(name, Family { place, is_awaited: true })
   for age in founders_ages { _ = world.add_bird(name, age, edit rng) }
   world.record("The {capitalized(name)} family joined the flyway.")
+}
+
+pub fn start_anew(edit world: World, name: FamilyName, edit rng: random.Rng) -> Text {
+  if not world.has_died_out(name) { fail Refusal.still_alive }
+  found(edit world, name, edit rng)
+  "New birds take up the name. They remember nothing."
 }
 
 // Newcomers know nothing, so they start beside the flock that knows most. If no flock knows

@@ -36,6 +36,10 @@ pub fn News.write(edit self, book: Book, date: Date, text: Str) {
   }
 }
 
+pub fn News.erase(edit self, book: Book) {
+  for key in @entries.all().under(book.key()).keys() { @entries.remove(key) }
+}
+
 // Oldest first.
 pub fn News.read(self, book: Book, after: Int = 0) -> List<Entry> {
   @entries.all().under(book.key()).after((book.key(), after)).values()

@@ -25,6 +25,7 @@ pub type Command =
   | scout(bird: Text, Place)
   | rest
   | lend(bird: Text, FamilyName)
+  | anew
 
 table Verb  | form: Str                  | purpose: Str {
   found     | "found NAME"               | "start a family, and get its key"
@@ -34,6 +35,7 @@ table Verb  | form: Str                  | purpose: Str {
   scout     | "scout BIRD PLACE"         | "today: risk a grown bird to learn a stretch"
   rest      | "rest"                     | "today: stay where you are"
   lend      | "lend BIRD FAMILY"         | "send a leader to another flock until the season turns"
+  anew      | "anew"                     | "start again, if your family has died out"
   look      | "look"                     | "where your flock is, and the ways from there"
   journal   | "journal"                  | "what has happened to your family lately"
   flock     | "flock [FAMILY]"           | "each bird, and what it knows"
@@ -62,6 +64,7 @@ pub fn parse(line: [u8]) -> Request fails Refusal {
     (:scout, [bird, to]) => :command(:scout(bird, place(to)))
     (:rest, []) => :command(:rest)
     (:lend, [bird, name]) => :command(:lend(bird, family_name(name)))
+    (:anew, []) => :command(:anew)
     (:look, []) => :query(:look)
     (:journal, []) => :query(:journal)
     (:flock, []) => :query(:flock(none))

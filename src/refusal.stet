@@ -23,6 +23,8 @@ pub type Refusal =
   | already_knows
   | empty_flock
   | out_of_reach
+  | still_alive
+  | world_full
 
 pub Refusal is Shown {
   fn text(self) -> Text {
@@ -48,6 +50,8 @@ pub Refusal is Shown {
       :already_knows => "That bird already knows the way."
       :empty_flock => "That flock has no birds."
       :out_of_reach => "That bird knows no open way to where that flock is."
+      :still_alive => "Your family is still alive."
+      :world_full => "The flyway has no room for another family until one dies out."
     }
   }
 }

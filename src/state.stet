@@ -9,9 +9,11 @@ import ./commands
 import ./founding
 import ./names { FamilyName }
 import ./orders
-import ./protocol { Command }
+import ./protocol { Command, Query }
 import ./refusal { Refusal }
 import ./world { World }
+
+const max_players = 500
 
 data Account { key_hash: Text }
 
@@ -44,13 +46,27 @@ fn hash_of(key: Str) -> Text { codec.hex(sha256.sha256(key)) }
 
 pub fn State.found(edit self, name: FamilyName, key: Str, edit rng: random.Rng) {
   if @world.families.has(name) { fail Refusal.name_taken }
+  if @accounts.size() >= max_players { @make_room() }
   @accounts.insert(name, Account { key_hash: hash_of(key) })
   founding.found(edit @world, name, edit rng)
+}
+
+// Removes a family that has died out, and whose player is away.
+fn State.make_room(edit self) {
+  name = @accounts.all().keys().first_where(it => {
+    @world.has_died_out(it) and @world.flock(it).is_empty() and not @world.family(it).is_awaited
+  }) else fail Refusal.world_full
+
+  @accounts.remove(name)
+  @world.families.remove(name)
+  @world.news.erase(:journal(name))
 }
 
 // What a player signed in with.
 pub data Login { family: FamilyName, key: Text }
 
+// Check this at every use, since a connection can outlast its family, whose name may be taken
+// again.
 pub fn State.check_login(self, login: Login) {
   if @accounts.get(login.family)?.key_hash != hash_of(login.key) { fail Refusal.wrong_key }
 }
@@ -60,7 +76,12 @@ pub fn State.sign_in(edit self, login: Login) {
   orders.await_player(edit @world, login.family)
 }
 
-pub fn State.run(edit self, login: Login, command: Command) -> Text {
+pub fn State.run(edit self, login: Login, command: Command, edit rng: random.Rng) -> Text {
   @check_login(login)
-  commands.run(edit @world, login.family, command)
+  commands.run(edit @world, login.family, command, edit rng)
+}
+
+pub fn State.answer(self, login: Login?, query: Query) -> Text {
+  if login is some(given) { @check_login(given) }
+  commands.answer(@world, login?.family, query)
 }

@@ -5,7 +5,6 @@ import net
 import server/listener
 import server/rate
 import ./calendar { Date }
-import ./commands
 import ./names { FamilyName, capitalized }
 import ./protocol
 import ./refusal { Refusal }
@@ -71,6 +70,11 @@ fn Session.read_line(edit self, edit connection: listener.Connection) -> List<u8
 // Returns what the player hasn't been told yet.
 fn Session.catch_up(edit self, login: Login) -> Text? {
   state = database.state()
+  state.check_login(login) catch _ {
+    @login = none
+    return "Your family has died out, and a newcomer has taken its place."
+  }
+
   world = state.world
   var lines = world.news.unread(login.family, @seen.entry).map(entry => "* {entry.text}")
   if @seen.date != world.date { lines.push(views.look(world, login.family)) }
@@ -109,10 +113,10 @@ fn Session.run(edit self, request: protocol.Request, peer: net.PeerKey?) -> Text
       @sign_in(login)
       "Welcome back to the {capitalized(family)} family. `journal` says what you missed."
     }
-    :query(query) => commands.answer(database.state().world, @login?.family, query)
+    :query(query) => database.state().answer(@login, query)
     :command(command) => {
       login = @login else fail Refusal.not_signed_in
-      change((state, _) => state.run(login, command))
+      change((state, rng) => state.run(login, command, edit rng))
     }
     :help => protocol.help()
     :quit => {

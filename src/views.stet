@@ -29,7 +29,11 @@ pub fn look(world: World, name: FamilyName) -> Text {
   var lines: List<Text> = [
     "-- Year {date.year}, {date.season.name}, {day}: {world.weather.name} --",
   ]
-  if place == date.season.goal {
+  if world.has_died_out(name) {
+    lines.push("Your family has died out. Type `anew` to start again.")
+  } else if world.flock(name).is_empty() {
+    lines.push("All of your birds are away with other flocks until the season turns.")
+  } else if world.has_arrived(name) {
     lines.push("Your flock is safe at {place} until the season turns.")
   } else {
     to_go = place.rows_from(date.season.goal).with_noun("stretch", "stretches")
