@@ -1,5 +1,6 @@
 // Carries out what a player asks of the world. Nothing here waits.
 import random
+import ./chart
 import ./founding
 import ./loans
 import ./names { FamilyName }
@@ -24,6 +25,9 @@ pub fn run(edit world: World, family: FamilyName, command: Command, edit rng: ra
 pub fn answer(world: World, viewer: FamilyName?, query: Query) -> Text {
   match query {
     :look => views.look(world, own(viewer))
+    :map => chart.draw(world, viewer)
+    :stretches => views.stretches(world, own(viewer))
+    :families => views.families(world)
     :journal => views.dated(world.news.read(:journal(own(viewer))))
     :chronicle(in_full) => views.chronicle(world, in_full)
     :flock(name) => views.flock(world, name else own(viewer))

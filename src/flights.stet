@@ -71,6 +71,8 @@ pub fn fly_all(edit world: World, edit rng: random.Rng) {
 fn fly_together(edit world: World, leg: Leg, names: [FamilyName]) {
   skein = names.flat_map(name => world.flock(name))
   teaching = world.lore.fly(leg.stretch, skein, world.date.year)
+  strangers = teaching.pupils.count(pupil => pupil.family != teaching.teacher.family)
+  world.edit_family(teaching.teacher.family, family => { family.lessons_given += strangers })
   for name in names {
     world.edit_family(name, family => { family.place = leg.to })
     world.tell(name, report(leg, teaching, name))

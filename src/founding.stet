@@ -25,7 +25,7 @@ const old_way: List<Stretch> = [
 // Gives a new world its past, in which one wild bird scouted a way and led its young along it.
 pub fn begin_world(edit world: World, edit rng: random.Rng) {
   if world.birds_ever > 0 { return }
-  world.families.insert(wild, Family { place: :delta })
+  world.families.insert(wild, Family { place: :delta, founded: world.date.year })
   scout = world.add_bird(wild, wild_scouts_age, edit rng)
   for stretch in old_way {
     world.lore.scout(stretch, scout, scout.hatched + birds.grown_age)
@@ -41,7 +41,7 @@ pub fn found(edit world: World, name: FamilyName, edit rng: random.Rng) {
   // Birds that were lent to a family can outlive it, and mustn't be carried off when it starts
   // anew.
   place = if world.flock(name).is_empty() { landing_place(world) } else { world.family(name).place }
-  world.families.put(name, Family { place, is_awaited: true })
+  world.families.put(name, Family { place, founded: world.date.year, is_awaited: true })
   for age in founders_ages { _ = world.add_bird(name, age, edit rng) }
   world.record("The {capitalized(name)} family joined the flyway.")
 }

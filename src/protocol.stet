@@ -15,6 +15,9 @@ pub type Request =
 pub type Query =
   | look
   | journal
+  | map
+  | stretches
+  | families
   | chronicle(in_full: Bool)
   | flock(FamilyName?)
   | trace(Stretch, bird: Text?)
@@ -37,6 +40,9 @@ table Verb  | form: Str                  | purpose: Str {
   lend      | "lend BIRD FAMILY"         | "send a leader to another flock until the season turns"
   anew      | "anew"                     | "start again, if your family has died out"
   look      | "look"                     | "where your flock is, and the ways from there"
+  map       | "map"                      | "the whole flyway"
+  stretches | "stretches"                | "each stretch's danger, and who knows it"
+  families  | "families"                 | "where everyone is, and what they're doing"
   journal   | "journal"                  | "what has happened to your family lately"
   flock     | "flock [FAMILY]"           | "each bird, and what it knows"
   trace     | "trace PLACE PLACE [BIRD]" | "a stretch's teachers, back to its scout"
@@ -66,6 +72,9 @@ pub fn parse(line: [u8]) -> Request fails Refusal {
     (:lend, [bird, name]) => :command(:lend(bird, family_name(name)))
     (:anew, []) => :command(:anew)
     (:look, []) => :query(:look)
+    (:map, []) => :query(:map)
+    (:stretches, []) => :query(:stretches)
+    (:families, []) => :query(:families)
     (:journal, []) => :query(:journal)
     (:flock, []) => :query(:flock(none))
     (:flock, [name]) => :query(:flock(family_name(name)))

@@ -28,6 +28,7 @@ fn send(edit world: World, scout: Bird, leg: Leg, edit rng: random.Rng) {
   if world.lore.count_knowers(leg.stretch) == 0 {
     deed = if world.lore.was_ever_known(leg.stretch) { "rediscovered" } else { "discovered" }
     world.record("{scout} {deed} {leg.stretch}.")
+    world.edit_family(scout.family, family => { family.discoveries += 1 })
   }
 
   world.lore.scout(leg.stretch, scout, world.date.year)

@@ -24,7 +24,7 @@ test "a full world gives a dead family's place to a newcomer, and its old key st
   for i in 1..max_players {
     name = "{Char(u8(97 + i / 26))}{Char(u8(97 + i % 26))}"
     state.accounts.insert(name, Account { key_hash: "" })
-    state.world.families.insert(name, world.Family { place: :delta, is_awaited: true })
+    state.world.families.insert(name, world.Family { place: :delta, founded: 1, is_awaited: true })
   }
 
   state.world.edit_family("reed", family => { family.is_awaited = false })

@@ -7,7 +7,7 @@ import ./land { Leg, Stretch }
 import ./names { FamilyName, capitalized, listed }
 import ./news { Entry }
 import ./tradition { Lesson }
-import ./world { World }
+import ./world { Family, World }
 
 const max_lessons_shown = 20
 const max_names_shown = 8
@@ -50,16 +50,22 @@ pub fn look(world: World, name: FamilyName) -> Text {
 fn describe_leg(world: World, name: FamilyName, leg: Leg) -> List<Text> {
   goal = world.date.season.goal
   way = if leg.to.rows_from(goal) < leg.from.rows_from(goal) { "on" } else { "back" }
-  guides = world.flock(name).filter(bird => world.lore.knows(bird.id, leg.stretch))
-  knowledge = match guides {
-    [] if world.lore.count_knowers(leg.stretch) == 0 => "no living bird knows it"
+  warning = world.trouble_at(leg.to).map(trouble => " ({trouble.condition()})") else ""
+  [
+    "  {way} to {leg.to}{warning}",
+    leg.stretch.danger.name,
+    describe_knowers(world, name, leg.stretch),
+  ]
+}
+
+fn describe_knowers(world: World, name: FamilyName, stretch: Stretch) -> Text {
+  guides = world.flock(name).filter(bird => world.lore.knows(bird.id, stretch))
+  match guides {
+    [] if world.lore.count_knowers(stretch) == 0 => "no living bird knows it"
     [] => "only other flocks know it"
     [only] => "of your flock, only {capitalized(only.name)} knows it"
     else => "{guides.size} of your flock know it"
   }
-
-  warning = world.trouble_at(leg.to).map(trouble => " ({trouble.condition()})") else ""
-  ["  {way} to {leg.to}{warning}", leg.stretch.danger.name, knowledge]
 }
 
 fn describe_plan(world: World, name: FamilyName) -> Text {
@@ -168,4 +174,40 @@ pub fn chronicle(world: World, in_full: Bool) -> Text {
     },
   ]
   lines.join("\n")
+}
+
+pub fn families(world: World) -> Text {
+  var rows: List<List<Text>> = [
+    ["Family", "Since", "Birds", "At", "Knows", "Discovered", "Lessons to others", "Today"],
+  ]
+  for (name, family) in world.families.all().to_list() {
+    if world.has_died_out(name) { continue }
+    rows.push([
+      capitalized(name),
+      "{family.founded}",
+      "{world.kin(name).size}",
+      capitalized(family.place.name),
+      "{world.lore.known_to(world.flock(name)).size}",
+      "{family.discoveries}",
+      "{family.lessons_given}",
+      describe_order(family),
+    ])
+  }
+
+  if rows.size == 1 { "No cranes are left on the flyway." } else { columns(rows) }
+}
+
+fn describe_order(family: Family) -> Text {
+  match family.order {
+    none => if family.is_awaited { "deciding" } else { "unattended" }
+    some(:fly(leg)) => "to {capitalized(leg.to.name)}"
+    some(:follow(leader)) => "behind {capitalized(leader)}"
+    some(:scout(_, leg)) => "scouting {capitalized(leg.to.name)}"
+    some(:rest) => "resting"
+  }
+}
+
+// Every stretch, for planning a route.
+pub fn stretches(world: World, name: FamilyName) -> Text {
+  columns(Stretch.all.map(it => ["  {it}", it.danger.name, describe_knowers(world, name, it)]))
 }

@@ -1,4 +1,5 @@
-import ./fixtures { eldest, world_with }
+import ./fixtures { eldest, pass_safely, world_with }
+import ./orders
 
 test "stretches that meet are shown as one chain" {
   expect chains([:delta_alder, :delta_bittern, :alder_fern, :moon_quill])
@@ -36,4 +37,15 @@ test "the chronicle names a stretch's last bird, and then records its loss" {
   text = chronicle(world, false)
   expect text.contains("Fern-Knife is forgotten. {kin[4]} was the last to know it.")
   expect text.ends_with("remember 0 of the 34 stretches.\nNone is down to one last bird.")
+}
+
+test "families get credit for discoveries, and for teaching others" {
+  var world = world_with(["reed"])
+  _ = orders.follow(edit world, "reed", "wild")
+  pass_safely(edit world)
+  _ = orders.scout(edit world, "reed", eldest(world, "reed").name, :glimmer)
+  pass_safely(edit world)
+  expect families(world).lines()[1..].map(line => line.words().list().join(" "))
+    == ["Reed 1 5 Bittern 2 1 0 deciding", "Wild 1 5 Fern 6 0 2 unattended"]
+  expect stretches(world, "reed").count("only other flocks know it") == 5
 }

@@ -17,6 +17,9 @@ pub data Family {
   place: Place,              // where its flock is
   order: Order? = none,      // With none, the flock is unattended.
   is_awaited: Bool = false,  // whether the day waits for its player to give an order
+  founded: Int,              // the year
+  discoveries: Int = 0,      // the stretches that its scouts found when no living bird knew them
+  lessons_given: Int = 0,    // by its birds, to the youngsters of other families
 }
 
 pub data BirdIndexes { family: store.Index<Text>, flock: store.Index<Text> }
