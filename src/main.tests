@@ -1,7 +1,7 @@
 // These tests run the real main on a simulated network, disk and clock.
 import tasks
 import server/scenarios {
-  checkpoint, count_writes_containing, power_loss, start, wait, write_bytes,
+  checkpoint, count_writes_containing, power_loss, set_disk_fault, start, wait, write_bytes,
 }
 
 with scenarios
@@ -129,5 +129,36 @@ test "a bird that's lent to two flocks at once goes to one, which is told" {
     expect replies.count(reply => reply.contains("until the season turns")) == 1
     expect replies.count(reply => reply.contains("away with another flock")) == 1
     expect hosts.map(host => send(host, "")).count(news => news.contains("has been lent")) == 1
+  })
+}
+
+test "whatever fails, a confirmed order is carried out once, and the flock moves with its lesson" {
+  with_server(() => {
+    login = found("reed")
+    reply = simulate(() => {
+      answer = send("reed", "follow wild")
+      wait(4s)
+      answer
+    })
+
+    wait(2m)
+    _ = send("again", login)
+    flights = send("again", "journal").count("led your flock to Bittern Marsh")
+    if reply.contains("will go where the Wild flock goes") { expect flights == 1 }
+    expect send("again", "flock").contains("at Bittern Marsh") == (flights == 1)
+    expect send("again", "trace delta bittern").contains("of Reed, who learned") == (flights == 1)
+  })
+}
+
+test "days stand still while the disk is full, and then go on" {
+  with_server(() => {
+    _ = found("reed")
+    set_disk_fault(:full)
+    expect send("reed", "rest").contains("couldn't be saved")
+    wait(150s)
+    expect send("reed", "look").starts_with("-- Year 1, spring, day 1 of 14")
+    set_disk_fault(:ok)
+    wait(60s)
+    expect send("reed", "").contains("day 2 of 14")
   })
 }

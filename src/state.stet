@@ -7,6 +7,7 @@ import server/saved_state
 import server/store
 import ./commands
 import ./founding
+import ./land
 import ./names { FamilyName }
 import ./orders
 import ./protocol { Command, Query }
@@ -27,7 +28,30 @@ pub State is store.Tables
 pub const database = saved_state.Database<State>.new()
 
 pub State is saved_state.Stored {
-  fn rules(_before: State, _after: State, edit _tx: saved_state.Tx) {}
+  fn rules(before: State, after: State, edit tx: saved_state.Tx) {
+    tx.guard_rule(
+      "an unattended flock flies only what it knows",
+      unattended_knew_the_way(before.world, after.world),
+    )
+    tx.guard_rule("the dead know nothing", the_dead_forgot(before.world, after.world))
+  }
+}
+
+fn unattended_knew_the_way(before: World, after: World) -> Bool {
+  after.families.all_changes(before.families, (name, old_row, new_row) => {
+    (some(was), some(now)) = (old_row, new_row) else return true
+    if was.place == now.place or was.order is not none or before.flock(name).is_empty() {
+      return true
+    }
+
+    land.leg_between(was.place, now.place) is some(leg) and before.flock_knows(name, leg.stretch)
+  })
+}
+
+fn the_dead_forgot(before: World, after: World) -> Bool {
+  after.birds.all_old_rows(before.birds, bird => {
+    after.birds.has(bird.id) or after.lore.known_to([bird]).is_empty()
+  })
 }
 
 // Makes one change, with fresh luck, and returns once it's on disk. A refusal saves nothing.

@@ -40,3 +40,27 @@ test "a full world gives a dead family's place to a newcomer, and its old key st
   expect state.answer(Login { family: "reed", key: "new" }, :journal)
     .contains("Nothing has happened")
 }
+
+// Whether the rules allow an edit to a new world. The game itself never breaks them.
+fn is_allowed(make_edit: fn(edit World)) -> Bool {
+  before = State { world: world_with(["reed"]) }
+  var after = copy before, tx = saved_state.fake_tx("", Moment.epoch())
+  make_edit(edit after.world)
+  saved_state.run_rules(before, after, edit tx)
+  tx.broken_rule is none
+}
+
+test "an unattended flight over an unknown stretch can't be saved" {
+  expect is_allowed(world => world.edit_family("wild", family => { family.place = :bittern }))
+  expect not is_allowed(world => world.edit_family("reed", family => { family.place = :bittern }))
+  expect not is_allowed(world => world.edit_family("wild", family => { family.place = :fern }))
+}
+
+test "a death that leaves knowledge behind can't be saved" {
+  expect is_allowed(world => world.lose_bird(world.kin("wild")[0], "died"))
+  expect not is_allowed(world => {
+    lore = copy world.lore
+    world.lose_bird(world.kin("wild")[0], "died")
+    world.lore = lore
+  })
+}

@@ -1,0 +1,123 @@
+// Erratic players live through generations, while a witness holds each day to the rules in
+// NOTES.md. It keeps its own account of who knows what, from nothing but where each bird went.
+import ./birds { Bird, BirdId }
+import ./commands
+import ./fixtures { world_with }
+import ./land { Stretch }
+import ./protocol { Command }
+import ./views
+
+const players: List<Text> = ["fen", "moss", "reed"]
+
+// For each bird and stretch that it knows: that bird, its teacher, and so on back to the scout.
+type Witness { lines: Map<(BirdId, Stretch), List<BirdId>> = Map() }
+
+fn Witness.of_new_world(world: World) -> Witness {
+  var witness = Witness {}
+  scout = world.kin("wild")[0]
+  for stretch in world.lore.known_to([scout]) {
+    for bird in world.kin("wild") {
+      witness.lines[(bird.id, stretch)] = if bird == scout {
+        [scout.id]
+      } else {
+        [bird.id, scout.id]
+      }
+    }
+  }
+
+  witness
+}
+
+fn Witness.watch_day(edit self, dawn: World, dusk: World) {
+  known = copy @lines
+  everyone = dawn.birds.all().values()
+  for (name, family) in dawn.families.all().to_list() {
+    flock = everyone.filter(bird => bird.flock == name)
+    if family.order is some(:scout(id, leg)) and flock.any(bird => bird.id == id) {
+      @lines[(id, leg.stretch)] = [id]
+    }
+
+    (from, to) = trip(dawn, dusk, name)
+    if from == to { continue }
+    expect not dawn.troubles.any(trouble => trouble.place == to and trouble.is_closed)
+    stretch = Stretch.all.first_where(it => [(from, to), (to, from)].has((it.south, it.north)))
+      else panic("a flock jumped")
+    if family.order is not some(:follow(_)) {
+      expect flock.any(bird => known.has((bird.id, stretch)))
+    }
+
+    guides = everyone.filter(
+      it => known.has((it.id, stretch)) and trip(dawn, dusk, it.flock) == (from, to)
+    )
+    elder = guides.sorted_by(it => (it.hatched, it.flock[..])).first() else panic("nobody led")
+    for bird in flock {
+      if dawn.date.year - bird.hatched < 3
+          and elder.hatched < bird.hatched
+          and not known.has((bird.id, stretch)) {
+        @lines[(bird.id, stretch)] = [bird.id] + known[(elder.id, stretch)]
+      }
+    }
+  }
+}
+
+fn trip(dawn: World, dusk: World, flock: Str) -> (land.Place, land.Place) {
+  (dawn.family(flock).place, dusk.family(flock).place)
+}
+
+fn Witness.compare(edit self, world: World) {
+  @lines.retain((key, _) => world.birds.has(key.0))
+  last_birds = Text(views.chronicle(world, false).cut_text("Down to one last bird:").1 else "")
+  for stretch in Stretch.all {
+    way = world.lore.tradition(stretch)
+    knowers = @lines.keys().filter(key => key.1 == stretch).map(key => key.0)
+    expect way.knowers == Set.of(knowers)
+    for id in knowers {
+      expect way.lineage(id).map(lesson => lesson.bird.id) == @lines[(id, stretch)]
+    }
+
+    // No lesson is kept that nothing traces back through.
+    expect Set.of(way.lessons.keys()) == Set.of(knowers.flat_map(id => @lines[(id, stretch)]))
+
+    listing = last_birds.lines().first_where(line => line.contains("{stretch}"))
+    expect (listing is not none) == (knowers.size == 1)
+    if listing is some(line) { expect line.contains("{world.bird(knowers[0])}") }
+  }
+}
+
+fn whim(world: World, name: Str, edit rng: random.Rng) -> Command {
+  bird = rng.choice(world.kin(name)) else return :anew
+  leg = rng.choice(land.legs_from(world.family(name).place)) else panic("a place has no stretch")
+  other = rng.choice(players + ["wild"]) else panic("there are no players")
+  match rng.below(12) {
+    0 => :scout(bird.name, leg.to)
+    1 => :lend(bird.name, other)
+    2 => :fly(leg.to)
+    3 => :rest
+    4..=6 => :fly(none)
+    else => :follow(other)
+  }
+}
+
+test "the rules hold for twenty years" {
+  set_time_limit(120s)
+  var world = world_with(["fen", "moss", "reed"]), rng = random.new(each(0..6))
+  var witness = Witness.of_new_world(world)
+  while world.date.year <= 20 {
+    for _ in 0..rng.below(6) {
+      name = players[rng.below(players.size)]
+      command = whim(world, name, edit rng)
+      _ = commands.run(edit world, name, command, edit rng) catch _ { continue }
+    }
+
+    // At the season's turn a family can start again elsewhere, which isn't a flight. So the witness
+    // watches the same day with the same luck, as if it weren't the last.
+    var dusk = copy world, same_luck = copy rng
+    dusk.date.day = 1
+    pass(edit dusk, edit same_luck)
+    witness.watch_day(world, dusk)
+
+    pass(edit world, edit rng)
+    witness.compare(world)
+    for name in players { _ = views.look(world, name) + views.flock(world, name) }
+  }
+}
