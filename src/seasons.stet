@@ -11,7 +11,7 @@ import ./world { World }
 // each bird's percent risk, for each stretch that its flock is short
 const hardship_per_stretch = 3
 const frailty_per_year = 15  // each old bird's percent risk, for each winter of its old age
-const small_family = 7       // A family with fewer birds than this raises two chicks and not one.
+const small_family = 10      // A family with fewer birds than this raises two chicks and not one.
 
 pub fn turn(edit world: World, edit rng: random.Rng) {
   families = world.families.all().keys()

@@ -6,7 +6,7 @@ import ./routes
 
 // The percent chances for each place, each season.
 const failing_chance = 3
-const recovery_chance = 30
+const recovery_chance = 35
 
 // Until it's closed, the place can still be used.
 pub data Trouble { place: Place, is_closed: Bool }
