@@ -17,7 +17,7 @@ type DayLength = Duration where it > 0s, "has to be more than 0s"
 data Options is cli.Cli {
   listen: net.Address,   // where players connect
   data: cli.File?,       // the folder that holds the world (data by default)
-  day: DayLength = 60s,  // the longest that a day in the world lasts
+  day: DayLength = 60s,  // how long a day waits for the players' orders
 }
 
 fn serve(options: Options) {

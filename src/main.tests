@@ -82,7 +82,9 @@ test "nobody can take over the wild flock" {
 test "a player is told of each new day, and days pass with nobody there" {
   with_server(() => {
     _ = found("reed")
-    wait(60s)
+    wait(100s)
+    expect send("reed", "") == ""  // The day that a player joins on is extended, but only once.
+    wait(20s)
     expect send("reed", "").contains("Year 1, spring, day 2 of 14")
     _ = send("reed", "quit")
     wait(60s)

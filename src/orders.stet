@@ -58,11 +58,16 @@ pub fn await_player(edit world: World, name: FamilyName) {
   world.edit_family(name, family => { family.is_awaited = true })
 }
 
+pub fn still_deciding(world: World) -> List<FamilyName> {
+  world.families.all()
+    .keys()
+    .filter(name => world.family(name).is_awaited and world.family(name).order is none)
+}
+
 // Whether someone is playing, and nobody who is playing still has to give an order.
 pub fn are_all_in(world: World) -> Bool {
-  families = world.families.all().values()
-  families.any(family => family.order is not none)
-    and not families.any(family => family.is_awaited and family.order is none)
+  world.families.all().values().any(family => family.order is not none)
+    and still_deciding(world).is_empty()
 }
 
 // An order lasts one day, so that a flock never goes on following after its player has left.

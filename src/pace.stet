@@ -17,6 +17,16 @@ pub fn run_days(day_length: Duration) {
 
 // Returns false if the server is stopping.
 fn wait_for_dusk(day_length: Duration) -> Bool {
+  since_dawn = orders.still_deciding(database.state().world)
+  if not wait_for_orders(day_length) { return false }
+
+  // Someone who signs in just before dusk needs time too, so a day can be extended once.
+  has_latecomer =
+    orders.still_deciding(database.state().world).any(name => not since_dawn.has(name))
+  not has_latecomer or wait_for_orders(day_length)
+}
+
+fn wait_for_orders(day_length: Duration) -> Bool {
   for _ in 0..parts_of_day {
     if tasks.sleep(day_length / parts_of_day) is not :woke { return false }
     if orders.are_all_in(database.state().world) { break }

@@ -34,10 +34,10 @@ table Verb  | form: Str                  | purpose: Str {
   found     | "found NAME"               | "start a family, and get its key"
   login     | "login NAME KEY"           | "come back to your family"
   fly       | "fly [PLACE]"              | "today: fly a stretch that one of your flock knows"
-  follow    | "follow FAMILY"            | "today: fly behind another flock, so your youngsters learn"
+  follow    | "follow FAMILY"            | "today: fly behind another flock that is here"
   scout     | "scout BIRD PLACE"         | "today: risk a grown bird to learn a stretch"
   rest      | "rest"                     | "today: stay where you are"
-  lend      | "lend BIRD FAMILY"         | "send a leader to another flock until the season turns"
+  lend      | "lend BIRD FAMILY"         | "send another flock a leader for this crossing"
   anew      | "anew"                     | "start again, if your family has died out"
   look      | "look"                     | "where your flock is, and the ways from there"
   map       | "map"                      | "the whole flyway"
@@ -51,9 +51,17 @@ table Verb  | form: Str                  | purpose: Str {
   quit      | "quit"                     | "leave your flock to itself"
 }
 
+const advice = """
+  Reach the Tundra each spring to raise chicks, and the Delta each autumn.
+  Your flock can fly a stretch if one of its birds knows it, or behind a flock
+  that does. Only youngsters learn by following. Grown birds have to scout.
+  Give one order each day, or your flock will go by what it remembers.
+  A place's first letter is enough, as in `fly b`.
+  """
+
 pub fn help() -> Text {
   rows: List<List<Text>> = Verb.all.map(verb => ["  {verb.form}", verb.purpose])
-  "Commands:\n{unicode.format_table(rows, []).trim_end()}"
+  "{advice}\nCommands:\n{unicode.format_table(rows, []).trim_end()}"
 }
 
 pub fn parse(line: [u8]) -> Request fails Refusal {

@@ -9,7 +9,6 @@ import ./news { Entry }
 import ./tradition { Lesson }
 import ./world { Family, World }
 
-const max_lessons_shown = 20
 const max_names_shown = 8
 const recent_entries = 15
 
@@ -42,14 +41,52 @@ pub fn look(world: World, name: FamilyName) -> Text {
     lines.push(describe_plan(world, name))
     neighbors = world.neighbors(name).map(other => capitalized(other))
     if not neighbors.is_empty() { lines.push("Here too: {listed(first_few(neighbors))}.") }
+    if world.weather is :stormy {
+      lines.push("The storm triples the risk of any flight today.")
+    }
+  }
+
+  if world.family(name).order is none and not world.has_died_out(name) {
+    lines.push("You could: {suggestions(world, name).join(" | ")}")
   }
 
   lines.join("\n")
 }
 
+// Orders that the player could type as they stand.
+fn suggestions(world: World, name: FamilyName) -> List<Text> {
+  if world.has_arrived(name) or world.flock(name).is_empty() { return ["rest"] }
+
+  var ideas = List<Text>()
+  if flights.own_route(world, name).first() is some(leg) { ideas.push("fly {leg.to.name}") }
+
+  unknown = land.legs_from(world.family(name).place).filter(leg => {
+    is_onward(world, leg)
+      and not world.closed().has(leg.to)
+      and not world.flock_knows(name, leg.stretch)
+  })
+
+  guide = world.neighbors(name)
+    .first_items(max_names_shown)
+    .first_where(other => unknown.any(leg => world.flock_knows(other, leg.stretch)))
+  if guide is some(other) { ideas.push("follow {other}") }
+
+  scouts =
+    world.flock(name).filter(bird => bird.family == name and not bird.is_youngster(world.date.year))
+  if scouts.first() is some(bird)
+      and unknown.min_by(it => it.stretch.danger.scout_risk) is some(leg) {
+    ideas.push("scout {bird.name} {leg.to.name}")
+  }
+
+  ideas + ["rest"]
+}
+
+fn is_onward(world: World, leg: Leg) -> Bool {
+  leg.to.rows_from(world.date.season.goal) < leg.from.rows_from(world.date.season.goal)
+}
+
 fn describe_leg(world: World, name: FamilyName, leg: Leg) -> List<Text> {
-  goal = world.date.season.goal
-  way = if leg.to.rows_from(goal) < leg.from.rows_from(goal) { "on" } else { "back" }
+  way = if is_onward(world, leg) { "on" } else { "back" }
   warning = world.trouble_at(leg.to).map(trouble => " ({trouble.condition()})") else ""
   [
     "  {way} to {leg.to}{warning}",
@@ -131,13 +168,7 @@ pub fn lineage(world: World, stretch: Stretch, viewer: FamilyName?, chosen: Bird
 
   families =
     knowers.group_by(bird => bird.family).map((name, kin) => "{capitalized(name)} {kin.size}")
-  var lines = way.lineage(subject.id).map(lesson => describe_lesson(world, lesson))
-  if lines.size > max_lessons_shown {
-    end = max_lessons_shown / 2
-    gap = "  ... and so on through {lines.size - max_lessons_shown} more, to"
-    lines = lines.first_items(end) + [gap] + lines.last_items(end)
-  }
-
+  lines = way.lineage(subject.id).map(lesson => describe_lesson(world, lesson))
   count = knowers.size.with_noun("bird", "birds")
   "{stretch} is known to {count} ({families.join(", ")}).\n{lines.join("\n")}"
 }

@@ -49,3 +49,9 @@ test "families get credit for discoveries, and for teaching others" {
     == ["Reed 1 5 Bittern 2 1 0 deciding", "Wild 1 5 Fern 6 0 2 unattended"]
   expect stretches(world, "reed").count("only other flocks know it") == 5
 }
+
+test "a newcomer is shown what to type" {
+  world = world_with(["reed"])
+  expect look(world, "reed")
+    .ends_with("You could: follow wild | scout {eldest(world, "reed").name} bittern | rest")
+}
