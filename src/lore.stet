@@ -59,7 +59,6 @@ pub fn Lore.fly(edit self, stretch: Stretch, skein: [Bird], year: Int) -> Teachi
 pub fn Lore.forget(edit self, stretch: Stretch, dead: BirdId) {
   claim not @knows(dead, stretch)
 
-  var way = @tradition(stretch)
-  way.forget(dead)
-  @traditions.put(stretch.name, way)
+  // In place, since hundreds of birds can die in one winter, and a tradition can be large.
+  _ = @traditions.update(stretch.name, way => way.forget(dead))
 }

@@ -16,7 +16,7 @@ fn columns(rows: [List<Text>]) -> Text { unicode.format_table(rows, []).trim_end
 
 fn first_few(items: [Text]) -> List<Text> {
   if items.size <= max_names_shown { return items }
-  items[..max_names_shown] + ["{items.size - max_names_shown} more"]
+  items[..max_names_shown] + ["{items.size - max_names_shown} more of the families"]
 }
 
 // ## Today
@@ -170,7 +170,7 @@ pub fn lineage(world: World, stretch: Stretch, viewer: FamilyName?, chosen: Bird
     knowers.group_by(bird => bird.family).map((name, kin) => "{capitalized(name)} {kin.size}")
   lines = way.lineage(subject.id).map(lesson => describe_lesson(world, lesson))
   count = knowers.size.with_noun("bird", "birds")
-  "{stretch} is known to {count} ({families.join(", ")}).\n{lines.join("\n")}"
+  "{stretch} is known to {count} ({first_few(families).join(", ")}).\n{lines.join("\n")}"
 }
 
 fn describe_lesson(world: World, lesson: Lesson) -> Text {
