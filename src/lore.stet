@@ -40,6 +40,12 @@ pub fn Lore.known_to(self, flock: [Bird]) -> List<Stretch> {
     any bird in flock { @knows(bird.id, stretch) }
   }
 
+  claim every stretch in Stretch.all {
+    every bird in flock {
+      if @knows(bird.id, stretch) { result.has(stretch) }
+    }
+  }
+
   Stretch.all.filter(stretch => flock.any(bird => @knows(bird.id, stretch)))
 }
 
@@ -58,6 +64,9 @@ pub fn Lore.fly(edit self, stretch: Stretch, skein: [Bird], year: Int) -> Teachi
 
 pub fn Lore.forget(edit self, stretch: Stretch, dead: BirdId) {
   claim not @knows(dead, stretch)
+  claim every other: Stretch {
+    if @knows(dead, other) { (old self).knows(dead, other) }
+  }
 
   // In place, since hundreds of birds can die in one winter, and a tradition can be large.
   _ = @traditions.update(stretch.name, way => way.forget(dead))

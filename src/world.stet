@@ -95,6 +95,10 @@ pub fn World.tell(edit self, name: FamilyName, text: Str) {
 
 // The birds that fly with a family, including any that were lent to it.
 pub fn World.flock(self, name: FamilyName) -> List<Bird> {
+  claim every bird in result {
+    bird.flock == name and any id: BirdId { @birds.row(id) == bird }
+  }
+
   @birds.all_with_key(it => it.flock, name).values()
 }
 
@@ -135,11 +139,19 @@ pub fn World.move_bird(edit self, id: BirdId, flock: FamilyName) {
 // The only way that a bird leaves the world, so what it knew always goes with it. `how` follows the
 // bird's name in a sentence.
 pub fn World.lose_bird(edit self, bird: Bird, how: Str) {
+  claim not @birds.has(bird.id)
+  claim every stretch in Stretch.all { not @lore.knows(bird.id, stretch) }
+
   @birds.remove(bird.id)
   @tell(bird.family, "{bird} {how}.")
   if bird.flock != bird.family { @tell(bird.flock, "{bird} {how}.") }
 
-  for stretch in @lore.known_to([bird]) {
+  known = @lore.known_to([bird])
+  for done, stretch in known {
+    invariant every other in Stretch.all {
+      if @lore.knows(bird.id, other) { known[done..].has(other) }
+    }
+
     @lore.forget(stretch, bird.id)
     if @lore.count_knowers(stretch) == 0 {
       @record("{stretch} is forgotten. {bird} was the last to know it.")
