@@ -4,6 +4,7 @@
 - **Do grown birds learn by following?** The spec only says that youngsters do. Here they don't: a grown bird learns a stretch only by scouting it. That's what makes knowledge scarce.
 - **When is a flock unattended?** Here it's on any day for which its player gave no order, connected or not.
 - **Where does the first knowledge come from?** A new world has one wild flock, whose eldest has scouted one way across. That happens once, and new families know nothing.
+- **Should time pass with nobody connected?** Here it does, at about 28 minutes a year, though not while the server is stopped. So a family that's left for days may die out. So may the wild flock, and then newcomers have to scout everything.
 
 ## Rules that must always hold
 1. While I'm away, my flock flies only stretches that one of its living members knows.
@@ -13,3 +14,20 @@
 5. The chronicle shows exactly the stretches that are down to one last bird.
 6. Nobody else can order my flock about, lend my birds or send them scouting.
 7. What the server has told me happened stays so, even after a crash.
+
+## Other rules that a player would notice
+- The day waits for players who gave an order the day before, or have just signed in. It's extended once for a latecomer, and is never shorter than a twentieth of `--day`.
+- An order can be replaced until the day ends. A guided flock that has arrived rests until the next crossing without more orders.
+- An unattended flock that knows no whole route flies as near to its goal as it can. A stranded flock starts the next crossing from where it is, and the further short it was, the more birds it loses.
+- Flocks that fly the same stretch the same way on the same day are led by the eldest bird among them who knows it. A bird teaches only youngsters who are younger than itself.
+- Followers may form a line. If they form a ring, or the flock in front doesn't fly, they stay put.
+- A flight costs a flock one bird with a chance of 1, 3 or 8 percent, by its danger. A scout's risk is 4, 10 or 20. A storm triples both.
+- Nobody can land at a closed place, but a flock can leave one. Closed places recover, and the land always has some way across.
+- A family with a grown bird of its own on the Tundra at the end of spring hatches one chick, or two if it has fewer than 10 birds.
+- Only a family's own grown birds can scout or be lent. A loan needs no consent, can't be recalled, and can't go to a flock that has already arrived.
+- A lent bird travels between flocks at once, but only by open stretches that it knows. If it knows no way home, it stays another season. If its own flock is empty, the family starts again from where it is.
+- A new family has five birds, and starts beside the flock that knows most, or at the season's goal if none knows anything.
+- There's room for 500 players' families. When it's full, a newcomer replaces one that has died out. One public address can try to found 20 an hour.
+- A lost key can't be recovered. A wrong key closes the connection, and so does a line over 256 bytes. Until a player has signed in, so does a line that isn't a command, or 10 minutes of silence.
+- Anyone can read the map, the chronicle, flocks and traces without signing in.
+- The chronicle keeps its latest 1,000 entries, and a journal its latest 40. A line of teachers is kept whole for as long as a living bird traces back through it.
