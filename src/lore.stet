@@ -50,12 +50,21 @@ pub fn Lore.known_to(self, flock: [Bird]) -> List<Stretch> {
 }
 
 pub fn Lore.scout(edit self, stretch: Stretch, bird: Bird, year: Int) {
+  claim @traditions.differs_only_at(old @traditions, stretch.name)
+
   var way = @tradition(stretch)
   way.scout(bird, year)
   @traditions.put(stretch.name, way)
 }
 
 pub fn Lore.fly(edit self, stretch: Stretch, skein: [Bird], year: Int) -> Teaching {
+  claim @traditions.differs_only_at(old @traditions, stretch.name)
+  claim every id: BirdId {
+    if (old self).knows(id, stretch) { @knows(id, stretch) }
+  }
+
+  claim (old self).knows(result.teacher.id, stretch)
+
   var way = @tradition(stretch)
   teaching = way.fly(skein, year) else panic("a flight set out with nobody who knows the way")
   if not teaching.pupils.is_empty() { @traditions.put(stretch.name, way) }
@@ -63,6 +72,11 @@ pub fn Lore.fly(edit self, stretch: Stretch, skein: [Bird], year: Int) -> Teachi
 }
 
 pub fn Lore.forget(edit self, stretch: Stretch, dead: BirdId) {
+  claim @traditions.differs_only_at(old @traditions, stretch.name)
+  claim every id: BirdId {
+    @knows(id, stretch) == ((old self).knows(id, stretch) and id != dead)
+  }
+
   claim not @knows(dead, stretch)
   claim every other: Stretch {
     if @knows(dead, other) { (old self).knows(dead, other) }
