@@ -1,9 +1,11 @@
 // Worlds for the other tests to start from.
 import random
+import server/saved_state
 import ./birds { Bird }
 import ./days
 import ./founding
 import ./land { Stretch }
+import ./state { State }
 import ./world { World }
 
 // The first day of spring, with the wild flock and these new families at the Delta.
@@ -45,4 +47,14 @@ fn luck_where(suits: fn(Int) -> Bool, rolls: Int = 6) -> random.Rng {
 pub fn pass_safely(edit world: World) {
   var rng = good_luck()
   days.pass(edit world, edit rng)
+}
+
+// Whether the checks on every save would let this edit through.
+pub fn can_save(world: World, make_edit: fn(edit World)) -> Bool {
+  var before = State.new(), tx = saved_state.fake_tx("", Moment.epoch())
+  before.world = copy world
+  var after = copy before
+  make_edit(edit after.world)
+  saved_state.run_rules(before, after, edit tx)
+  tx.broken_rule is none
 }

@@ -5,6 +5,7 @@ import sha256
 import server/rules
 import server/saved_state
 import server/store
+import ./calendar
 import ./commands
 import ./founding
 import ./land
@@ -25,6 +26,8 @@ pub type State {
 
 pub State is store.Tables
 
+pub fn State.new() -> State { State {} }
+
 pub const database = saved_state.Database<State>.new()
 
 pub State is saved_state.Stored {
@@ -44,8 +47,18 @@ fn unattended_knew_the_way(before: World, after: World) -> Bool {
       return true
     }
 
-    land.leg_between(was.place, now.place) is some(leg) and before.flock_knows(name, leg.stretch)
+    knew_the_way =
+      land.leg_between(was.place, now.place) is some(leg) and before.flock_knows(name, leg.stretch)
+    knew_the_way or has_started_again(before, after, name)
   })
+}
+
+// A flock can empty on the season's last day, as its birds die or go home. Its family then starts
+// again where a lent bird of its own is. That's no flight, since none of the old flock goes there.
+fn has_started_again(before: World, after: World, name: FamilyName) -> Bool {
+  before.date.day == calendar.days_in_season
+    and before.kin(name).any(bird => bird.flock != name)
+    and after.flock(name).all(bird => before.birds.get(bird.id)?.flock != name)
 }
 
 fn the_dead_forgot(before: World, after: World) -> Bool {

@@ -1,4 +1,5 @@
-import ./fixtures { world_with }
+import ./fixtures { can_save, eldest, pass_safely, world_with }
+import ./loans
 
 fn State.wipe_out(edit self, family: Str) {
   for bird in @world.kin(family) { @world.lose_bird(bird, "died") }
@@ -42,13 +43,7 @@ test "a full world gives a dead family's place to a newcomer, and its old key st
 }
 
 // Whether the rules allow an edit to a new world. The game itself never breaks them.
-fn is_allowed(make_edit: fn(edit World)) -> Bool {
-  before = State { world: world_with(["reed"]) }
-  var after = copy before, tx = saved_state.fake_tx("", Moment.epoch())
-  make_edit(edit after.world)
-  saved_state.run_rules(before, after, edit tx)
-  tx.broken_rule is none
-}
+fn is_allowed(make_edit: fn(edit World)) -> Bool { can_save(world_with(["reed"]), make_edit) }
 
 test "an unattended flight over an unknown stretch can't be saved" {
   expect is_allowed(world => world.edit_family("wild", family => { family.place = :bittern }))
@@ -62,5 +57,44 @@ test "a death that leaves knowledge behind can't be saved" {
     lore = copy world.lore
     world.lose_bird(world.kin("wild")[0], "died")
     world.lore = lore
+  })
+}
+
+// The last day of a spring. Reed's own birds are all lent to the wild flock, which has reached the
+// Tundra, and Reed's flock at the Delta is just a bird on loan from Moss.
+fn world_with_reed_away() -> World {
+  var world = world_with(["moss", "reed"])
+  world.date.year = 4
+  _ = loans.lend(edit world, "moss", eldest(world, "moss").name, "reed")
+  for bird in world.kin("reed") { _ = loans.lend(edit world, "reed", bird.name, "wild") }
+  for _ in 1..14 { pass_safely(edit world) }
+  world
+}
+
+test "a day can be saved on which a family's last guest leaves, and it starts again elsewhere" {
+  var world = world_with_reed_away()
+  expect can_save(world, after => pass_safely(edit after))
+  pass_safely(edit world)
+  expect world.family("reed").place == :tundra and world.flock("reed") == world.kin("reed")
+}
+
+test "starting again is no way to carry a flock over stretches that it doesn't know" {
+  var world = world_with_reed_away()
+  guest = world.flock("reed")[0]
+  expect not can_save(world, after => after.edit_family("reed", it => { it.place = :tundra }))
+
+  // Moss has no bird away with another flock, once this one has come home.
+  world.move_bird(guest.id, "moss")
+  expect not can_save(world, after => {
+    for bird in after.flock("moss") { after.lose_bird(bird, "died") }
+    after.edit_family("moss", it => { it.place = :tundra })
+  })
+
+  // Nor does any family start again before the season's last day.
+  world.move_bird(guest.id, "reed")
+  world.date.day = 13
+  expect not can_save(world, after => {
+    after.move_bird(guest.id, "moss")
+    after.edit_family("reed", it => { it.place = :tundra })
   })
 }
