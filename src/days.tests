@@ -2,7 +2,7 @@
 // NOTES.md. It keeps its own account of who knows what, from nothing but where each bird went.
 import ./birds { Bird, BirdId }
 import ./commands
-import ./fixtures { world_with }
+import ./fixtures { save, scouted, world_with }
 import ./land { Stretch }
 import ./protocol { Command }
 import ./views
@@ -60,6 +60,28 @@ fn Witness.watch_day(edit self, dawn: World, dusk: World) {
   }
 }
 
+// Once the flocks have landed, a bird moves only to go home, by open stretches that it knows.
+fn Witness.watch_homecomings(self, landed: World, turned: World) {
+  for bird in landed.birds.all().values() {
+    flock = turned.birds.get(bird.id)?.flock else continue
+    var reach: List<land.Place> = [landed.family(bird.flock).place]
+    if flock != bird.flock {
+      expect flock == bird.family
+      known = Stretch.all.filter(stretch => @lines.has((bird.id, stretch)))
+      for _ in known {
+        for stretch in known {
+          for (from, to) in [(stretch.south, stretch.north), (stretch.north, stretch.south)] {
+            is_closed = landed.troubles.any(trouble => trouble.place == to and trouble.is_closed)
+            if reach.has(from) and not is_closed { reach.push_unique(to) }
+          }
+        }
+      }
+    }
+
+    expect reach.has(turned.family(flock).place)
+  }
+}
+
 fn trip(dawn: World, dusk: World, flock: Str) -> (land.Place, land.Place) {
   (dawn.family(flock).place, dusk.family(flock).place)
 }
@@ -98,26 +120,64 @@ fn whim(world: World, name: Str, edit rng: random.Rng) -> Command {
   }
 }
 
-test "the rules hold for twenty years" {
+fn obey(edit world: World, name: Str, command: Command, edit rng: random.Rng) {
+  expect save(edit world, draft => {
+    _ = commands.run(edit draft, name, command, edit rng) catch _ { return }
+  })
+}
+
+fn Witness.end_day(edit self, edit world: World, edit rng: random.Rng) {
+  // At the season's turn a family can start again elsewhere, which isn't a flight. So the witness
+  // watches the same day with the same luck, as if it weren't the last.
+  var dusk = copy world, same_luck = copy rng
+  dusk.date.day = 1
+  pass(edit dusk, edit same_luck)
+  @watch_day(world, dusk)
+
+  expect save(edit world, draft => pass(edit draft, edit rng))
+  @watch_homecomings(dusk, world)
+  @compare(world)
+}
+
+test "the rules hold for twenty years, and each change can be saved" {
   set_time_limit(120s)
   var world = world_with(["fen", "moss", "reed"]), rng = random.new(each(0..6))
   var witness = Witness.of_new_world(world)
   while world.date.year <= 20 {
     for _ in 0..rng.below(6) {
       name = players[rng.below(players.size)]
-      command = whim(world, name, edit rng)
-      _ = commands.run(edit world, name, command, edit rng) catch _ { continue }
+      obey(edit world, name, whim(world, name, edit rng), edit rng)
     }
 
-    // At the season's turn a family can start again elsewhere, which isn't a flight. So the witness
-    // watches the same day with the same luck, as if it weren't the last.
-    var dusk = copy world, same_luck = copy rng
-    dusk.date.day = 1
-    pass(edit dusk, edit same_luck)
-    witness.watch_day(world, dusk)
-
-    pass(edit world, edit rng)
-    witness.compare(world)
+    witness.end_day(edit world, edit rng)
     for name in players { _ = views.look(world, name) + views.flock(world, name) }
+  }
+}
+
+// Erratic players seldom lend a whole flock. These do, so that flocks are scattered, and empty as
+// their guests die or go home.
+test "the rules hold through a year of reckless lending, and each change can be saved" (seed: Int) {
+  set_time_limit(120s)
+  var world = world_with(["fen", "moss", "reed"]), rng = random.new(seed)
+  var witness = Witness.of_new_world(world)
+  world.date.year = 4  // Every bird is grown.
+  percent_known = each(0, 15, 80)
+  for bird in players.flat_map(name => world.kin(name)) {
+    for stretch in Stretch.all.filter(_ => rng.below(100) < percent_known) {
+      scouted(edit world, bird, [stretch])
+      witness.lines[(bird.id, stretch)] = [bird.id]
+    }
+  }
+
+  hosts = players + ["wild", "wild", "wild"]
+  while world.date.year == 4 {
+    if world.date.day == 1 {
+      for bird in players.flat_map(name => world.kin(name)) {
+        host = rng.choice(hosts.filter(it => it != bird.family)) else panic("there's no host")
+        obey(edit world, bird.family, :lend(bird.name, host), edit rng)
+      }
+    }
+
+    witness.end_day(edit world, edit rng)
   }
 }

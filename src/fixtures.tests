@@ -49,12 +49,18 @@ pub fn pass_safely(edit world: World) {
   days.pass(edit world, edit rng)
 }
 
-// Whether the checks on every save would let this edit through.
-pub fn can_save(world: World, make_edit: fn(edit World)) -> Bool {
+// Makes an edit, and returns whether the checks on every save let it through.
+pub fn save(edit world: World, make_edit: fn(edit World)) -> Bool {
   var before = State.new(), tx = saved_state.fake_tx("", Moment.epoch())
   before.world = copy world
   var after = copy before
   make_edit(edit after.world)
   saved_state.run_rules(before, after, edit tx)
+  world = take after.world
   tx.broken_rule is none
+}
+
+pub fn can_save(world: World, make_edit: fn(edit World)) -> Bool {
+  var draft = copy world
+  save(edit draft, make_edit)
 }

@@ -1,4 +1,4 @@
-import ./fixtures { can_save, eldest, pass_safely, world_with }
+import ./fixtures { can_save, eldest, pass_safely, save, world_with }
 import ./loans
 
 fn State.wipe_out(edit self, family: Str) {
@@ -73,8 +73,7 @@ fn world_with_reed_away() -> World {
 
 test "a day can be saved on which a family's last guest leaves, and it starts again elsewhere" {
   var world = world_with_reed_away()
-  expect can_save(world, after => pass_safely(edit after))
-  pass_safely(edit world)
+  expect save(edit world, after => pass_safely(edit after))
   expect world.family("reed").place == :tundra and world.flock("reed") == world.kin("reed")
 }
 
