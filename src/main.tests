@@ -1,4 +1,6 @@
 // These tests run the real main on a simulated network, disk and clock.
+import fake_net
+import net
 import tasks
 import server/scenarios {
   checkpoint, count_writes_containing, power_loss, set_disk_fault, start, wait, write_bytes,
@@ -162,5 +164,42 @@ test "days stand still while the disk is full, and then go on" {
     set_disk_fault(:ok)
     wait(60s)
     expect send("reed", "").contains("day 2 of 14")
+  })
+}
+
+// A scene's own connections are all local, so this dials the server itself.
+fn found_from(address: Str, family: Str) -> Text {
+  fake_net.at(address)
+  var socket = net.connect("127.0.0.1", 8090), heard = ""
+  socket.add("found {family}\nquit\n".bytes)
+  while socket.next() is some(bytes) { heard.add(bytes.utf8_lossy()) }
+  heard
+}
+
+fn nth_name(n: Int) -> Text { "kin{Char(u8(97 + n))}" }
+
+test "a public address can try to found 20 families an hour" {
+  with_server(() => {
+    for n in 0..19 {
+      expect found_from("8.8.8.8", nth_name(n)).contains("You guide")
+    }
+
+    expect found_from("8.8.8.8", "wild").contains("already has that name")
+    expect found_from("8.8.8.8", "reed").contains("Too many families")
+    expect send("visitor", "flock reed").contains("no such family")
+    expect found_from("8.8.4.4", "reed").contains("You guide")
+    wait(55m)
+    expect found_from("8.8.8.8", "moss").contains("Too many families")
+    wait(10m)
+    expect found_from("8.8.8.8", "moss").contains("You guide")
+  })
+}
+
+test "one IPv6 network shares the limit, even all at once, and a local network has none" {
+  with_server(() => {
+    (prefix, expected) = each(("2a00:1450:4001:", 20), ("fd00:1450:4001:", 24))
+    replies = tasks.map_index(24, n => found_from("{prefix}{n}::1", nth_name(n)))
+    expect replies.count(reply => reply.contains("You guide")) == expected
+    expect replies.count(reply => reply.contains("Too many families")) == 24 - expected
   })
 }
