@@ -14,7 +14,13 @@ pub fn Lore.tradition(self, stretch: Stretch) -> Tradition {
   @traditions.get(stretch.name) else Tradition.new()
 }
 
+// What `knows` means, for claims.
+pub spec fn Lore.remembers(self, bird: BirdId, stretch: Stretch) -> Bool {
+  @traditions.row(stretch.name) is some(way) and way.knowers.has(bird)
+}
+
 pub fn Lore.knows(self, bird: BirdId, stretch: Stretch) -> Bool {
+  claim result == @remembers(bird, stretch)
   claim result == @tradition(stretch).knowers.has(bird)
 
   @traditions.read(stretch.name, way => way.knowers.has(bird)) else false
@@ -40,10 +46,8 @@ pub fn Lore.known_to(self, flock: [Bird]) -> List<Stretch> {
     any bird in flock { @knows(bird.id, stretch) }
   }
 
-  claim every stretch in Stretch.all {
-    every bird in flock {
-      if @knows(bird.id, stretch) { result.has(stretch) }
-    }
+  claim every stretch: Stretch {
+    result.has(stretch) == any bird in flock { @remembers(bird.id, stretch) }
   }
 
   Stretch.all.filter(stretch => flock.any(bird => @knows(bird.id, stretch)))
@@ -51,6 +55,12 @@ pub fn Lore.known_to(self, flock: [Bird]) -> List<Stretch> {
 
 pub fn Lore.scout(edit self, stretch: Stretch, bird: Bird, year: Int) {
   claim @traditions.differs_only_at(old @traditions, stretch.name)
+  claim every id: BirdId {
+    every other: Stretch {
+      @remembers(id, other)
+        == ((old self).remembers(id, other) or (id == bird.id and other == stretch))
+    }
+  }
 
   var way = @tradition(stretch)
   way.scout(bird, year)
@@ -64,6 +74,15 @@ pub fn Lore.fly(edit self, stretch: Stretch, skein: [Bird], year: Int) -> Teachi
   }
 
   claim (old self).knows(result.teacher.id, stretch)
+  claim every id: BirdId {
+    every other: Stretch {
+      if @remembers(id, other) != (old self).remembers(id, other) {
+        other == stretch
+          and @remembers(id, other)
+          and any bird in skein { bird.id == id and year - bird.hatched < birds.grown_age }
+      }
+    }
+  }
 
   var way = @tradition(stretch)
   teaching = way.fly(skein, year) else panic("a flight set out with nobody who knows the way")
@@ -74,12 +93,10 @@ pub fn Lore.fly(edit self, stretch: Stretch, skein: [Bird], year: Int) -> Teachi
 pub fn Lore.forget(edit self, stretch: Stretch, dead: BirdId) {
   claim @traditions.differs_only_at(old @traditions, stretch.name)
   claim every id: BirdId {
-    @knows(id, stretch) == ((old self).knows(id, stretch) and id != dead)
-  }
-
-  claim not @knows(dead, stretch)
-  claim every other: Stretch {
-    if @knows(dead, other) { (old self).knows(dead, other) }
+    every other: Stretch {
+      @remembers(id, other)
+        == ((old self).remembers(id, other) and not (id == dead and other == stretch))
+    }
   }
 
   // In place, since hundreds of birds can die in one winter, and a tradition can be large.

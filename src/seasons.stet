@@ -2,6 +2,7 @@
 // in the land.
 import random
 import ./birds
+import ./laws
 import ./loans
 import ./luck { happens }
 import ./names { FamilyName, capitalized, listed }
@@ -28,6 +29,8 @@ pub fn turn(edit world: World, edit rng: random.Rng) {
 }
 
 fn endure(edit world: World, name: FamilyName, edit rng: random.Rng) {
+  claim laws.life_goes_on(old world, world) and laws.nobody_learns(old world, world)
+
   place = world.family(name).place
   shortfall = place.rows_from(world.date.season.goal)
   flock = world.flock(name)
@@ -44,6 +47,8 @@ fn endure(edit world: World, name: FamilyName, edit rng: random.Rng) {
 
 // One grown bird is enough, since it finds a mate on the nesting grounds.
 fn nest(edit world: World, name: FamilyName, edit rng: random.Rng) {
+  claim laws.life_goes_on(old world, world) and laws.nobody_learns(old world, world)
+
   has_parent =
     world.flock(name).any(it => it.family == name and not it.is_youngster(world.date.year))
   if world.family(name).place is not :tundra or not has_parent { return }
@@ -53,6 +58,8 @@ fn nest(edit world: World, name: FamilyName, edit rng: random.Rng) {
 }
 
 fn grow_old(edit world: World, name: FamilyName, edit rng: random.Rng) {
+  claim laws.life_goes_on(old world, world) and laws.nobody_learns(old world, world)
+
   for bird in world.kin(name) {
     age = bird.age(world.date.year)
     if age >= birds.old_age and happens(edit rng, frailty_per_year * (age - birds.old_age + 1)) {

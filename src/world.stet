@@ -4,6 +4,7 @@ import server/store
 import ./birds { Bird, BirdId, unused_name }
 import ./calendar { Date, Weather }
 import ./land { Leg, Place, Stretch }
+import ./laws
 import ./lore { Lore }
 import ./names { FamilyName, capitalized }
 import ./news { News }
@@ -125,6 +126,12 @@ pub fn World.grown_bird_at_home(self, family: FamilyName, name: Str) -> Bird {
 }
 
 pub fn World.add_bird(edit self, family: FamilyName, age: Int, edit rng: random.Rng) -> Bird {
+  claim laws.life_goes_on(old self, self)
+  claim result.family == family and result.flock == family and (old @birds).row(result.id) is none
+  claim every id: BirdId {
+    @birds.row(id) == if id == result.id { result } else { (old @birds).row(id) }
+  }
+
   @birds_ever += 1
   name = unused_name(@kin(family), edit rng)
   bird = Bird { id: BirdId(@birds_ever), name, hatched: @date.year - age, family, flock: family }
@@ -139,8 +146,16 @@ pub fn World.move_bird(edit self, id: BirdId, flock: FamilyName) {
 // The only way that a bird leaves the world, so what it knew always goes with it. `how` follows the
 // bird's name in a sentence.
 pub fn World.lose_bird(edit self, bird: Bird, how: Str) {
-  claim not @birds.has(bird.id)
-  claim every stretch in Stretch.all { not @lore.knows(bird.id, stretch) }
+  claim laws.life_goes_on(old self, self) and laws.nobody_learns(old self, self)
+  claim every id: BirdId {
+    @birds.row(id) == if id == bird.id { none } else { (old @birds).row(id) }
+  }
+
+  claim every id: BirdId {
+    every stretch: Stretch {
+      @lore.remembers(id, stretch) == ((old @lore).remembers(id, stretch) and id != bird.id)
+    }
+  }
 
   @birds.remove(bird.id)
   @tell(bird.family, "{bird} {how}.")
@@ -148,8 +163,14 @@ pub fn World.lose_bird(edit self, bird: Bird, how: Str) {
 
   known = @lore.known_to([bird])
   for done, stretch in known {
-    invariant every other in Stretch.all {
-      if @lore.knows(bird.id, other) { known[done..].has(other) }
+    invariant every other: Stretch {
+      if @lore.remembers(bird.id, other) { known[done..].has(other) }
+    }
+
+    invariant every id: BirdId {
+      every other: Stretch {
+        id == bird.id or @lore.remembers(id, other) == (old @lore).remembers(id, other)
+      }
     }
 
     @lore.forget(stretch, bird.id)
