@@ -2,6 +2,7 @@
 import random
 import ./calendar
 import ./flights
+import ./laws
 import ./luck { happens }
 import ./orders
 import ./scouting
@@ -11,6 +12,9 @@ import ./world { World }
 const storm_chance = 20
 
 pub fn pass(edit world: World, edit rng: random.Rng) {
+  claim laws.memories_last(old world, world)
+  claim if laws.is_sound(old world) { laws.only_scouts_discover(old world, world) }
+
   flights.fly_all(edit world, edit rng)
   scouting.send_all(edit world, edit rng)
   if world.date.day == calendar.days_in_season { seasons.turn(edit world, edit rng) }

@@ -1,6 +1,7 @@
 // A day's flying: where each flock goes, and who learns the way.
 import random
 import ./land { Leg }
+import ./laws
 import ./luck { happens }
 import ./names { FamilyName, capitalized, listed }
 import ./routes
@@ -52,6 +53,10 @@ fn leader_of(world: World, name: FamilyName) -> FamilyName? {
 }
 
 pub fn fly_all(edit world: World, edit rng: random.Rng) {
+  claim laws.life_goes_on(old world, world)
+  claim laws.nothing_is_discovered(old world, world)
+  claim laws.orders_stand(old world, world)
+
   // Every heading is settled before anyone moves.
   departures = world.families.all().keys().filter_map(name => (try heading(world, name), name))
   for (name, family) in world.families.all().to_list() {
@@ -69,8 +74,17 @@ pub fn fly_all(edit world: World, edit rng: random.Rng) {
 
 // Flocks that fly the same leg on the same day make one skein, with one leader.
 fn fly_together(edit world: World, leg: Leg, names: [FamilyName]) {
+  claim laws.life_goes_on(old world, world)
+  claim laws.nothing_is_discovered(old world, world)
+  claim laws.orders_stand(old world, world)
+
   skein = names.flat_map(name => world.flock(name))
   teaching = world.lore.fly(leg.stretch, skein, world.date.year)
+  prove if laws.is_sound(old world) {
+    every bird in skein { world.birds.row(bird.id) == bird }
+  }
+
+  prove laws.life_goes_on(old world, world)
   strangers = teaching.pupils.count(pupil => pupil.family != teaching.teacher.family)
   world.edit_family(teaching.teacher.family, family => { family.lessons_given += strangers })
   for name in names {
@@ -86,6 +100,8 @@ fn report(leg: Leg, teaching: Teaching, name: FamilyName) -> Text {
 }
 
 fn face_danger(edit world: World, leg: Leg, name: FamilyName, edit rng: random.Rng) {
+  claim laws.life_goes_on(old world, world) and laws.nobody_learns(old world, world)
+
   if not happens(edit rng, world.weather.risk_factor * leg.stretch.danger.flock_risk) { return }
   victim = rng.choice(world.flock(name)) else panic("an empty flock flew")
   cause = if world.weather is :stormy { "in the storm" } else { "on the wing" }

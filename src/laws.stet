@@ -1,7 +1,8 @@
 // The rules in NOTES.md, as terms for claims. Most compare the world before and after a change.
 // They read the tables themselves, so that they can't share a mistake with the game's lookups.
-import ./birds { BirdId }
+import ./birds { Bird, BirdId, grown_age }
 import ./land { Stretch }
+import ./names { FamilyName }
 import ./world { World }
 
 // Each bird is kept under its own id, which won't be given out again, and only the living know
@@ -37,16 +38,87 @@ pub spec fn nobody_learns(before: World, after: World) -> Bool {
   }
 }
 
-// Birds may hatch and die. The others keep their flocks and their memories, and none comes back to
-// life.
-pub spec fn life_goes_on(before: World, after: World) -> Bool {
+pub spec fn is_remembered(world: World, stretch: Stretch) -> Bool {
+  any id: BirdId { world.lore.remembers(id, stretch) }
+}
+
+// Whether this bird's flock has the order to send it along this stretch today.
+pub spec fn is_scout(world: World, id: BirdId, stretch: Stretch) -> Bool {
+  world.birds.row(id) is some(bird)
+    and world.families.row(bird.flock) is some(family)
+    and family.order is some(:scout(chosen, leg))
+    and chosen == id
+    and leg.stretch == stretch
+}
+
+pub spec fn only_scouts_learn(before: World, after: World) -> Bool {
+  every id: BirdId {
+    every stretch: Stretch {
+      if after.lore.remembers(id, stretch) {
+        before.lore.remembers(id, stretch) or is_scout(before, id, stretch)
+      }
+    }
+  }
+}
+
+// If nobody knew a stretch, whoever knows it now was sent to scout it.
+pub spec fn only_scouts_discover(before: World, after: World) -> Bool {
+  every id: BirdId {
+    every stretch: Stretch {
+      if after.lore.remembers(id, stretch) {
+        is_remembered(before, stretch) or is_scout(before, id, stretch)
+      }
+    }
+  }
+}
+
+pub spec fn nothing_is_discovered(before: World, after: World) -> Bool {
+  every id: BirdId {
+    every stretch: Stretch {
+      if after.lore.remembers(id, stretch) { is_remembered(before, stretch) }
+    }
+  }
+}
+
+// A sound world stays sound, no living bird forgets, and no dead one comes back.
+pub spec fn memories_last(before: World, after: World) -> Bool {
   if not is_sound(before) { return true }
   is_sound(after)
     and the_living_remember(before, after)
     and before.birds_ever <= after.birds_ever
     and every id: BirdId {
-      if after.birds.row(id) is some(bird) {
-        before.birds.row(id) == bird or (Int(id) > before.birds_ever and bird.flock == bird.family)
+      if after.birds.row(id) is not none {
+        before.birds.row(id) is not none or Int(id) > before.birds_ever
       }
     }
+}
+
+// Birds may hatch and die, and the others keep their flocks and their memories.
+pub spec fn life_goes_on(before: World, after: World) -> Bool {
+  if not is_sound(before) { return true }
+  memories_last(before, after) and every id: BirdId {
+    if after.birds.row(id) is some(bird) {
+      before.birds.row(id) == bird or (Int(id) > before.birds_ever and bird.flock == bird.family)
+    }
+  }
+}
+
+// No bird hatches, dies or changes, except that some go home.
+pub spec fn birds_only_go_home(before: World, after: World) -> Bool {
+  every id: BirdId {
+    match before.birds.row(id) {
+      some(bird) => after.birds.row(id) == bird
+        or after.birds.row(id) == Bird { ..bird, flock: bird.family }
+      none => after.birds.row(id) is none
+    }
+  }
+}
+
+pub spec fn orders_stand(before: World, after: World) -> Bool {
+  every name: FamilyName {
+    match before.families.row(name) {
+      some(was) => after.families.row(name) is some(now) and now.order == was.order
+      none => after.families.row(name) is none
+    }
+  }
 }

@@ -1,6 +1,7 @@
 // Lending a leader. Until it goes home, it's a full member of the borrower's flock: it guides that
 // flock even when it's unattended, teaches its youngsters, and shares its dangers.
 import ./birds { Bird }
+import ./laws
 import ./names { FamilyName, capitalized }
 import ./refusal { Refusal }
 import ./routes
@@ -26,7 +27,16 @@ fn can_join(world: World, bird: Bird, flock: FamilyName) -> Bool {
 }
 
 pub fn send_all_home(edit world: World) {
-  for bird in world.birds.all().values().filter(it => it.flock != it.family) {
+  claim if laws.is_sound(old world) { laws.birds_only_go_home(old world, world) }
+
+  lent = world.birds.all().values().filter(it => it.flock != it.family)
+  prove if laws.is_sound(world) {
+    every bird in lent { world.birds.row(bird.id) == bird }
+  }
+
+  for bird in lent {
+    invariant if laws.is_sound(old world) { laws.birds_only_go_home(old world, world) }
+
     // If there's no flock left to go home to, the family starts again from where this bird is.
     if world.flock(bird.family).is_empty() {
       place = world.family(bird.flock).place

@@ -2,6 +2,7 @@
 import random
 import ./birds { Bird }
 import ./land { Leg }
+import ./laws
 import ./luck { happens }
 import ./world { World }
 
@@ -11,6 +12,10 @@ pub fn risk(world: World, leg: Leg) -> Int {
 }
 
 pub fn send_all(edit world: World, edit rng: random.Rng) {
+  claim laws.life_goes_on(old world, world)
+  claim if laws.is_sound(old world) { laws.only_scouts_learn(old world, world) }
+  claim laws.orders_stand(old world, world)
+
   for (name, family) in world.families.all().to_list() {
     some(:scout(id, leg)) = family.order else continue
     match world.flock(name).first_where(bird => bird.id == id) {
@@ -21,6 +26,12 @@ pub fn send_all(edit world: World, edit rng: random.Rng) {
 }
 
 fn send(edit world: World, scout: Bird, leg: Leg, edit rng: random.Rng) {
+  claim if laws.is_scout(old world, scout.id, leg.stretch) {
+    laws.life_goes_on(old world, world) and laws.only_scouts_learn(old world, world)
+  }
+
+  claim laws.orders_stand(old world, world)
+
   if happens(edit rng, risk(world, leg)) {
     return world.lose_bird(scout, "never came back from scouting {leg.to}")
   }

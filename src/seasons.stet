@@ -15,10 +15,22 @@ const frailty_per_year = 15  // each old bird's percent risk, for each winter of
 const small_family = 10      // A family with fewer birds than this raises two chicks and not one.
 
 pub fn turn(edit world: World, edit rng: random.Rng) {
+  claim laws.memories_last(old world, world)
+  claim laws.nobody_learns(old world, world)
+
   families = world.families.all().keys()
-  for name in families { endure(edit world, name, edit rng) }
-  loans.send_all_home(edit world)
   for name in families {
+    invariant laws.life_goes_on(old world, world) and laws.nobody_learns(old world, world)
+
+    endure(edit world, name, edit rng)
+  }
+
+  loans.send_all_home(edit world)
+  spec home = world
+  prove laws.memories_last(old world, home)
+  for name in families {
+    invariant laws.life_goes_on(home, world) and laws.nobody_learns(home, world)
+
     match world.date.season {
       :spring => nest(edit world, name, edit rng)
       :autumn => grow_old(edit world, name, edit rng)

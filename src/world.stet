@@ -140,6 +140,9 @@ pub fn World.add_bird(edit self, family: FamilyName, age: Int, edit rng: random.
 }
 
 pub fn World.move_bird(edit self, id: BirdId, flock: FamilyName) {
+  claim (old @birds).row(id) is some(bird) and @birds.row(id) == Bird { ..bird, flock }
+  claim every other: BirdId { other == id or @birds.row(other) == (old @birds).row(other) }
+
   if not @birds.update(id, bird => { bird.flock = flock }) { panic("that bird isn't alive") }
 }
 
