@@ -14,6 +14,12 @@ pub fn own_route(world: World, name: FamilyName) -> List<Leg> {
     any bird in world.flock(name) { world.lore.knows(bird.id, leg.stretch) }
   }
 
+  claim if laws.is_sound(world) and result.first() is some(leg) {
+    laws.place_of(world, name) is some(place)
+      and laws.is_open_from(world, place, leg)
+      and laws.flock_remembers(world, name, leg.stretch)
+  }
+
   known = world.lore.known_to(world.flock(name))
   routes.toward(world.date.season.goal, world.family(name).place, known, world.closed())
 }
@@ -21,8 +27,14 @@ pub fn own_route(world: World, name: FamilyName) -> List<Leg> {
 // Where a flock flies today, if it does.
 fn heading(world: World, name: FamilyName) -> Leg? {
   // An unattended flock uses only stretches that one of its living members knows.
-  claim if world.family(name).order is none and result is some(leg) {
+  claim if world.families.row(name) is some(family)
+      and family.order is none
+      and result is some(leg) {
     any bird in world.flock(name) { world.lore.knows(bird.id, leg.stretch) }
+  }
+
+  claim if laws.is_sound(world) and laws.orders_fit(world) and result is some(leg) {
+    laws.may_fly(world, name, leg.stretch, leg.to)
   }
 
   if world.flock(name).is_empty() { return none }
@@ -38,7 +50,10 @@ fn heading(world: World, name: FamilyName) -> Leg? {
 
 // The flock at the front of a line of followers, or none if they follow each other in a ring.
 fn leader_of(world: World, name: FamilyName) -> FamilyName? {
-  claim if world.family(name).order is none { result == name }
+  claim if result is some(leader) {
+    laws.place_of(world, leader) == laws.place_of(world, name)
+      and (leader == name or world.families.row(name)?.order is some(:follow(_)))
+  }
 
   var leader = name, followers = Set<FamilyName>()
   while world.family(leader).order is some(:follow(next)) {
@@ -56,6 +71,9 @@ pub fn fly_all(edit world: World, edit rng: random.Rng) {
   claim laws.life_goes_on(old world, world)
   claim laws.nothing_is_discovered(old world, world)
   claim laws.orders_stand(old world, world)
+  claim if laws.is_sound(old world) and laws.orders_fit(old world) {
+    laws.flocks_fly_by_memory(old world, world)
+  }
 
   // Every heading is settled before anyone moves.
   departures = world.families.all().keys().filter_map(name => (try heading(world, name), name))
@@ -65,8 +83,17 @@ pub fn fly_all(edit world: World, edit rng: random.Rng) {
     }
   }
 
+  spec dawn = old world
+  prove every (leg, name) in departures { heading(dawn, name) == leg }
   for leg, group in departures.group_by(departure => departure.0) {
-    fly_together(edit world, leg, group.map(departure => departure.1))
+    invariant every name: FamilyName {
+      laws.place_of(world, name) == laws.place_of(dawn, name)
+        or (heading(dawn, name) is some(flown) and laws.place_of(world, name) == flown.to)
+    }
+
+    names = group.map(departure => departure.1)
+    prove every name in names { heading(dawn, name) == leg }
+    fly_together(edit world, leg, names)
   }
 
   for (leg, name) in departures { face_danger(edit world, leg, name, edit rng) }
@@ -77,6 +104,10 @@ fn fly_together(edit world: World, leg: Leg, names: [FamilyName]) {
   claim laws.life_goes_on(old world, world)
   claim laws.nothing_is_discovered(old world, world)
   claim laws.orders_stand(old world, world)
+  claim every name: FamilyName {
+    laws.place_of(world, name)
+      == if names.has(name) { leg.to } else { laws.place_of(old world, name) }
+  }
 
   skein = names.flat_map(name => world.flock(name))
   teaching = world.lore.fly(leg.stretch, skein, world.date.year)

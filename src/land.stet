@@ -95,11 +95,17 @@ pub Stretch is Shown {
   fn text(self) -> Text { "{capitalized(@south.name)}-{capitalized(@north.name)}" }
 }
 
+pub spec fn Stretch.joins(self, a: Place, b: Place) -> Bool {
+  (@south == a and @north == b) or (@south == b and @north == a)
+}
+
 // A stretch, flown in one direction.
 pub data Leg { stretch: Stretch, from: Place, to: Place }
 
 pub fn legs_of(stretches: [Stretch]) -> List<Leg> {
-  claim every leg in result { stretches.has(leg.stretch) }
+  claim every leg in result {
+    stretches.has(leg.stretch) and leg.stretch.joins(leg.from, leg.to)
+  }
 
   stretches.map(stretch => Leg { stretch, from: stretch.south, to: stretch.north })
     + stretches.map(stretch => Leg { stretch, from: stretch.north, to: stretch.south })

@@ -1,8 +1,9 @@
 // The rules in NOTES.md, as terms for claims. Most compare the world before and after a change.
 // They read the tables themselves, so that they can't share a mistake with the game's lookups.
 import ./birds { Bird, BirdId, grown_age }
-import ./land { Stretch }
+import ./land { Leg, Place, Stretch }
 import ./names { FamilyName }
+import ./troubles { is_open }
 import ./world { World }
 
 // Each bird is kept under its own id, which won't be given out again, and only the living know
@@ -120,5 +121,52 @@ pub spec fn orders_stand(before: World, after: World) -> Bool {
       some(was) => after.families.row(name) is some(now) and now.order == was.order
       none => after.families.row(name) is none
     }
+  }
+}
+
+// ## Where flocks fly
+
+pub spec fn place_of(world: World, name: FamilyName) -> Place? { world.families.row(name)?.place }
+
+pub spec fn flock_remembers(world: World, name: FamilyName, stretch: Stretch) -> Bool {
+  any id: BirdId {
+    world.birds.row(id) is some(bird) and bird.flock == name and world.lore.remembers(id, stretch)
+  }
+}
+
+pub spec fn is_open_from(world: World, place: Place, leg: Leg) -> Bool {
+  leg.from == place and leg.stretch.joins(place, leg.to) and is_open(world.troubles, leg.to)
+}
+
+// Each order sets out from where its flock is, for an open place. A scout is the family's own.
+pub spec fn orders_fit(world: World) -> Bool {
+  every name: FamilyName {
+    if world.families.row(name) is some(family) {
+      match family.order {
+        some(:fly(leg)) => is_open_from(world, family.place, leg)
+        some(:scout(id, leg)) =>
+          is_open_from(world, family.place, leg) and world.birds.row(id)?.family == name
+        some(:follow(_) | :rest) | none => true
+      }
+    }
+  }
+}
+
+// Unless its player has it follow another, a flock flies only what one of its living members knows.
+pub spec fn may_fly(dawn: World, name: FamilyName, stretch: Stretch, to: Place) -> Bool {
+  dawn.families.row(name) is some(family)
+    and stretch.joins(family.place, to)
+    and is_open(dawn.troubles, to)
+    and (family.order is some(:follow(_)) or flock_remembers(dawn, name, stretch))
+}
+
+// Whether a flock may be at this place once the day's flights have landed.
+pub spec fn may_land(dawn: World, name: FamilyName, stop: Place) -> Bool {
+  place_of(dawn, name) == stop or any stretch: Stretch { may_fly(dawn, name, stretch, stop) }
+}
+
+pub spec fn flocks_fly_by_memory(dawn: World, landed: World) -> Bool {
+  every name: FamilyName {
+    if place_of(landed, name) is some(stop) { may_land(dawn, name, stop) }
   }
 }

@@ -6,9 +6,15 @@ import ./land { Leg, Place, Stretch }
 // nearest to the goal, and is empty if it can't get any nearer than `from`.
 pub fn toward(goal: Place, from: Place, known: [Stretch], closed: [Place]) -> List<Leg> {
   claim every leg in result { known.has(leg.stretch) and not closed.has(leg.to) }
+  claim every leg in result { leg.stretch.joins(leg.from, leg.to) }
+  claim if result.first() is some(leg) { leg.from == from }
 
   legs = open_legs(known, closed)
-  best_path(goal, from, legs).map(index => legs[index])
+  route = best_path(goal, from, legs).map(index => legs[index])
+
+  // The library makes no claim about where a path starts.
+  if route.first() is some(leg) and leg.from != from { panic("a route starts somewhere else") }
+  route
 }
 
 // Returns indexes into `legs`.

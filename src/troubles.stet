@@ -20,7 +20,13 @@ pub fn Trouble.condition(self) -> Str {
   }
 }
 
+pub spec fn is_open(troubles: [Trouble], place: Place) -> Bool {
+  every trouble in troubles { trouble.place != place or not trouble.is_closed }
+}
+
 pub fn closed(troubles: [Trouble]) -> List<Place> {
+  claim every place: Place { result.has(place) == not is_open(troubles, place) }
+
   troubles.filter(trouble => trouble.is_closed).map(trouble => trouble.place)
 }
 

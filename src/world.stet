@@ -100,6 +100,10 @@ pub fn World.flock(self, name: FamilyName) -> List<Bird> {
     bird.flock == name and any id: BirdId { @birds.row(id) == bird }
   }
 
+  claim every id: BirdId {
+    if @birds.row(id) is some(bird) and bird.flock == name { result.has(bird) }
+  }
+
   @birds.all_with_key(it => it.flock, name).values()
 }
 
@@ -109,6 +113,8 @@ pub fn World.kin(self, name: FamilyName) -> List<Bird> {
 }
 
 pub fn World.flock_knows(self, name: FamilyName, stretch: Stretch) -> Bool {
+  claim if laws.is_sound(self) { result == laws.flock_remembers(self, name, stretch) }
+
   @flock(name).any(bird => @lore.knows(bird.id, stretch))
 }
 
