@@ -2,8 +2,9 @@
 // They read the tables themselves, so that they can't share a mistake with the game's lookups.
 import ./birds { Bird, BirdId, grown_age }
 import ./land { Leg, Place, Stretch }
+import ./lore { Lore }
 import ./names { FamilyName }
-import ./troubles { is_open }
+import ./troubles { Trouble, is_open }
 import ./world { World }
 
 // Each bird is kept under its own id, which won't be given out again, and only the living know
@@ -168,5 +169,75 @@ pub spec fn may_land(dawn: World, name: FamilyName, stop: Place) -> Bool {
 pub spec fn flocks_fly_by_memory(dawn: World, landed: World) -> Bool {
   every name: FamilyName {
     if place_of(landed, name) is some(stop) { may_land(dawn, name, stop) }
+  }
+}
+
+// ## Where lent birds go
+
+// Whether a bird could get from one place to another alone, by open stretches that it knows.
+pub spec fn knows_a_way(
+  lore: Lore,
+  troubles: [Trouble],
+  id: BirdId,
+  from: Place,
+  to: Place,
+) -> Bool {
+  opaque
+  any trail: List<Place> {
+    trail.has(to) and knows_trail(lore, troubles, id, from, trail)
+  }
+}
+
+// Each place on the trail is its start, or is open and one known stretch from an earlier one.
+pub spec fn knows_trail(
+  lore: Lore,
+  troubles: [Trouble],
+  id: BirdId,
+  from: Place,
+  trail: [Place],
+) -> Bool {
+  every at, place in trail {
+    place == from
+      or (is_open(troubles, place) and any earlier in 0..at {
+        any stretch: Stretch {
+          stretch.joins(trail[earlier], place) and lore.remembers(id, stretch)
+        }
+      })
+  }
+}
+
+// A bird whose flock was at `stop` is still there with it, or has gone home by a way that it knows.
+pub spec fn stays_or_goes_home(before: World, after: World, bird: Bird, stop: Place) -> Bool {
+  now = after.birds.row(bird.id) else return true
+  end = place_of(after, now.flock) else return false
+  if now.flock == bird.flock { return end == stop }
+  now.flock == bird.family and knows_a_way(after.lore, before.troubles, bird.id, stop, end)
+}
+
+pub spec fn birds_stay_or_go_home(before: World, after: World) -> Bool {
+  every id: BirdId {
+    if before.birds.row(id) is some(bird) and place_of(before, bird.flock) is some(stop) {
+      stays_or_goes_home(before, after, bird, stop)
+    }
+  }
+}
+
+// None of the birds that flew with this family still does.
+pub spec fn has_new_flock(before: World, after: World, name: FamilyName) -> Bool {
+  every id: BirdId {
+    if before.birds.row(id)?.flock == name { after.birds.row(id)?.flock != name }
+  }
+}
+
+// A family moves only to start again, without its old flock, where a lent bird of its own was.
+pub spec fn families_stay_or_start_again(before: World, after: World) -> Bool {
+  every name: FamilyName {
+    place_of(after, name) == place_of(before, name)
+      or (has_new_flock(before, after, name) and any id: BirdId {
+        before.birds.row(id) is some(bird)
+          and bird.family == name
+          and bird.flock != name
+          and place_of(before, bird.flock) == place_of(after, name)
+      })
   }
 }

@@ -22,12 +22,19 @@ pub fn lend(edit world: World, owner: FamilyName, bird_name: Str, borrower: Fami
 
 // A bird that travels alone has only its own memory to go by.
 fn can_join(world: World, bird: Bird, flock: FamilyName) -> Bool {
+  claim laws.place_of(world, bird.flock) is some(from)
+    and laws.place_of(world, flock) is some(to)
+    and (not result or laws.knows_a_way(world.lore, world.troubles, bird.id, from, to))
+  claim if laws.place_of(world, bird.flock) == laws.place_of(world, flock) { result }
+
   from = world.family(bird.flock).place
   routes.connects(from, world.family(flock).place, world.lore.known_to([bird]), world.closed())
 }
 
 pub fn send_all_home(edit world: World) {
   claim if laws.is_sound(old world) { laws.birds_only_go_home(old world, world) }
+  claim if laws.is_sound(old world) { laws.birds_stay_or_go_home(old world, world) }
+  claim if laws.is_sound(old world) { laws.families_stay_or_start_again(old world, world) }
 
   lent = world.birds.all().values().filter(it => it.flock != it.family)
   prove if laws.is_sound(world) {
@@ -36,6 +43,8 @@ pub fn send_all_home(edit world: World) {
 
   for bird in lent {
     invariant if laws.is_sound(old world) { laws.birds_only_go_home(old world, world) }
+    invariant if laws.is_sound(old world) { laws.birds_stay_or_go_home(old world, world) }
+    invariant if laws.is_sound(old world) { laws.families_stay_or_start_again(old world, world) }
 
     // If there's no flock left to go home to, the family starts again from where this bird is.
     if world.flock(bird.family).is_empty() {

@@ -28,9 +28,27 @@ fn best_path(goal: Place, from: Place, legs: [Leg]) -> List<u32> {
   best.edges
 }
 
+// Each of these places is the start, or is open and one known stretch from an earlier one.
+pub spec fn is_trail(trail: [Place], from: Place, known: [Stretch], closed: [Place]) -> Bool {
+  every at, place in trail {
+    place == from
+      or (not closed.has(place) and any earlier in 0..at {
+        any stretch in known { stretch.joins(trail[earlier], place) }
+      })
+  }
+}
+
 pub fn connects(from: Place, to: Place, known: [Stretch], closed: [Place]) -> Bool {
+  claim if result {
+    any trail: List<Place> { trail.has(to) and is_trail(trail, from, known, closed) }
+  }
+
+  claim if from == to { result }
+
   legs = open_legs(known, closed)
-  graph.reachable([from], place => legs.filter(leg => leg.from == place).map(leg => leg.to)).has(to)
+  reach = graph.reachable([from], place => legs.filter(leg => leg.from == place).map(leg => leg.to))
+  prove is_trail(reach.keys(), from, known, closed)
+  reach.has(to)
 }
 
 fn open_legs(known: [Stretch], closed: [Place]) -> List<Leg> {
