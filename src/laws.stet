@@ -1,6 +1,7 @@
 // The rules in NOTES.md, as terms for claims. Most compare the world before and after a change.
 // They read the tables themselves, so that they can't share a mistake with the game's lookups.
 import ./birds { Bird, BirdId, grown_age }
+import ./calendar { days_in_season }
 import ./land { Leg, Place, Stretch }
 import ./lore { Lore }
 import ./names { FamilyName }
@@ -240,4 +241,40 @@ pub spec fn families_stay_or_start_again(before: World, after: World) -> Bool {
           and place_of(before, bird.flock) == place_of(after, name)
       })
   }
+}
+
+// ## A whole day
+
+// What's true of every world that the game saves.
+pub spec fn is_valid(world: World) -> Bool { is_sound(world) and orders_fit(world) }
+
+// Each bird ends the day where its flock could fly, or has gone home from there.
+pub spec fn birds_travel_by_memory(dawn: World, dusk: World) -> Bool {
+  every id: BirdId {
+    if dawn.birds.row(id) is some(bird) and place_of(dawn, bird.flock) is not none {
+      any stop: Place {
+        may_land(dawn, bird.flock, stop) and stays_or_goes_home(dawn, dusk, bird, stop)
+      }
+    }
+  }
+}
+
+// Each family ends the day where its flock could fly. Or else the season has turned, and it has
+// started again without that flock, where the hosts of one of its birds could fly.
+pub spec fn families_travel_by_memory(dawn: World, dusk: World) -> Bool {
+  every name: FamilyName {
+    if place_of(dusk, name) is some(end) {
+      may_land(dawn, name, end)
+        or (dawn.date.day == days_in_season and has_new_flock(dawn, dusk, name) and any id: BirdId {
+          dawn.birds.row(id) is some(bird)
+            and bird.family == name
+            and bird.flock != name
+            and may_land(dawn, bird.flock, end)
+        })
+    }
+  }
+}
+
+pub spec fn families_stay(before: World, after: World) -> Bool {
+  every name: FamilyName { place_of(after, name) == place_of(before, name) }
 }

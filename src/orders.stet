@@ -2,6 +2,7 @@
 // another order replaces it. Each function returns what to tell the player.
 import ./flights
 import ./land { Leg, Place }
+import ./laws
 import ./names { FamilyName, capitalized }
 import ./refusal { Refusal }
 import ./scouting
@@ -73,6 +74,9 @@ pub fn are_all_in(world: World) -> Bool {
 // An order lasts one day, so that a flock never goes on following after its player has left.
 // Whoever gave one is awaited the next day, unless their flock has arrived, and has only to rest.
 pub fn expire_all(edit world: World) {
+  claim laws.families_stay(old world, world)
+  claim every name: FamilyName { world.families.row(name)?.order is none | some(:rest) }
+
   for (name, family) in world.families.all().to_list() {
     is_awaited = family.order is not none
     order: Order? = if is_awaited and world.has_arrived(name) { :rest } else { none }
