@@ -15,6 +15,7 @@ pub fn pass(edit world: World, edit rng: random.Rng) {
   claim laws.memories_last(old world, world)
   claim if laws.is_sound(old world) { laws.only_scouts_discover(old world, world) }
   claim if laws.is_valid(old world) { laws.is_valid(world) }
+  claim if laws.is_valid(old world) { laws.birds_learn_by_flying(old world, world) }
   claim if laws.is_valid(old world) { laws.birds_travel_by_memory(old world, world) }
   claim if laws.is_valid(old world) { laws.families_travel_by_memory(old world, world) }
 

@@ -1,6 +1,7 @@
 // A day's flying: where each flock goes, and who learns the way.
 import random
-import ./land { Leg }
+import ./birds { BirdId }
+import ./land { Leg, Stretch }
 import ./laws
 import ./luck { happens }
 import ./names { FamilyName, capitalized, listed }
@@ -33,7 +34,7 @@ fn heading(world: World, name: FamilyName) -> Leg? {
     any bird in world.flock(name) { world.lore.knows(bird.id, leg.stretch) }
   }
 
-  claim if laws.is_sound(world) and laws.orders_fit(world) and result is some(leg) {
+  claim if laws.is_valid(world) and result is some(leg) {
     laws.may_fly(world, name, leg.stretch, leg.to)
   }
 
@@ -71,9 +72,8 @@ pub fn fly_all(edit world: World, edit rng: random.Rng) {
   claim laws.life_goes_on(old world, world)
   claim laws.nothing_is_discovered(old world, world)
   claim laws.orders_stand(old world, world)
-  claim if laws.is_sound(old world) and laws.orders_fit(old world) {
-    laws.flocks_fly_by_memory(old world, world)
-  }
+  claim if laws.is_valid(old world) { laws.flocks_fly_by_memory(old world, world) }
+  claim if laws.is_valid(old world) { laws.only_pupils_learn(old world, world) }
 
   // Every heading is settled before anyone moves.
   departures = world.families.all().keys().filter_map(name => (try heading(world, name), name))
@@ -89,6 +89,20 @@ pub fn fly_all(edit world: World, edit rng: random.Rng) {
     invariant every name: FamilyName {
       laws.place_of(world, name) == laws.place_of(dawn, name)
         or (heading(dawn, name) is some(flown) and laws.place_of(world, name) == flown.to)
+    }
+
+    invariant if laws.is_sound(dawn) {
+      every id: BirdId {
+        every stretch: Stretch {
+          if world.lore.remembers(id, stretch) and not dawn.lore.remembers(id, stretch) {
+            dawn.birds.row(id) is some(bird)
+              and dawn.date.year - bird.hatched < birds.grown_age
+              and heading(dawn, bird.flock) is some(flown)
+              and flown.stretch == stretch
+              and laws.place_of(world, bird.flock) == flown.to
+          }
+        }
+      }
     }
 
     names = group.map(departure => departure.1)
@@ -109,7 +123,21 @@ fn fly_together(edit world: World, leg: Leg, names: [FamilyName]) {
       == if names.has(name) { leg.to } else { laws.place_of(old world, name) }
   }
 
+  claim if laws.is_sound(old world) {
+    every id: BirdId {
+      every stretch: Stretch {
+        if world.lore.remembers(id, stretch) and not (old world).lore.remembers(id, stretch) {
+          stretch == leg.stretch
+            and world.birds.row(id) is some(bird)
+            and names.has(bird.flock)
+            and world.date.year - bird.hatched < birds.grown_age
+        }
+      }
+    }
+  }
+
   skein = names.flat_map(name => world.flock(name))
+  prove every bird in skein { names.has(bird.flock) }
   teaching = world.lore.fly(leg.stretch, skein, world.date.year)
   prove if laws.is_sound(old world) {
     every bird in skein { world.birds.row(bird.id) == bird }

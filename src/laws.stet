@@ -173,6 +173,20 @@ pub spec fn flocks_fly_by_memory(dawn: World, landed: World) -> Bool {
   }
 }
 
+// Whoever learned a stretch is a youngster, whose flock has just flown it.
+pub spec fn only_pupils_learn(dawn: World, landed: World) -> Bool {
+  every id: BirdId {
+    every stretch: Stretch {
+      if landed.lore.remembers(id, stretch) and not dawn.lore.remembers(id, stretch) {
+        dawn.birds.row(id) is some(bird)
+          and dawn.date.year - bird.hatched < grown_age
+          and place_of(landed, bird.flock) is some(stop)
+          and may_fly(dawn, bird.flock, stretch, stop)
+      }
+    }
+  }
+}
+
 // ## Where lent birds go
 
 // Whether a bird could get from one place to another alone, by open stretches that it knows.
@@ -271,6 +285,23 @@ pub spec fn families_travel_by_memory(dawn: World, dusk: World) -> Bool {
             and bird.flock != name
             and may_land(dawn, bird.flock, end)
         })
+    }
+  }
+}
+
+// A bird learns a stretch only by scouting it, or as a youngster whose flock flew it that day.
+pub spec fn birds_learn_by_flying(dawn: World, dusk: World) -> Bool {
+  every id: BirdId {
+    every stretch: Stretch {
+      if dusk.lore.remembers(id, stretch) and not dawn.lore.remembers(id, stretch) {
+        is_scout(dawn, id, stretch)
+          or (dawn.birds.row(id) is some(bird)
+            and dawn.date.year - bird.hatched < grown_age
+            and any stop: Place {
+              may_fly(dawn, bird.flock, stretch, stop)
+                and stays_or_goes_home(dawn, dusk, bird, stop)
+            })
+      }
     }
   }
 }
