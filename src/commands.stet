@@ -2,6 +2,7 @@
 import random
 import ./chart
 import ./founding
+import ./laws
 import ./loans
 import ./names { FamilyName }
 import ./orders
@@ -11,6 +12,8 @@ import ./views
 import ./world { World }
 
 pub fn run(edit world: World, family: FamilyName, command: Command, edit rng: random.Rng) -> Text {
+  claim laws.is_fair_play(old world, world, family)
+
   match command {
     :fly(to) => orders.fly(edit world, family, to)
     :follow(leader) => orders.follow(edit world, family, leader)

@@ -2,6 +2,7 @@
 import random
 import ./birds
 import ./land { Place, Stretch }
+import ./laws
 import ./names { FamilyName, capitalized }
 import ./refusal { Refusal }
 import ./world { Family, World }
@@ -38,6 +39,8 @@ pub fn begin_world(edit world: World, edit rng: random.Rng) {
 }
 
 pub fn found(edit world: World, name: FamilyName, edit rng: random.Rng) {
+  claim laws.is_fair_play(old world, world, name)
+
   // Birds that were lent to a family can outlive it, and mustn't be carried off when it starts
   // anew.
   place = if world.flock(name).is_empty() { landing_place(world) } else { world.family(name).place }

@@ -8,6 +8,8 @@ import ./routes
 import ./world { World }
 
 pub fn lend(edit world: World, owner: FamilyName, bird_name: Str, borrower: FamilyName) -> Text {
+  claim laws.is_fair_play(old world, world, owner)
+
   bird = world.grown_bird_at_home(owner, bird_name)
   world.check_family(borrower)
   if borrower == owner { fail Refusal.own_family }

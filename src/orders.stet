@@ -14,6 +14,8 @@ fn give(edit world: World, name: FamilyName, order: Order) {
 
 // With no place, the flock takes the way that it would have chosen.
 pub fn fly(edit world: World, name: FamilyName, to: Place?) -> Text {
+  claim laws.is_fair_play(old world, world, name)
+
   leg = match to {
     some(place) => open_leg(world, name, place)
     none if world.has_arrived(name) => fail Refusal.has_arrived
@@ -34,6 +36,8 @@ pub fn follow(edit world: World, name: FamilyName, leader: FamilyName) -> Text {
 }
 
 pub fn scout(edit world: World, name: FamilyName, bird_name: Str, to: Place) -> Text {
+  claim laws.is_fair_play(old world, world, name)
+
   bird = world.grown_bird_at_home(name, bird_name)
   leg = open_leg(world, name, to)
   if world.lore.knows(bird.id, leg.stretch) { fail Refusal.already_knows }
@@ -47,6 +51,10 @@ pub fn rest(edit world: World, name: FamilyName) -> Text {
 }
 
 fn open_leg(world: World, name: FamilyName, to: Place) -> Leg {
+  claim if succeeds {
+    laws.place_of(world, name) is some(from) and laws.is_open_from(world, from, result)
+  }
+
   from = world.family(name).place
   leg = land.leg_between(from, to) else fail Refusal.no_stretch(from, to)
   if world.closed().has(to) { fail Refusal.closed(to) }

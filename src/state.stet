@@ -9,6 +9,7 @@ import ./calendar
 import ./commands
 import ./founding
 import ./land
+import ./laws
 import ./names { FamilyName }
 import ./orders
 import ./protocol { Command, Query }
@@ -102,18 +103,31 @@ fn State.make_room(edit self) {
 // What a player signed in with.
 pub data Login { family: FamilyName, key: Text }
 
+spec fn State.has_key(self, login: Login) -> Bool {
+  @accounts.row(login.family) is some(account) and account.key_hash == hash_of(login.key)
+}
+
 // Check this at every use, since a connection can outlast its family, whose name may be taken
 // again.
 pub fn State.check_login(self, login: Login) {
+  claim succeeds == @has_key(login)
+
   if @accounts.get(login.family)?.key_hash != hash_of(login.key) { fail Refusal.wrong_key }
 }
 
 pub fn State.sign_in(edit self, login: Login) {
+  claim succeeds == (old self).has_key(login)
+  claim laws.is_fair_play(old @world, @world, login.family)
+
   @check_login(login)
   orders.await_player(edit @world, login.family)
 }
 
 pub fn State.run(edit self, login: Login, command: Command, edit rng: random.Rng) -> Text {
+  claim if not (old self).has_key(login) { fails and identical(self, old self) }
+  claim identical(@accounts, old @accounts)
+  claim laws.is_fair_play(old @world, @world, login.family)
+
   @check_login(login)
   commands.run(edit @world, login.family, command, edit rng)
 }

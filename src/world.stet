@@ -109,6 +109,14 @@ pub fn World.flock(self, name: FamilyName) -> List<Bird> {
 
 // A family's own birds, wherever they are.
 pub fn World.kin(self, name: FamilyName) -> List<Bird> {
+  claim every bird in result {
+    bird.family == name and any id: BirdId { @birds.row(id) == bird }
+  }
+
+  claim every id: BirdId {
+    if @birds.row(id) is some(bird) and bird.family == name { result.has(bird) }
+  }
+
   @birds.all_with_key(it => it.family, name).values()
 }
 
