@@ -1,6 +1,6 @@
 // How families come into the world.
 import random
-import ./birds
+import ./birds { BirdId }
 import ./land { Place, Stretch }
 import ./laws
 import ./names { FamilyName, capitalized }
@@ -25,16 +25,32 @@ const old_way: List<Stretch> = [
 
 // Gives a new world its past, in which one wild bird scouted a way and led its young along it.
 pub fn begin_world(edit world: World, edit rng: random.Rng) {
+  claim if old world.birds_ever > 0 { identical(world, old world) }
+  claim laws.life_goes_on(old world, world)
+  claim if laws.is_valid(old world) { laws.is_valid(world) }
+  claim laws.only_the_extinct_go(old world, world)
+
   if world.birds_ever > 0 { return }
   world.families.insert(wild, Family { place: :delta, founded: world.date.year })
   scout = world.add_bird(wild, wild_scouts_age, edit rng)
   for stretch in old_way {
+    invariant laws.life_goes_on(old world, world)
+
     world.lore.scout(stretch, scout, scout.hatched + birds.grown_age)
   }
 
   for age in wild_ages {
+    invariant laws.life_goes_on(old world, world) and world.birds.row(scout.id) is not none
+    invariant every id: BirdId {
+      if (old world).birds.row(id) is some(bird) { world.birds.row(id) == bird }
+    }
+
     chick = world.add_bird(wild, age, edit rng)
-    for stretch in old_way { _ = world.lore.fly(stretch, [scout, chick], chick.hatched) }
+    for stretch in old_way {
+      invariant laws.life_goes_on(old world, world)
+
+      _ = world.lore.fly(stretch, [scout, chick], chick.hatched)
+    }
   }
 }
 

@@ -103,8 +103,8 @@ pub spec fn Stretch.joins(self, a: Place, b: Place) -> Bool {
 pub data Leg { stretch: Stretch, from: Place, to: Place }
 
 pub fn legs_of(stretches: [Stretch]) -> List<Leg> {
-  claim every leg in result {
-    stretches.has(leg.stretch) and leg.stretch.joins(leg.from, leg.to)
+  claim every leg: Leg {
+    result.has(leg) == (stretches.has(leg.stretch) and leg.stretch.joins(leg.from, leg.to))
   }
 
   stretches.map(stretch => Leg { stretch, from: stretch.south, to: stretch.north })
@@ -112,9 +112,20 @@ pub fn legs_of(stretches: [Stretch]) -> List<Leg> {
 }
 
 pub fn legs_from(place: Place) -> List<Leg> {
+  claim every leg: Leg {
+    result.has(leg) == (leg.from == place and leg.stretch.joins(place, leg.to))
+  }
+
   legs_of(Stretch.all).filter(leg => leg.from == place)
 }
 
 pub fn leg_between(from: Place, to: Place) -> Leg? {
-  legs_from(from).first_where(leg => leg.to == to)
+  claim every stretch: Stretch { stretch.joins(from, to) == (result?.stretch == stretch) }
+
+  legs = legs_from(from)
+  prove every stretch: Stretch {
+    if stretch.joins(from, to) { legs.has(Leg { stretch, from, to }) }
+  }
+
+  legs.first_where(leg => leg.to == to)
 }

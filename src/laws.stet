@@ -356,3 +356,14 @@ pub spec fn is_fair_play(before: World, after: World, name: FamilyName) -> Bool 
       true
     }
 }
+
+// Every family is as it was, unless it had no birds, at home or away, and has been removed.
+pub spec fn only_the_extinct_go(before: World, after: World) -> Bool {
+  every name: FamilyName {
+    if before.families.row(name) is some(family) and after.families.row(name) != family {
+      after.families.row(name) is none and every id: BirdId {
+        if before.birds.row(id) is some(bird) { bird.family != name and bird.flock != name }
+      }
+    }
+  }
+}

@@ -33,15 +33,40 @@ pub const database = saved_state.Database<State>.new()
 
 pub State is saved_state.Stored {
   fn rules(before: State, after: State, edit tx: saved_state.Tx) {
-    tx.guard_rule(
-      "an unattended flock flies only what it knows",
-      unattended_knew_the_way(before.world, after.world),
-    )
-    tx.guard_rule("the dead know nothing", the_dead_forgot(before.world, after.world))
+    knew_the_way = unattended_knew_the_way(before.world, after.world)
+    have_forgotten = the_dead_forgot(before.world, after.world)
+    tx.guard_rule("an unattended flock flies only what it knows", knew_the_way)
+    tx.guard_rule("the dead know nothing", have_forgotten)
+
+    // These are proved of every day, command and founding, and of any change that's added later.
+    if not tx.skips_proof {
+      proved require if laws.is_valid(before.world) { laws.is_valid(after.world) }
+      proved require if laws.is_valid(before.world) {
+        laws.the_living_remember(before.world, after.world)
+      }
+
+      // A world's first change gives it a past, in which its first bird scouted.
+      proved require if laws.is_valid(before.world) and before.world.birds_ever > 0 {
+        laws.only_scouts_discover(before.world, after.world)
+      }
+
+      // The checks above never reject the game's own change, which would stop time if it's a day.
+      proved require if laws.is_valid(before.world) { have_forgotten }
+      proved require if laws.is_valid(before.world) { knew_the_way }
+    }
   }
 }
 
+pub proof fn a_new_world_is_valid() { claim laws.is_valid(State {}.world) }
+
 fn unattended_knew_the_way(before: World, after: World) -> Bool {
+  claim if laws.is_sound(before)
+      and laws.is_sound(after)
+      and laws.memories_last(before, after)
+      and laws.families_travel_by_memory(before, after) {
+    result
+  }
+
   after.families.all_changes(before.families, (name, old_row, new_row) => {
     (some(was), some(now)) = (old_row, new_row) else return true
     if was.place == now.place or was.order is not none or before.flock(name).is_empty() {
@@ -83,6 +108,20 @@ pub fn change<T: Copy + Owned, E: Copy + Owned>(
 fn hash_of(key: Str) -> Text { codec.hex(sha256.sha256(key)) }
 
 pub fn State.found(edit self, name: FamilyName, key: Str, edit rng: random.Rng) {
+  // A newcomer takes over no family, and takes the place of none that has birds.
+  claim laws.only_the_extinct_go(old @world, @world)
+  claim if laws.is_valid(old @world) {
+    laws.is_valid(@world)
+      and laws.others_birds_stay(old @world, @world, name)
+      and laws.birds_go_by_known_ways(old @world, @world)
+  }
+
+  claim every other: FamilyName {
+    other == name
+      or @accounts.row(other) == (old @accounts).row(other)
+      or (@accounts.row(other) is none and @world.families.row(other) is none)
+  }
+
   if @world.families.has(name) { fail Refusal.name_taken }
   if @accounts.size() >= max_players { @make_room() }
   @accounts.insert(name, Account { key_hash: hash_of(key) })
