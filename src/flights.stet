@@ -60,8 +60,8 @@ fn leader_of(world: World, name: FamilyName) -> FamilyName? {
   while world.family(leader).order is some(:follow(next)) {
     if not followers.add(leader) { return none }
 
-    // The flock that it follows may be gone since the order was given.
-    if world.families.get(next)?.place != world.family(name).place { return none }
+    // The flock that it follows may have gone, or lent all its birds, since the order was given.
+    if not world.has_flock_at(next, world.family(name).place) { return none }
     leader = next
   }
 

@@ -1,4 +1,5 @@
 import ./fixtures { eldest, pass_safely, scouted, was_told, world_with }
+import ./loans
 import ./troubles { Trouble }
 
 test "following teaches the youngsters, and lasts one day" {
@@ -19,6 +20,17 @@ test "a line of followers all fly, and a ring of them all stay" {
   pass_safely(edit world)
   expect world.family("moss").place == if leader == "wild" { :bittern } else { :delta }
   expect was_told(world, "moss", "Nobody led the way") == (leader == "moss")
+}
+
+test "a line of followers breaks at a flock that has lent all its birds" {
+  var world = world_with(["reed", "moss"])
+  world.date.year = 4
+  _ = follow(edit world, "moss", "reed")
+  _ = follow(edit world, "reed", "wild")
+  for bird in world.kin("reed") { _ = loans.lend(edit world, "reed", bird.name, "wild") }
+  pass_safely(edit world)
+  expect world.family("reed").place == :delta and world.family("moss").place == :delta
+  expect was_told(world, "moss", "Nobody led the way")
 }
 
 test "a flock can be sent only along a known stretch to an open place" {

@@ -79,9 +79,11 @@ pub fn World.has_arrived(self, name: FamilyName) -> Bool {
 // The other flocks that are at the same place.
 pub fn World.neighbors(self, name: FamilyName) -> List<FamilyName> {
   place = @family(name).place
-  @families.all().keys().filter(other => {
-    other != name and @family(other).place == place and @birds.count_by(it => it.flock, other) > 0
-  })
+  @families.all().keys().filter(other => other != name and @has_flock_at(other, place))
+}
+
+pub fn World.has_flock_at(self, name: FamilyName, place: Place) -> Bool {
+  @families.get(name)?.place == place and @birds.count_by(it => it.flock, name) > 0
 }
 
 pub fn World.has_died_out(self, name: FamilyName) -> Bool {
