@@ -26,6 +26,17 @@ pub type Tradition {
     if (old @knowers).is_empty() { @knowers.is_empty() }
   }
 
+  // A lesson is never rewritten, and only scouting adds one that has no teacher.
+  claim every method {
+    every id, lesson in @lessons {
+      not (old @lessons).has(id) or (old @lessons).get(id) == lesson
+    }
+  }
+
+  claim every method except [scout] {
+    every id, lesson in @lessons { (old @lessons).has(id) or lesson.teacher is not none }
+  }
+
 pub Tradition is store.Row
 
 pub fn Tradition.new() -> Tradition {
@@ -81,7 +92,17 @@ pub fn Tradition.fly(edit self, skein: [Bird], year: Int) -> Teaching? {
     bird.is_youngster(year) and bird.hatched > teacher.hatched and not @knowers.has(bird.id)
   })
 
-  for pupil in pupils { @teach(teacher.id, pupil, year) }
+  for done, pupil in pupils {
+    invariant every taught in pupils[..done] {
+      @knowers.has(taught.id) and @lessons.get(taught.id)?.teacher == teacher.id
+    }
+
+    invariant every id, lesson in old @lessons { @lessons.get(id) == lesson }
+    invariant every id, lesson in @lessons { (old @lessons).has(id) or lesson.teacher is not none }
+
+    @teach(teacher.id, pupil, year)
+  }
+
   Teaching { teacher, pupils }
 }
 
@@ -112,6 +133,7 @@ pub fn Tradition.lineage(self, knower: BirdId) -> List<Lesson> {
   claim terminates
   claim result.first() is some(own) and own.bird.id == knower
   claim every i in 1..result.size { result[i - 1].teacher == result[i].bird.id }
+  claim every lesson in result { @lessons.get(lesson.bird.id) == lesson }
   claim result.last() is some(scouts) and scouts.teacher is none
 
   var line: List<Lesson> = [@lessons[knower]]
