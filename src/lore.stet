@@ -32,12 +32,33 @@ pub fn Lore.count_knowers(self, stretch: Stretch) -> Int {
 
 pub fn Lore.was_ever_known(self, stretch: Stretch) -> Bool { @traditions.has(stretch.name) }
 
+pub spec fn Lore.is_last_knower(self, bird: BirdId, stretch: Stretch) -> Bool {
+  every id: BirdId { @remembers(id, stretch) == (id == bird) }
+}
+
 // The one bird who knows a stretch, if just one does.
 pub fn Lore.last_knower(self, stretch: Stretch) -> BirdId? {
   claim (result is not none) == (@tradition(stretch).knowers.size == 1)
-  claim if result is some(bird) { @knows(bird, stretch) }
+  claim every bird: BirdId { (result == bird) == @is_last_knower(bird, stretch) }
 
   if @count_knowers(stretch) == 1 { @tradition(stretch).knowers.keys()[0] } else { none }
+}
+
+// The stretches that are down to one last bird, each with that bird.
+pub fn Lore.last_knowers(self) -> List<(Stretch, BirdId)> {
+  claim every stretch: Stretch {
+    every bird: BirdId {
+      result.has((stretch, bird)) == @is_last_knower(bird, stretch)
+    }
+  }
+
+  last = Stretch.all.filter_map(stretch => (stretch, try @last_knower(stretch)))
+  prove every stretch: Stretch { Stretch.all.has(stretch) }
+  prove every stretch in Stretch.all {
+    if @last_knower(stretch) is some(bird) { last.has((stretch, bird)) }
+  }
+
+  last
 }
 
 // The stretches that these birds know between them.

@@ -187,8 +187,8 @@ fn describe_lesson(world: World, lesson: Lesson) -> Text {
 
 pub fn chronicle(world: World, in_full: Bool) -> Text {
   var rows = List<List<Text>>()
-  for stretch in Stretch.all {
-    bird = world.bird(world.lore.last_knower(stretch) else continue)
+  for (stretch, id) in world.lore.last_knowers() {
+    bird = world.bird(id)
     rows.push(["  {stretch}", "{bird}", about(world, bird)])
   }
 
