@@ -175,3 +175,40 @@ pub fn State.answer(self, login: Login?, query: Query) -> Text {
   if login is some(given) { @check_login(given) }
   commands.answer(@world, login?.family, query)
 }
+
+// Unless it's given a family's key, no query, command or sign-in gets a different reply if that key
+// is another. Nothing calls this, as it's only here to be proved.
+pub fn keeps_keys_secret(
+  state: State,
+  family: FamilyName,
+  other_key: Str,
+  login: Login,
+  query: Query,
+  command: Command,
+  rng: random.Rng,
+) -> Bool fails nothing {
+  claim result
+
+  real = state.accounts.get(family) else return true
+  other = Account { key_hash: hash_of(other_key) }
+  given = Account { key_hash: hash_of(login.key) }
+  if login.family == family and (given == real or given == other) { return true }
+
+  var first = copy state, second = copy state, first_rng = copy rng, second_rng = copy rng
+
+  // allow(lost-edit): it's a dry run
+  second.accounts.put(family, other)
+
+  // allow(lost-edit): so are these
+  reply(() => first.answer(none, query)) == reply(() => second.answer(none, query))
+    and reply(() => first.answer(login, query)) == reply(() => second.answer(login, query))
+    and reply(() => first.run(login, command, edit first_rng))
+      == reply(() => second.run(login, command, edit second_rng))
+    and reply(() => first.sign_in(login)) == reply(() => second.sign_in(login))
+}
+
+type Reply<T> = given(T) | refused(Refusal)
+
+fn reply<T>(ask: fn() -> T fails Refusal) -> Reply<T> {
+  :given(ask() catch refusal { return :refused(refusal) })
+}

@@ -97,3 +97,21 @@ test "starting again is no way to carry a flock over stretches that it doesn't k
     after.edit_family("reed", it => { it.place = :tundra })
   })
 }
+
+test "what's in a journal makes no difference to what anyone else reads" (query: Query) {
+  var state = State { world: world_with([]) }, rng = random.new(1)
+  for family in ["reed", "reeds", "re"] { state.found(family, "key", edit rng) }
+  var told = copy state
+  for _ in 0..45 { told.world.tell("reed", "a private matter") }
+  expect told.answer(Login { family: "reed", key: "key" }, :journal).contains("a private matter")
+
+  viewer: FamilyName? = each(none, some("reeds"), some("re"))
+  login = viewer.map(family => Login { family, key: "key" })
+  for asked in [query, :journal, :chronicle(true), :flock("reed"), :families] {
+    expect reply(() => told.answer(login, asked)) == reply(() => state.answer(login, asked))
+  }
+
+  if viewer is some(name) {
+    expect told.world.news.unread(name, 0) == state.world.news.unread(name, 0)
+  }
+}
