@@ -33,7 +33,10 @@ pub fn was_told(world: World, family: Str, words: Str) -> Bool {
 pub fn good_luck() -> random.Rng { luck_where(roll => roll >= 60) }
 
 // Luck whose first roll brings any accident that's possible.
-pub fn bad_luck() -> random.Rng { luck_where(roll => roll == 0, rolls: 1) }
+pub fn bad_luck() -> random.Rng { luck_that_rolls(0) }
+
+// Luck whose first roll brings any accident with a greater percent chance than this.
+pub fn luck_that_rolls(first: Int) -> random.Rng { luck_where(roll => roll == first, rolls: 1) }
 
 fn luck_where(suits: fn(Int) -> Bool, rolls: Int = 6) -> random.Rng {
   var seed = 0

@@ -1,4 +1,4 @@
-import ./fixtures { bad_luck, eldest, good_luck, scouted, was_told, world_with }
+import ./fixtures { bad_luck, eldest, good_luck, luck_that_rolls, scouted, was_told, world_with }
 import ./troubles { Trouble }
 
 fn fly_safely(edit world: World) {
@@ -46,4 +46,16 @@ test "a flock waits before a closed pass, and goes on when it opens" {
   world.troubles = []
   fly_safely(edit world)
   expect world.family("wild").place == :knife
+}
+
+test "a flight's risk is 1, 3 or 8 percent, and a storm triples it" {
+  (stretch, risk) =
+    each((Stretch.delta_bittern, 1), (Stretch.delta_alder, 3), (Stretch.fern_knife, 8))
+  is_stormy = each(false, true)
+  limit = if is_stormy { 3 * risk } else { risk }
+  roll = each(limit - 1, limit)
+  var world = world_with([]), rng = luck_that_rolls(roll)
+  if is_stormy { world.weather = :stormy }
+  face_danger(edit world, Leg { stretch, from: stretch.south, to: stretch.north }, "wild", edit rng)
+  expect world.kin("wild").size == if roll < limit { 4 } else { 5 }
 }

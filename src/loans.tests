@@ -57,3 +57,13 @@ test "a bird travels between flocks only by a way that it knows" {
   send_all_home(edit world)
   expect world.bird(leader.id).flock == "reed" and world.family("reed").place == :moon
 }
+
+test "a bird can't be lent to its own flock, an empty one, or one that has arrived" {
+  var (world, leader) = world_with_leader()
+  expect lend(edit world, "reed", leader.name, "reed") fails :own_family
+  expect lend(edit world, "reed", leader.name, "fen") fails :no_such_family
+  for bird in world.flock("moss") { world.lose_bird(bird, "died") }
+  expect lend(edit world, "reed", leader.name, "moss") fails :empty_flock
+  world.date.season = :autumn
+  expect lend(edit world, "reed", leader.name, "wild") fails :has_arrived
+}

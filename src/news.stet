@@ -57,3 +57,9 @@ test "a journal keeps its latest entries, and is only for its family" {
   expect news.read(:journal("reed")).map(entry => entry.text) == List.filled_by(40, i => "{i + 6}")
   expect news.unread("ree", 0).map(entry => entry.text) == ["for all"]
 }
+
+test "the chronicle keeps its latest 1,000 entries" {
+  var news = News.new()
+  for _ in 0..1_005 { news.write(:chronicle, Date {}, "for all") }
+  expect news.read(:chronicle).map(entry => entry.number) == List.filled_by(1_000, i => i + 6)
+}

@@ -1,4 +1,5 @@
-import ./fixtures { bad_luck, good_luck, was_told, world_with }
+import ./fixtures { bad_luck, good_luck, luck_that_rolls, was_told, world_with }
+import ./land
 
 test "chicks hatch only on the Tundra, and know nothing" {
   var world = world_with(["reed"]), rng = good_luck()
@@ -24,4 +25,32 @@ test "old age takes no bird under 10, and every bird by 16" (seed: Int) {
   world.date.year += 15
   grow_old(edit world, "reed", edit rng)
   expect was_told(world, "reed", "The Reed family has died out.")
+}
+
+test "a family with fewer than 10 birds hatches two chicks, and a larger one hatches one" {
+  var world = world_with(["reed"]), rng = good_luck()
+  (size, brood) = each((9, 2), (10, 1))
+  for _ in 5..size { _ = world.add_bird("reed", 0, edit rng) }
+  world.edit_family("reed", family => { family.place = :tundra })
+  nest(edit world, "reed", edit rng)
+  expect world.kin("reed").size == size + brood
+}
+
+test "neither a youngster nor a guest can be a parent" {
+  var world = world_with(["reed"]), rng = good_luck()
+  world.edit_family("reed", family => { family.place = :tundra })
+  for bird in world.kin("reed")[..3] { world.move_bird(bird.id, "wild") }
+  world.move_bird(world.kin("wild")[0].id, "reed")
+  nest(edit world, "reed", edit rng)
+  expect world.kin("reed").size == 5
+}
+
+test "a stranded bird's risk is 3 percent for each stretch that its flock is short" {
+  (place, risk) = each((land.Place.sedge, 3), (land.Place.knife, 9), (land.Place.delta, 18))
+  roll = each(risk - 1, risk)
+  var world = world_with([]), rng = luck_that_rolls(roll)
+  first = world.kin("wild")[0]
+  world.edit_family("wild", family => { family.place = place })
+  endure(edit world, "wild", edit rng)
+  expect world.birds.has(first.id) == (roll == risk)
 }

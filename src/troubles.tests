@@ -18,3 +18,10 @@ test "the last way across stays open" {
     expect not next_season(troubles, edit rng).any(it => it.place is :heron | :moon | :quill)
   }
 }
+
+test "a closed place recovers in time" (seed: Int) {
+  var rng = random.new(seed)
+  troubles: List<Trouble> = [Trouble { place: :knife, is_closed: true }]
+  seasons = List.filled_by(100, _ => closed(next_season(troubles, edit rng)))
+  expect seasons.has([]) and seasons.has([:knife])
+}
