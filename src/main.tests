@@ -203,3 +203,41 @@ test "one IPv6 network shares the limit, even all at once, and a local network h
     expect replies.count(reply => reply.contains("Too many families")) == 24 - expected
   })
 }
+
+test "ten minutes of silence close a stranger's connection, but not a player's" {
+  with_server(() => {
+    _ = found("reed")
+    _ = send("stranger", "help")
+    wait(9m)
+    expect not write_bytes("stranger", "", 1s).is_closed()
+    wait(2m)
+    expect write_bytes("stranger", "", 1s).contains("quiet for a long time")
+    expect send("reed", "rest").contains("Your flock will rest")
+  })
+}
+
+test "a day lasts at least a twentieth of its length, however quick the players are" {
+  with_server(() => {
+    _ = found("reed")
+    _ = send("reed", "rest")
+    wait(2s)
+    expect send("reed", "look").contains("day 1 of 14")
+    wait(1s)
+    expect send("reed", "").contains("day 2 of 14")
+  })
+}
+
+test "the day waits for a player who has just signed in" {
+  with_server(() => {
+    login = found("reed")
+    _ = found("moss")
+    wait(125s)  // Neither gave an order on the first day, so the second waits for nobody.
+    _ = send("again", login)
+    _ = send("moss", "rest")
+    wait(20s)
+    expect send("again", "look").starts_with("-- Year 1, spring, day 2 of 14")
+    _ = send("again", "rest")
+    wait(3s)
+    expect send("again", "").contains("day 3 of 14")
+  })
+}
