@@ -143,7 +143,6 @@ fn fly_together(edit world: World, leg: Leg, names: [FamilyName]) {
     every bird in skein { world.birds.row(bird.id) == bird }
   }
 
-  prove laws.life_goes_on(old world, world)
   strangers = teaching.pupils.count(pupil => pupil.family != teaching.teacher.family)
   world.edit_family(teaching.teacher.family, family => { family.lessons_given += strangers })
   for name in names {

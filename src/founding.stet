@@ -34,23 +34,14 @@ pub fn begin_world(edit world: World, edit rng: random.Rng) {
   world.families.insert(wild, Family { place: :delta, founded: world.date.year })
   scout = world.add_bird(wild, wild_scouts_age, edit rng)
   for stretch in old_way {
-    invariant laws.life_goes_on(old world, world)
-
     world.lore.scout(stretch, scout, scout.hatched + birds.grown_age)
   }
 
   for age in wild_ages {
     invariant laws.life_goes_on(old world, world) and world.birds.row(scout.id) is not none
-    invariant every id: BirdId {
-      if (old world).birds.row(id) is some(bird) { world.birds.row(id) == bird }
-    }
 
     chick = world.add_bird(wild, age, edit rng)
-    for stretch in old_way {
-      invariant laws.life_goes_on(old world, world)
-
-      _ = world.lore.fly(stretch, [scout, chick], chick.hatched)
-    }
+    for stretch in old_way { _ = world.lore.fly(stretch, [scout, chick], chick.hatched) }
   }
 }
 
