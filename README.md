@@ -56,20 +56,50 @@ with a season's warning. A flock that's stranded loses birds, and chicks hatch o
 
 ## What's proved, and what isn't
 
-Proved:
-- The stretch that's chosen for an unattended flock is known to one of its living members. That the
-  flock then moves by no other is checked on every save. That it finds the best route is only tested.
-- Every bird that knows a stretch has an unbroken line of ever older teachers, ending at a scout.
-  That the line is the true one, and that `trace` prints it, is only tested.
-- A bird that dies no longer counts as knowing any stretch (this is also checked on every save), and
-  only scouting adds a knower to a stretch that has none.
-- On a flight nobody forgets the stretch, and whoever learns it is a youngster in that skein, behind
-  a bird who knew it. Gathering the skein is only tested.
+Proved of a whole day:
+- A flock ends the day where it began, or one stretch away at an open place. Unless it was told to
+  follow another, one of its members who was alive at dawn knew that stretch. That the route's first
+  stretch starts where the flock is, is checked on every call. That it does fly, and by the best
+  route, is only tested.
+- A bird that lives through the day is where its flock landed, or has gone home from there by open
+  stretches that it knows. A family moves in just one other way: at the season's turn it may start
+  again where a lent bird of its own is, and then none of its old flock comes along.
+- A bird learns a stretch only if it was sent to scout it, or is a youngster whose flock flew it
+  that day. That every such youngster behind an older leader does learn is only tested.
 
-The rest is only tested. That includes the chronicle's list of last birds, keys, loans, the seasons,
-and surviving crashes and a full disk. One test plays whole generations with erratic players, and
-compares each day with its own account of who knows what. The limit on how fast one address can
-found families isn't tested.
+Proved of a whole command:
+- Without the family's key, it changes nothing. With it, it leaves other families' orders and
+  places alone, and their birds too, even its own guests. Those do go where their hosts fly that
+  evening. That a connection passes on the key that it signed in with is only tested.
+- It changes nobody's memory, and moves a bird only by open stretches that the bird knows. Only a
+  family's own bird can be sent scouting.
+- Founding a family changes no other, except that it may remove one that has no birds or guests.
+- No reply to a query, a command or a sign-in depends on a key that it wasn't given. That leaves out
+  `found`, and how long a reply takes.
+
+Proved of every change that's saved, including any that's added later:
+- A living bird never forgets a stretch, and a dead one knows nothing.
+- After the world's first change, a stretch that nobody knows is learned only by a bird who was sent
+  to scout it.
+- The change passes the two checks that run on every save, which are that an unattended flock flies
+  only what it knows, and that the dead know nothing. So they can't reject a day and stop time.
+
+Proved of what's remembered:
+- Every bird that knows a stretch has an unbroken line of ever older teachers, ending at a scout,
+  and no lesson in it is ever rewritten. A pupil's teacher knew the way, and was in the same skein.
+  That the teacher is the eldest such bird, and that `trace` prints the line, is only tested.
+- The chronicle's list of last birds has exactly the stretches that one bird knows, each with that
+  bird. Printing it, and the chronicle's dated entries, are only tested.
+
+These proofs are about calls that return, so it's only tested that a day never panics. They take the
+store's word for how its tables work. Most start from a valid world (`laws.is_valid`). A new world
+is proved to be one, and so is each that follows, but a world that's read from disk isn't checked.
+
+The rest is only tested. That includes that fair commands are accepted, the odds, the seasons, the
+length of a day, that a journal is private, that keys aren't saved or logged, the limit on foundings
+from one address, and surviving crashes and a full disk. Two tests play long games, with erratic
+players and with reckless lenders. They put each change through the checks on a save, and compare
+each day with their own account of who knows what, and of where each bird can be.
 
 ## The code
 
@@ -80,3 +110,4 @@ All of it is in src/.
   one stretch and `lore` for all of them.
 - **What players do and see:** `commands`, `orders`, `loans`, `founding`, `views` and `chart`.
 - **What a day does:** `days`, `flights`, `routes`, `scouting`, `seasons` and `troubles`.
+- **What's promised:** `laws` has the rules as terms for claims, and none of it runs.
