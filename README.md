@@ -87,7 +87,7 @@ Proved of every change that's saved, including any that's added later:
 Proved of what's remembered:
 - Every bird that knows a stretch has an unbroken line of ever older teachers, ending at a scout,
   and no lesson in it is ever rewritten. A pupil's teacher knew the way, and was in the same skein.
-  That the teacher is the eldest such bird, and that `trace` prints the line, is only tested.
+  Gathering the skein, choosing its eldest knower, and printing the line are only tested.
 - The chronicle's list of last birds has exactly the stretches that one bird knows, each with that
   bird. Printing it, and the chronicle's dated entries, are only tested.
 
