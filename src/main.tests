@@ -3,7 +3,8 @@ import fake_net
 import net
 import tasks
 import server/scenarios {
-  checkpoint, count_writes_containing, power_loss, set_disk_fault, start, wait, write_bytes,
+  checkpoint, count_writes_containing, kill, power_loss, send_sigterm, set_disk_fault, start, wait,
+  write_bytes,
 }
 
 with scenarios
@@ -17,12 +18,13 @@ fn send(connection: Str, line: Str) -> Text {
   write_bytes(connection, "{line}\n", 1s).bytes().utf8_lossy()
 }
 
-// Founds a family on a connection of the same name, and returns the line that signs in to it.
-fn found(family: Str) -> Text {
-  reply = send(family, "found {family}")
-  line = reply.lines().first_where(it => it.starts_with("  login")) else panic("no key was given")
+fn login_line(heard: Str) -> Text {
+  line = heard.lines().first_where(it => it.starts_with("  login")) else panic("no key was given")
   line.trim()
 }
+
+// Founds a family on a connection of the same name, and returns the line that signs in to it.
+fn found(family: Str) -> Text { login_line(send(family, "found {family}")) }
 
 test "a family outlasts a power failure" {
   with_server(() => {
@@ -34,6 +36,35 @@ test "a family outlasts a power failure" {
     expect send("bo", "FOUND reed").contains("already has that name")
     expect send("ann", login).contains("Welcome back to the Reed family")
     expect send("ann", "flock") == birds
+  })
+}
+
+test "a family that's saved as the server stops isn't lost to its founder" {
+  with_server(() => {
+    _ = send("reed", "help")
+    set_disk_fault(:slow(each(3s, 6s)))  // The longer save outlasts the wait for connections.
+    var heard = send("reed", "found reed")
+    send_sigterm()
+    heard += send("reed", "")
+    set_disk_fault(:ok)
+    start([])
+    expect send("again", "flock reed").contains("The Reed flock")
+    expect send("again", login_line(heard)).contains("Welcome back")
+  })
+}
+
+test "a key isn't held back behind the next command, and lost in a crash" {
+  with_server(() => {
+    _ = send("reed", "help")
+    set_disk_fault(:slow(3s))
+    var heard = send("reed", "found reed\nfollow wild")
+    wait(4s)
+    kill()
+    heard += send("reed", "")
+    set_disk_fault(:ok)
+    start([])
+    expect send("again", "flock reed").contains("The Reed flock")
+    expect send("again", login_line(heard)).contains("Welcome back")
   })
 }
 
