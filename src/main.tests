@@ -68,6 +68,23 @@ test "a key isn't held back behind the next command, and lost in a crash" {
   })
 }
 
+test "whatever fails, a family that's saved can be reached by its founder" {
+  with_server(() => {
+    _ = send("reed", "help")
+    heard = simulate(() => {
+      first = send("reed", "found reed\nfollow wild")
+      wait(10s)
+      first + send("reed", "")
+    })
+
+    is_saved = send("again", "flock reed").contains("The Reed flock")
+    if heard.contains("You guide") { expect is_saved }
+    if is_saved {
+      expect send("again", login_line(heard)).contains("Welcome back")
+    }
+  })
+}
+
 test "when several players want one name at once, one gets it" {
   with_server(() => {
     replies = simulate(only: [], () => tasks.map_index(3, i => send("player-{i}", "found reed")))
