@@ -29,6 +29,7 @@
 - At the season's turn, lent birds go home one at a time, in the order that they came into the world. A flock counts as empty as soon as its last bird has died or left, even on that same day.
 - A new family has five birds, and starts beside the flock that knows most, or at the season's goal if none knows anything.
 - There's room for 500 players' families. When it's full, a newcomer replaces one that has died out. One public address can try to found 20 an hour.
+- A key is sent before its family is saved, so that a crash can't leave a family that nobody can reach. It's no use unless the founding then succeeds.
 - A lost key can't be recovered. A wrong key closes the connection, and so does a line over 256 bytes. Until a player has signed in, so does a line that isn't a command, or 10 minutes of silence.
 - Anyone can read the map, the chronicle, flocks and traces without signing in. Only its own player can read a family's journal.
 - The chronicle keeps its latest 1,000 entries, and a journal its latest 40. A line of teachers is kept whole for as long as a living bird traces back through it.

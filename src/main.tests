@@ -4,7 +4,7 @@ import net
 import tasks
 import server/scenarios {
   checkpoint, count_writes_containing, kill, power_loss, send_sigterm, set_disk_fault, start, wait,
-  write_bytes,
+  write_bytes, write_bytes_until,
 }
 
 with scenarios
@@ -72,9 +72,10 @@ test "whatever fails, a family that's saved can be reached by its founder" {
   with_server(() => {
     _ = send("reed", "help")
     heard = simulate(() => {
-      first = send("reed", "found reed\nfollow wild")
-      wait(10s)
-      first + send("reed", "")
+      // It reads all the while, as a reset connection discards what hasn't been read.
+      reply =
+        write_bytes_until("reed", "found reed\nfollow wild\n", 1m, it => it.contains("will go"))
+      reply.bytes().utf8_lossy()
     })
 
     is_saved = send("again", "flock reed").contains("The Reed flock")
@@ -124,7 +125,8 @@ test "a line that isn't a command closes a stranger's connection, but not a play
 
 test "nobody can take over the wild flock" {
   with_server(() => {
-    expect send("ann", "found wild").contains("already has that name")
+    refusal = send("ann", "found wild")
+    expect refusal.contains("already has that name") and not refusal.contains("login wild")
     expect send("ann", "login wild 0").contains("don't match")
   })
 }

@@ -122,18 +122,24 @@ pub fn State.found(edit self, name: FamilyName, key: Str, edit rng: random.Rng) 
       or (@accounts.row(other) is none and @world.families.row(other) is none)
   }
 
-  if @world.families.has(name) { fail Refusal.name_taken }
-  if @accounts.size() >= max_players { @make_room() }
+  if @room_for(name) is some(extinct) { @remove(extinct) }
   @accounts.insert(name, Account { key_hash: hash_of(key) })
   founding.found(edit @world, name, edit rng)
 }
 
-// Removes a family that has died out, and whose player is away.
-fn State.make_room(edit self) {
-  name = @accounts.all().keys().first_where(it => {
+// Fails if this family can't be founded. In a full world, it returns the family that has to give up
+// its place, which has died out, and whose player is away.
+pub fn State.room_for(self, name: FamilyName) -> FamilyName? {
+  if @world.families.has(name) { fail Refusal.name_taken }
+  if @accounts.size() < max_players { return none }
+  extinct = @accounts.all().keys().first_where(it => {
     @world.has_died_out(it) and @world.flock(it).is_empty() and not @world.family(it).is_awaited
   }) else fail Refusal.world_full
 
+  extinct
+}
+
+fn State.remove(edit self, name: FamilyName) {
   @accounts.remove(name)
   @world.families.remove(name)
   @world.news.erase(:journal(name))

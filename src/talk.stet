@@ -43,7 +43,7 @@ pub fn handle_connection(edit connection: listener.Connection) {
   while not session.is_over {
     line = session.read_line(edit connection)
     if line.trim().is_empty() { continue }
-    reply = session.respond(line, Net.peer_key(connection.socket))
+    reply = session.respond(edit connection, line)
     connection.send("{reply}\n\n")
   }
 }
@@ -87,9 +87,10 @@ fn Session.sign_in(edit self, login: Login) {
   @seen = Seen { entry: database.state().world.news.latest }
 }
 
-fn Session.respond(edit self, line: [u8], peer: net.PeerKey?) -> Text {
-  @run(protocol.parse(line), peer) catch e {
+fn Session.respond(edit self, edit connection: listener.Connection, line: [u8]) -> Text {
+  @run(edit connection, protocol.parse(line)) catch e {
     match e {
+      listener.EndReason(reason) => fail reason
       Refusal(reason) => {
         // A stranger may be speaking another protocol, whose later lines mustn't run as commands.
         @is_over = reason is :wrong_key or (reason is :unknown_command and @login is none)
@@ -104,9 +105,9 @@ fn Session.respond(edit self, line: [u8], peer: net.PeerKey?) -> Text {
   }
 }
 
-fn Session.run(edit self, request: protocol.Request, peer: net.PeerKey?) -> Text {
+fn Session.run(edit self, edit connection: listener.Connection, request: protocol.Request) -> Text {
   match request {
-    :found(family) => @found(family, peer)
+    :found(family) => @found(edit connection, family)
     :login(family, key) => {
       login = Login { family, key }
       change((state, _) => state.sign_in(login))
@@ -126,16 +127,23 @@ fn Session.run(edit self, request: protocol.Request, peer: net.PeerKey?) -> Text
   }
 }
 
-fn Session.found(edit self, family: FamilyName, peer: net.PeerKey?) -> Text {
-  if peer is some(address) and address.is_public {
+fn Session.found(edit self, edit connection: listener.Connection, family: FamilyName) -> Text {
+  if Net.peer_key(connection.socket) is some(address) and address.is_public {
     if not rate.spend(foundings, "{address.network}", 1) { fail Refusal.founding_too_fast }
   }
 
+  _ = database.state().room_for(family)  // so as not to give a key along with a plain refusal
+
+  // The key goes out first, since the family may be saved even if no reply can ever say so.
   key = codec.hex(Random.bytes(16))
+  title = "the {capitalized(family)} family"
+  connection.send("Founding {title}. Keep this line, as it's your only way back:\n")
+  connection.send("  login {family} {key}\n")
+  connection.flush()
+
   change((state, rng) => state.found(family, key, edit rng))
   @sign_in(Login { family, key })
-  "You guide the {capitalized(family)} family. Keep this line, as it's your only way back:\n"
-    + "  login {family} {key}"
+  "You guide {title}."
 }
 
 pub fn send_goodbye(socket: net.Conn, reason: listener.EndReason) {

@@ -46,7 +46,7 @@ fn main() {
   for i in 0..max_players {
     var player = connect(port)
     name = "{Char(u8(97 + i / 26))}{Char(u8(97 + i % 26))}"
-    login = player.ask("found {name}", "login {name} ")
+    login = Text(player.ask("found {name}", "login {name} ").cut('\n').0)
     players.push(player)
   }
 
