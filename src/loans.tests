@@ -58,6 +58,19 @@ test "a bird travels between flocks only by a way that it knows" {
   expect world.bird(leader.id).flock == "reed" and world.family("reed").place == :moon
 }
 
+test "a family starts again when its last guest goes home, whichever bird is the elder" {
+  families: List<Str> = if each(true, false) { ["reed", "moss"] } else { ["moss", "reed"] }
+  var world = world_with(families)
+  world.date.year = 4
+  _ = lend(edit world, "moss", eldest(world, "moss").name, "reed")
+  for bird in world.kin("reed") { _ = lend(edit world, "reed", bird.name, "wild") }
+  world.edit_family("wild", family => { family.place = :tundra })
+
+  send_all_home(edit world)
+  expect world.family("reed").place == :tundra and world.flock("reed") == world.kin("reed")
+  expect not was_told(world, "reed", "knows no way home")
+}
+
 test "a bird can't be lent to its own flock, an empty one, or one that has arrived" {
   var (world, leader) = world_with_leader()
   expect lend(edit world, "reed", leader.name, "reed") fails :own_family

@@ -1,3 +1,4 @@
+import ./calendar
 import ./fixtures { bad_luck, good_luck, luck_that_rolls, was_told, world_with }
 import ./land
 
@@ -25,6 +26,19 @@ test "old age takes no bird under 10, and every bird by 16" (seed: Int) {
   world.date.year += 15
   grow_old(edit world, "reed", edit rng)
   expect was_told(world, "reed", "The Reed family has died out.")
+}
+
+test "a family starts again when the last of its flock dies of old age" {
+  var world = world_with(["reed"]), rng = good_luck()
+  world.date = calendar.Date { year: 9, season: :autumn }
+  kin = world.kin("reed")
+  for bird in kin[1..4] { world.lose_bird(bird, "died") }
+  world.move_bird(kin[4].id, "wild")
+  world.edit_family("wild", family => { family.place = :bittern })
+
+  turn(edit world, edit rng)
+  expect world.kin("reed").map(bird => bird.id) == [kin[4].id]
+  expect world.family("reed").place == :bittern and world.flock("reed") == world.kin("reed")
 }
 
 test "a family with fewer than 10 birds hatches two chicks, and a larger one hatches one" {
