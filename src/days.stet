@@ -18,6 +18,9 @@ pub fn pass(edit world: World, edit rng: random.Rng) {
   claim if laws.is_valid(old world) { laws.birds_learn_by_flying(old world, world) }
   claim if laws.is_valid(old world) { laws.birds_travel_by_memory(old world, world) }
   claim if laws.is_valid(old world) { laws.families_travel_by_memory(old world, world) }
+  claim if laws.is_sound(old world) and (old world).date.day == calendar.days_in_season {
+    laws.the_living_have_flocks(world)
+  }
 
   flights.fly_all(edit world, edit rng)
   scouting.send_all(edit world, edit rng)

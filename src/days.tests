@@ -60,26 +60,38 @@ fn Witness.watch_day(edit self, dawn: World, dusk: World) {
   }
 }
 
-// Once the flocks have landed, a bird moves only to go home, by open stretches that it knows.
+// Once the flocks have landed, a bird moves only to go home, by open stretches that it knows. When
+// the season turns, it stays away only if its family has a flock somewhere that it can't reach.
 fn Witness.watch_homecomings(self, landed: World, turned: World) {
   for bird in landed.birds.all().values() {
     flock = turned.birds.get(bird.id)?.flock else continue
-    var reach: List<land.Place> = [landed.family(bird.flock).place]
+    home = turned.family(bird.family).place
     if flock != bird.flock {
-      expect flock == bird.family
-      known = Stretch.all.filter(stretch => @lines.has((bird.id, stretch)))
-      for _ in known {
-        for stretch in known {
-          for (from, to) in [(stretch.south, stretch.north), (stretch.north, stretch.south)] {
-            is_closed = landed.troubles.any(trouble => trouble.place == to and trouble.is_closed)
-            if reach.has(from) and not is_closed { reach.push_unique(to) }
-          }
-        }
-      }
+      expect flock == bird.family and @reach(landed, bird).has(home)
+    } else {
+      expect turned.family(flock).place == landed.family(flock).place
     }
 
-    expect reach.has(turned.family(flock).place)
+    if flock != bird.family and turned.date.day == 1 {
+      expect not turned.flock(bird.family).is_empty() and not @reach(landed, bird).has(home)
+    }
   }
+}
+
+// The places that a bird could get to alone.
+fn Witness.reach(self, world: World, bird: Bird) -> List<land.Place> {
+  var reach: List<land.Place> = [world.family(bird.flock).place]
+  known = Stretch.all.filter(stretch => @lines.has((bird.id, stretch)))
+  for _ in known {
+    for stretch in known {
+      for (from, to) in [(stretch.south, stretch.north), (stretch.north, stretch.south)] {
+        is_closed = world.troubles.any(trouble => trouble.place == to and trouble.is_closed)
+        if reach.has(from) and not is_closed { reach.push_unique(to) }
+      }
+    }
+  }
+
+  reach
 }
 
 fn trip(dawn: World, dusk: World, flock: Str) -> (land.Place, land.Place) {

@@ -257,6 +257,15 @@ pub spec fn families_stay_or_start_again(before: World, after: World) -> Bool {
   }
 }
 
+// Each family that has a living bird has a flock to guide, if only of guests.
+pub spec fn the_living_have_flocks(world: World) -> Bool {
+  every id: BirdId {
+    if world.birds.row(id) is some(bird) and world.families.row(bird.family) is not none {
+      any member: BirdId { world.birds.row(member)?.flock == bird.family }
+    }
+  }
+}
+
 // ## A whole day
 
 // What's true of every world that the game saves.
