@@ -260,7 +260,7 @@ pub spec fn families_stay_or_start_again(before: World, after: World) -> Bool {
 // Each family that has a living bird has a flock to guide, if only of guests.
 pub spec fn the_living_have_flocks(world: World) -> Bool {
   every id: BirdId {
-    if world.birds.row(id) is some(bird) and world.families.row(bird.family) is not none {
+    if world.birds.row(id) is some(bird) {
       any member: BirdId { world.birds.row(member)?.flock == bird.family }
     }
   }

@@ -1,6 +1,6 @@
 // Lending a leader. Until it goes home, it's a full member of the borrower's flock: it guides that
 // flock even when it's unattended, teaches its youngsters, and shares its dangers.
-import ./birds { Bird }
+import ./birds { Bird, BirdId }
 import ./laws
 import ./names { FamilyName, capitalized }
 import ./refusal { Refusal }
@@ -37,32 +37,62 @@ pub fn send_all_home(edit world: World) {
   claim if laws.is_sound(old world) { laws.birds_only_go_home(old world, world) }
   claim if laws.is_sound(old world) { laws.birds_stay_or_go_home(old world, world) }
   claim if laws.is_sound(old world) { laws.families_stay_or_start_again(old world, world) }
+  claim laws.the_living_have_flocks(world)
 
-  lent = world.birds.all().values().filter(it => it.flock != it.family)
-  prove if laws.is_sound(world) {
-    every bird in lent { world.birds.row(bird.id) == bird }
-  }
-
-  for bird in lent {
+  var leaving = birds_away(world)
+  loop {
     invariant if laws.is_sound(old world) { laws.birds_only_go_home(old world, world) }
     invariant if laws.is_sound(old world) { laws.birds_stay_or_go_home(old world, world) }
     invariant if laws.is_sound(old world) { laws.families_stay_or_start_again(old world, world) }
-
-    // If there's no flock left to go home to, the family starts again from where this bird is.
-    if world.flock(bird.family).is_empty() {
-      place = world.family(bird.flock).place
-      world.edit_family(bird.family, family => { family.place = place })
+    invariant if laws.is_sound(old world) {
+      every bird in leaving {
+        (old world).birds.row(bird.id) == bird and bird.flock != bird.family
+      }
     }
 
-    if can_join(world, bird, bird.family) {
-      world.move_bird(bird.id, bird.family)
-      world.tell(bird.flock, "{bird} has gone home.")
-      world.tell(bird.family, "{bird} has come home.")
-    } else {
-      world.tell(
-        bird.family,
-        "{bird} knows no way home, and stays with the {capitalized(bird.flock)} flock.",
-      )
+    for bird in leaving {
+      invariant if laws.is_sound(old world) { laws.birds_only_go_home(old world, world) }
+      invariant if laws.is_sound(old world) { laws.birds_stay_or_go_home(old world, world) }
+      invariant if laws.is_sound(old world) { laws.families_stay_or_start_again(old world, world) }
+
+      go_home(edit world, bird)
     }
+
+    // A flock's last guest may have left after its own birds were considered. The first of those
+    // is sure to get home in the next round, so this ends.
+    leaving = birds_away(world).filter(bird => not world.has_flock(bird.family))
+    if leaving.is_empty() { break }
+  }
+
+  for bird in birds_away(world) {
+    hosts = capitalized(bird.flock)
+    world.tell(bird.family, "{bird} knows no way home, and stays with the {hosts} flock.")
+  }
+}
+
+fn birds_away(world: World) -> List<Bird> {
+  claim every bird in result {
+    bird.flock != bird.family and any id: BirdId { world.birds.row(id) == bird }
+  }
+
+  claim every id: BirdId {
+    if world.birds.row(id) is some(bird) and bird.flock != bird.family { result.has(bird) }
+  }
+
+  world.birds.all().values().filter(bird => bird.flock != bird.family)
+}
+
+// Does nothing if the bird knows no way.
+fn go_home(edit world: World, bird: Bird) {
+  // If there's no flock left to go home to, the family starts again from where this bird is.
+  if not world.has_flock(bird.family) {
+    place = world.family(bird.flock).place
+    world.edit_family(bird.family, family => { family.place = place })
+  }
+
+  if can_join(world, bird, bird.family) {
+    world.move_bird(bird.id, bird.family)
+    world.tell(bird.flock, "{bird} has gone home.")
+    world.tell(bird.family, "{bird} has come home.")
   }
 }

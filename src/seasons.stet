@@ -1,7 +1,7 @@
 // The turn of a season: hardship for the stranded, chicks in summer, old age in winter, and changes
 // in the land.
 import random
-import ./birds
+import ./birds { BirdId }
 import ./laws
 import ./loans
 import ./luck { happens }
@@ -28,16 +28,21 @@ pub fn turn(edit world: World, edit rng: random.Rng) {
     endure(edit world, name, edit rng)
   }
 
+  for name in families {
+    invariant laws.life_goes_on(old world, world) and laws.nobody_learns(old world, world)
+
+    if world.date.season is :autumn { grow_old(edit world, name, edit rng) }
+  }
+
+  // This comes after every death, as a family whose flock has died starts again from a lent bird.
   loans.send_all_home(edit world)
   spec home = world
   prove laws.memories_last(old world, home)
   for name in families {
     invariant laws.life_goes_on(home, world) and laws.nobody_learns(home, world)
+    invariant if laws.is_sound(home) { laws.the_living_have_flocks(world) }
 
-    match world.date.season {
-      :spring => nest(edit world, name, edit rng)
-      :autumn => grow_old(edit world, name, edit rng)
-    }
+    if world.date.season is :spring { nest(edit world, name, edit rng) }
   }
 
   change_land(edit world, edit rng)
@@ -63,6 +68,9 @@ fn endure(edit world: World, name: FamilyName, edit rng: random.Rng) {
 // One grown bird is enough, since it finds a mate on the nesting grounds.
 fn nest(edit world: World, name: FamilyName, edit rng: random.Rng) {
   claim laws.life_goes_on(old world, world) and laws.nobody_learns(old world, world)
+  claim every id: BirdId {
+    if (old world).birds.row(id) is some(bird) { world.birds.row(id) == bird }
+  }
 
   has_parent =
     world.flock(name).any(it => it.family == name and not it.is_youngster(world.date.year))

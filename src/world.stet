@@ -82,8 +82,14 @@ pub fn World.neighbors(self, name: FamilyName) -> List<FamilyName> {
   @families.all().keys().filter(other => other != name and @has_flock_at(other, place))
 }
 
+pub fn World.has_flock(self, name: FamilyName) -> Bool {
+  claim result == any id: BirdId { @birds.row(id)?.flock == name }
+
+  @birds.count_by(it => it.flock, name) > 0
+}
+
 pub fn World.has_flock_at(self, name: FamilyName, place: Place) -> Bool {
-  @families.get(name)?.place == place and @birds.count_by(it => it.flock, name) > 0
+  @families.get(name)?.place == place and @has_flock(name)
 }
 
 pub fn World.has_died_out(self, name: FamilyName) -> Bool {
