@@ -6,6 +6,7 @@ import ./fixtures { save, scouted, world_with }
 import ./land { Stretch }
 import ./protocol { Command }
 import ./views
+import ./world { Family }
 
 const players: List<Text> = ["fen", "moss", "reed"]
 
@@ -192,4 +193,35 @@ test "the rules hold through a year of reckless lending, and each change can be 
 
     witness.end_day(edit world, edit rng)
   }
+}
+
+// As many players as there can be, each with 15 birds that all know every stretch. It's the last
+// day of autumn, and they're all stranded on the Tundra.
+fn crowded_world(edit rng: random.Rng) -> World {
+  var world = World.new(), skein = List<Bird>()
+  world.date = calendar.Date { season: :autumn, day: 14 }
+  for i in 0..500 {
+    name = "{Char(u8(97 + i / 26))}{Char(u8(97 + i % 26))}"
+    world.families.insert(name, Family { place: :tundra, founded: 1 })
+    for age in 0..15 { skein.push(world.add_bird(name, age, edit rng)) }
+  }
+
+  scout = world.add_bird("aa", 15, edit rng)
+  skein.push(scout)
+  for stretch in Stretch.all {
+    world.lore.scout(stretch, scout, -20)
+    _ = world.lore.fly(stretch, skein, -20)  // as if they had all been young together
+  }
+
+  world
+}
+
+// Nobody can give an order while a day is being worked out. This takes some 8 s, unoptimized, and
+// runs out of time if each death copies what everyone knows.
+test "the hardest winter in a full world doesn't hold up the game" {
+  set_time_limit(60s)
+  var rng = random.new(1), world = crowded_world(edit rng)
+  expect save(edit world, draft => pass(edit draft, edit rng))
+  expect world.birds.size() < 6_000
+  expect Stretch.all.all(stretch => world.lore.count_knowers(stretch) == world.birds.size())
 }
