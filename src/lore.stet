@@ -83,9 +83,9 @@ pub fn Lore.scout(edit self, stretch: Stretch, bird: Bird, year: Int) {
     }
   }
 
-  var way = @tradition(stretch)
+  if not @traditions.has(stretch.name) { @traditions.insert(stretch.name, Tradition.new()) }
+  edit way = @traditions.get_to_edit(stretch.name) else panic("the tradition was just added")
   way.scout(bird, year)
-  @traditions.put(stretch.name, way)
 }
 
 pub fn Lore.fly(edit self, stretch: Stretch, skein: [Bird], year: Int) -> Teaching {
@@ -121,5 +121,5 @@ pub fn Lore.forget(edit self, stretch: Stretch, dead: BirdId) {
   }
 
   // In place, since hundreds of birds can die in one winter, and a tradition can be large.
-  _ = @traditions.update(stretch.name, way => way.forget(dead))
+  if edit @traditions.get_to_edit(stretch.name) is some(way) { way.forget(dead) }
 }
