@@ -57,13 +57,16 @@ with a season's warning. A flock that's stranded loses birds, and chicks hatch o
 ## What's proved, and what isn't
 
 Proved of a whole day:
-- A flock ends the day where it began, or one stretch away at an open place. Unless it was told to
-  follow another, one of its members who was alive at dawn knew that stretch. That the route's first
-  stretch starts where the flock is, is checked on every call. That it does fly, and by the best
-  route, is only tested.
+- A flock ends the day where it began, or one stretch away at an open place. One of its members who
+  was alive at dawn knew that stretch, or if it was told to follow, a bird at the same place did.
+  That the route's first stretch starts where the flock is, is checked on every call. That it does
+  fly, by the best route, or behind the flock that was named, is only tested.
+- No order to fly, scout or follow outlasts its day.
 - A bird that lives through the day is where its flock landed, or has gone home from there by open
   stretches that it knows. A family moves in just one other way: at the season's turn it may start
   again where a lent bird of its own is, and then none of its old flock comes along.
+- After the season's turn, every family with a living bird has a flock. That a lent bird does go
+  home whenever it knows a way is only tested.
 - A bird learns a stretch only if it was sent to scout it, or is a youngster whose flock flew it
   that day. That every such youngster behind an older leader does learn is only tested.
 
@@ -72,7 +75,7 @@ Proved of a whole command:
   places alone, and their birds too, even its own guests. Those do go where their hosts fly that
   evening. That a connection passes on the key that it signed in with is only tested.
 - It changes nobody's memory, and moves a bird only by open stretches that the bird knows. Only a
-  family's own bird can be sent scouting.
+  family's own bird can be sent scouting, and only `follow` makes a flock follow.
 - Founding a family changes no other, except that it may remove one that has no birds or guests.
 - No reply to a query, a command or a sign-in depends on a key that it wasn't given. That leaves out
   `found`, and how long a reply takes.

@@ -4,6 +4,7 @@ import ./calendar
 import ./flights
 import ./laws
 import ./luck { happens }
+import ./names { FamilyName }
 import ./orders
 import ./scouting
 import ./seasons
@@ -21,6 +22,9 @@ pub fn pass(edit world: World, edit rng: random.Rng) {
   claim if laws.is_sound(old world) and (old world).date.day == calendar.days_in_season {
     laws.the_living_have_flocks(world)
   }
+
+  // No order outlasts its day, so a flock whose player has left follows nobody.
+  claim every name: FamilyName { world.families.row(name)?.order is none | some(:rest) }
 
   flights.fly_all(edit world, edit rng)
   scouting.send_all(edit world, edit rng)

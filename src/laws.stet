@@ -154,12 +154,17 @@ pub spec fn orders_fit(world: World) -> Bool {
   }
 }
 
-// Unless its player has it follow another, a flock flies only what one of its living members knows.
+// A flock flies only what one of its living members knows. If its player has it follow another, it
+// will do for a member of any flock at the same place to know it.
 pub spec fn may_fly(dawn: World, name: FamilyName, stretch: Stretch, to: Place) -> Bool {
   dawn.families.row(name) is some(family)
     and stretch.joins(family.place, to)
     and is_open(dawn.troubles, to)
-    and (family.order is some(:follow(_)) or flock_remembers(dawn, name, stretch))
+    and any leader: FamilyName {
+      (leader == name or family.order is some(:follow(_)))
+        and place_of(dawn, leader) == family.place
+        and flock_remembers(dawn, leader, stretch)
+    }
 }
 
 // Whether a flock may be at this place once the day's flights have landed.
@@ -317,6 +322,18 @@ pub spec fn birds_learn_by_flying(dawn: World, dusk: World) -> Bool {
 
 pub spec fn families_stay(before: World, after: World) -> Bool {
   every name: FamilyName { place_of(after, name) == place_of(before, name) }
+}
+
+// ## Who follows
+
+pub spec fn is_following(world: World, name: FamilyName) -> Bool {
+  world.families.row(name)?.order is some(:follow(_))
+}
+
+pub spec fn nobody_starts_following(before: World, after: World) -> Bool {
+  every name: FamilyName {
+    if is_following(after, name) { is_following(before, name) }
+  }
 }
 
 // ## A whole command

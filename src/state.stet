@@ -110,6 +110,7 @@ fn hash_of(key: Str) -> Text { codec.hex(sha256.sha256(key)) }
 pub fn State.found(edit self, name: FamilyName, key: Str, edit rng: random.Rng) {
   // A newcomer takes over no family, and takes the place of none that has birds.
   claim laws.only_the_extinct_go(old @world, @world)
+  claim laws.nobody_starts_following(old @world, @world)
   claim if laws.is_valid(old @world) {
     laws.is_valid(@world)
       and laws.others_birds_stay(old @world, @world, name)
@@ -163,6 +164,7 @@ pub fn State.check_login(self, login: Login) {
 pub fn State.sign_in(edit self, login: Login) {
   claim succeeds == (old self).has_key(login)
   claim laws.is_fair_play(old @world, @world, login.family)
+  claim laws.nobody_starts_following(old @world, @world)
 
   @check_login(login)
   orders.await_player(edit @world, login.family)
@@ -172,6 +174,7 @@ pub fn State.run(edit self, login: Login, command: Command, edit rng: random.Rng
   claim if not (old self).has_key(login) { fails and identical(self, old self) }
   claim identical(@accounts, old @accounts)
   claim laws.is_fair_play(old @world, @world, login.family)
+  claim command is :follow(_) or laws.nobody_starts_following(old @world, @world)
 
   @check_login(login)
   commands.run(edit @world, login.family, command, edit rng)
