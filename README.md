@@ -73,10 +73,12 @@ Proved of a whole day:
 Proved of a whole command:
 - Without the family's key, it changes nothing. With it, it leaves other families' orders and
   places alone, and their birds too, even its own guests. Those do go where their hosts fly that
-  evening. That a connection passes on the key that it signed in with is only tested.
+  evening. That a connection passes on the key that it signed in with is only tested, and so is
+  that a wrong key has another hash.
 - It changes nobody's memory, and moves a bird only by open stretches that the bird knows. Only a
   family's own bird can be sent scouting, and only `follow` makes a flock follow.
 - Founding a family changes no other, except that it may remove one that has no birds or guests.
+  Under a name that's taken, it changes nothing.
 - No reply to a query, a command or a sign-in depends on a key that it wasn't given. That leaves out
   `found`, and how long a reply takes.
 
@@ -89,7 +91,8 @@ Proved of every change that's saved, including any that's added later:
 
 Proved of what's remembered:
 - Every bird that knows a stretch has an unbroken line of ever older teachers, ending at a scout,
-  and no lesson in it is ever rewritten. A pupil's teacher knew the way, and was in the same skein.
+  and no lesson in it is ever rewritten. Only scouting makes a bird the start of a line, so a pupil
+  can't pass for a scout. A pupil's teacher knew the way, and was in the same skein.
   Gathering the skein, choosing its eldest knower, and printing the line are only tested.
 - The chronicle's list of last birds has exactly the stretches that one bird knows, each with that
   bird. Printing it, and the chronicle's dated entries, are only tested.

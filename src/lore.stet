@@ -2,7 +2,7 @@
 import server/store
 import ./birds { Bird, BirdId }
 import ./land { Stretch }
-import ./tradition { Teaching, Tradition }
+import ./tradition { Lesson, Teaching, Tradition }
 
 pub type Lore { traditions: store.Table<Text, Tradition> = store.Table() }  // by a stretch's name
 
@@ -12,6 +12,11 @@ pub fn Lore.new() -> Lore { Lore {} }
 
 pub fn Lore.tradition(self, stretch: Stretch) -> Tradition {
   @traditions.get(stretch.name) else Tradition.new()
+}
+
+// So an edit to one stretch's row leaves the others alone.
+proof fn names_differ(stretch: Stretch) {
+  claim every other: Stretch { other == stretch or other.name != stretch.name }
 }
 
 // What `knows` means, for claims.
@@ -34,6 +39,11 @@ pub fn Lore.was_ever_known(self, stretch: Stretch) -> Bool { @traditions.has(str
 
 pub spec fn Lore.is_last_knower(self, bird: BirdId, stretch: Stretch) -> Bool {
   every id: BirdId { @remembers(id, stretch) == (id == bird) }
+}
+
+spec fn Lore.lesson(self, bird: BirdId, stretch: Stretch) -> Lesson? {
+  way = try @traditions.row(stretch.name)
+  way.lessons.get(bird)
 }
 
 // The one bird who knows a stretch, if just one does.
@@ -83,6 +93,11 @@ pub fn Lore.scout(edit self, stretch: Stretch, bird: Bird, year: Int) {
     }
   }
 
+  claim every id: BirdId {
+    id == bird.id or @lesson(id, stretch) == (old self).lesson(id, stretch)
+  }
+
+  proof names_differ(stretch)
   if not @traditions.has(stretch.name) { @traditions.insert(stretch.name, Tradition.new()) }
   edit way = @traditions.get_to_edit(stretch.name) else panic("the tradition was just added")
   way.scout(bird, year)
@@ -105,6 +120,14 @@ pub fn Lore.fly(edit self, stretch: Stretch, skein: [Bird], year: Int) -> Teachi
     }
   }
 
+  // No lesson is rewritten, and a pupil never passes for a scout.
+  claim every id: BirdId {
+    if @lesson(id, stretch) is some(now) {
+      (old self).lesson(id, stretch) == now
+        or ((old self).lesson(id, stretch) is none and now.teacher is not none)
+    }
+  }
+
   var way = @tradition(stretch)
   teaching = way.fly(skein, year) else panic("a flight set out with nobody who knows the way")
   if not teaching.pupils.is_empty() { @traditions.put(stretch.name, way) }
@@ -119,6 +142,12 @@ pub fn Lore.forget(edit self, stretch: Stretch, dead: BirdId) {
         == ((old self).remembers(id, other) and not (id == dead and other == stretch))
     }
   }
+
+  claim every id: BirdId {
+    if @lesson(id, stretch) is some(now) { (old self).lesson(id, stretch) == now }
+  }
+
+  proof names_differ(stretch)
 
   // In place, since hundreds of birds can die in one winter, and a tradition can be large.
   if edit @traditions.get_to_edit(stretch.name) is some(way) { way.forget(dead) }

@@ -8,9 +8,14 @@ import tasks
 import server/listener
 import server/saved_state
 import ./founding
+import ./lore
 import ./pace
+import ./scouting
 import ./state { change, database }
 import ./talk
+
+// A line of teachers ends at a bird that was sent scouting, or at the one in a new world's past.
+claim never uses lore.Lore.scout except [scouting.send_all, founding.begin_world]
 
 type DayLength = Duration where it > 0s, "has to be more than 0s"
 

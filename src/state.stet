@@ -109,6 +109,7 @@ fn hash_of(key: Str) -> Text { codec.hex(sha256.sha256(key)) }
 
 pub fn State.found(edit self, name: FamilyName, key: Str, edit rng: random.Rng) {
   // A newcomer takes over no family, and takes the place of none that has birds.
+  claim if (old @world).families.row(name) is not none { fails and identical(self, old self) }
   claim laws.only_the_extinct_go(old @world, @world)
   claim laws.nobody_starts_following(old @world, @world)
   claim if laws.is_valid(old @world) {
@@ -124,6 +125,7 @@ pub fn State.found(edit self, name: FamilyName, key: Str, edit rng: random.Rng) 
   }
 
   if @room_for(name) is some(extinct) { @remove(extinct) }
+  prove laws.only_the_extinct_go(old @world, @world) and @world.families.row(name) is none
   @accounts.insert(name, Account { key_hash: hash_of(key) })
   founding.found(edit @world, name, edit rng)
 }

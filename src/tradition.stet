@@ -117,6 +117,9 @@ fn Tradition.teach(edit self, teacher: BirdId, pupil: Bird, year: Int) {
 // A bird has died. Its lesson is kept for only as long as another traces back through it.
 pub fn Tradition.forget(edit self, dead: BirdId) {
   claim every id: BirdId { @knowers.has(id) == ((old @knowers).has(id) and id != dead) }
+  claim every id: BirdId {
+    if @lessons.get(id) is some(lesson) { (old @lessons).get(id) == lesson }
+  }
 
   @knowers.swap_remove(dead)
   var next: BirdId? = dead
