@@ -92,20 +92,22 @@ Proved of every change that's saved, including any that's added later:
 Proved of what's remembered:
 - Every bird that knows a stretch has an unbroken line of ever older teachers, ending at a scout,
   and no lesson in it is ever rewritten. Only scouting makes a bird the start of a line, so a pupil
-  can't pass for a scout. A pupil's teacher knew the way, and was in the same skein.
-  Gathering the skein, choosing its eldest knower, and printing the line are only tested.
+  can't pass for a scout. A pupil's teacher knew the way, and was in the same skein. Gathering the
+  skein, choosing its eldest knower, and printing the line are only tested.
 - The chronicle's list of last birds has exactly the stretches that one bird knows, each with that
   bird. Printing it, and the chronicle's dated entries, are only tested.
 
 These proofs are about calls that return, so it's only tested that a day never panics. They take the
 store's word for how its tables work. Most start from a valid world (`laws.is_valid`). A new world
-is proved to be one, and so is each that follows, but a world that's read from disk isn't checked.
+is proved to be one, and so is each that follows, but a world that's read from disk isn't checked,
+beyond the store's refusing damaged files.
 
 The rest is only tested. That includes that fair commands are accepted, the odds, the seasons, the
 length of a day, that a journal is private, that keys aren't saved or logged, the limit on foundings
-from one address, and surviving crashes and a full disk. Two tests play long games, with erratic
-players and with reckless lenders. They put each change through the checks on a save, and compare
-each day with their own account of who knows what, and of where each bird can be.
+from one address, that a founder gets the key, and surviving crashes and a full disk. Two tests play
+long games, with erratic players and with reckless lenders. They put each change through the checks
+on a save, and compare each day with their own account of who knows what, and of where each bird can
+be.
 
 ## The code
 
