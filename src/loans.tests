@@ -1,3 +1,4 @@
+import random
 import ./fixtures { eldest, pass_safely, scouted, was_told, world_with }
 import ./orders
 
@@ -61,6 +62,19 @@ test "a bird travels between flocks only by a way that it knows" {
 test "a family starts again when its last guest goes home, whichever bird is the elder" {
   families: List<Str> = if each(true, false) { ["reed", "moss"] } else { ["moss", "reed"] }
   var world = world_with(families)
+  world.date.year = 4
+  _ = lend(edit world, "moss", eldest(world, "moss").name, "reed")
+  for bird in world.kin("reed") { _ = lend(edit world, "reed", bird.name, "wild") }
+  world.edit_family("wild", family => { family.place = :tundra })
+
+  send_all_home(edit world)
+  expect world.family("reed").place == :tundra and world.flock("reed") == world.kin("reed")
+  expect not was_told(world, "reed", "knows no way home")
+}
+
+test "when a family starts again, a bird that had found no way home joins it" {
+  var world = world_with(["reed", "moss"]), rng = random.new(1)
+  _ = world.add_bird("reed", 0, edit rng)  // It comes into the world after the guest does.
   world.date.year = 4
   _ = lend(edit world, "moss", eldest(world, "moss").name, "reed")
   for bird in world.kin("reed") { _ = lend(edit world, "reed", bird.name, "wild") }
