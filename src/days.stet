@@ -20,7 +20,7 @@ pub fn pass(edit world: World, edit rng: random.Rng) {
   claim if laws.is_valid(old world) { laws.birds_travel_by_memory(old world, world) }
   claim if laws.is_valid(old world) { laws.families_travel_by_memory(old world, world) }
   claim if laws.is_sound(old world) and (old world).date.day == calendar.days_in_season {
-    laws.the_living_have_flocks(world)
+    laws.the_living_have_flocks(world) and laws.only_the_lost_stay_away(world, (old world).troubles)
   }
 
   // No order outlasts its day, so a flock whose player has left follows nobody.

@@ -271,6 +271,18 @@ pub spec fn the_living_have_flocks(world: World) -> Bool {
   }
 }
 
+// A bird is away from its family only if it's somewhere else, and knows no open way there.
+pub spec fn only_the_lost_stay_away(world: World, troubles: [Trouble]) -> Bool {
+  every id: BirdId {
+    if world.birds.row(id) is some(bird) and bird.flock != bird.family {
+      place_of(world, bird.flock) is some(from)
+        and place_of(world, bird.family) is some(home)
+        and from != home
+        and not knows_a_way(world.lore, troubles, id, from, home)
+    }
+  }
+}
+
 // ## A whole day
 
 // What's true of every world that the game saves.

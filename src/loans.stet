@@ -1,6 +1,7 @@
 // Lending a leader. Until it goes home, it's a full member of the borrower's flock: it guides that
 // flock even when it's unattended, teaches its youngsters, and shares its dangers.
 import ./birds { Bird, BirdId }
+import ./land { Place }
 import ./laws
 import ./names { FamilyName, capitalized }
 import ./refusal { Refusal }
@@ -26,11 +27,17 @@ pub fn lend(edit world: World, owner: FamilyName, bird_name: Str, borrower: Fami
 fn can_join(world: World, bird: Bird, flock: FamilyName) -> Bool {
   claim laws.place_of(world, bird.flock) is some(from)
     and laws.place_of(world, flock) is some(to)
-    and (not result or laws.knows_a_way(world.lore, world.troubles, bird.id, from, to))
+    and result == laws.knows_a_way(world.lore, world.troubles, bird.id, from, to)
   claim if laws.place_of(world, bird.flock) == laws.place_of(world, flock) { result }
 
   from = world.family(bird.flock).place
-  routes.connects(from, world.family(flock).place, world.lore.known_to([bird]), world.closed())
+  (known, closed) = (world.lore.known_to([bird]), world.closed())
+  prove every trail: List<Place> {
+    routes.is_trail(trail, from, known, closed)
+      == laws.knows_trail(world.lore, world.troubles, bird.id, from, trail)
+  }
+
+  routes.connects(from, world.family(flock).place, known, closed)
 }
 
 pub fn send_all_home(edit world: World) {
@@ -38,6 +45,7 @@ pub fn send_all_home(edit world: World) {
   claim if laws.is_sound(old world) { laws.birds_stay_or_go_home(old world, world) }
   claim if laws.is_sound(old world) { laws.families_stay_or_start_again(old world, world) }
   claim laws.the_living_have_flocks(world)
+  claim if laws.is_sound(old world) { laws.only_the_lost_stay_away(world, world.troubles) }
 
   var leaving = birds_away(world)
   loop {

@@ -39,16 +39,45 @@ pub spec fn is_trail(trail: [Place], from: Place, known: [Stretch], closed: [Pla
 }
 
 pub fn connects(from: Place, to: Place, known: [Stretch], closed: [Place]) -> Bool {
-  claim if result {
-    any trail: List<Place> { trail.has(to) and is_trail(trail, from, known, closed) }
-  }
-
+  claim result == any trail: List<Place> { trail.has(to) and is_trail(trail, from, known, closed) }
   claim if from == to { result }
 
   legs = open_legs(known, closed)
   reach = graph.reachable([from], place => legs.filter(leg => leg.from == place).map(leg => leg.to))
   prove is_trail(reach.keys(), from, known, closed)
+  prove has_no_way_out(reach, known, closed)
+  prove every trail: List<Place> {
+    if is_trail(trail, from, known, closed) { trail.all(place => reach.has(place)) }
+  } by {
+    trail_stays_within(reach, trail, from, known, closed)
+  }
+
   reach.has(to)
+}
+
+spec fn has_no_way_out(region: Set<Place>, known: [Stretch], closed: [Place]) -> Bool {
+  every stretch in known {
+    every inside in region {
+      every next: Place {
+        not stretch.joins(inside, next) or closed.has(next) or region.has(next)
+      }
+    }
+  }
+}
+
+proof fn trail_stays_within(
+  region: Set<Place>,
+  trail: [Place],
+  from: Place,
+  known: [Stretch],
+  closed: [Place],
+) {
+  require region.has(from), has_no_way_out(region, known, closed)
+  claim if is_trail(trail, from, known, closed) { trail.all(place => region.has(place)) }
+
+  if not trail.is_empty() {
+    trail_stays_within(region, trail[..trail.size - 1], from, known, closed)
+  }
 }
 
 fn open_legs(known: [Stretch], closed: [Place]) -> List<Leg> {

@@ -20,6 +20,7 @@ pub fn turn(edit world: World, edit rng: random.Rng) {
   claim if laws.is_sound(old world) { laws.birds_stay_or_go_home(old world, world) }
   claim if laws.is_sound(old world) { laws.families_stay_or_start_again(old world, world) }
   claim if laws.is_sound(old world) { laws.the_living_have_flocks(world) }
+  claim if laws.is_sound(old world) { laws.only_the_lost_stay_away(world, (old world).troubles) }
 
   families = world.families.all().keys()
   for name in families {
