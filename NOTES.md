@@ -29,7 +29,7 @@
 - A family whose flock ends the spring on the Tundra, with a grown bird of its own in it, hatches one chick, or two if it has fewer than 10 birds.
 - Only a family's own grown birds can scout or be lent. A loan needs no consent, can't be recalled, and can't go to a flock that has already arrived.
 - A lent bird travels between flocks at once, but only by open stretches that it knows. If it knows no way home, it stays another season. If its own flock is empty, the family starts again from where it is.
-- At the season's turn, lent birds go home after the season's deaths, and before chicks hatch. They go one at a time, in the order that they came into the world. A family whose last guest leaves meanwhile starts again too, so every living family begins a season with a flock.
+- At the season's turn, lent birds go home after the season's deaths, and before chicks hatch. They go one at a time, in the order that they came into the world. A family whose last guest leaves meanwhile starts again too, so every living family begins a season with a flock. Its other birds then join it if they know a way.
 - A new family has five birds, and starts beside the flock that knows most, even at a closed place, or at the season's goal if none knows anything.
 - There's room for 500 players' families. When it's full, a newcomer replaces one that has died out. One public address can try to found 20 an hour.
 - A key is sent before its family is saved, so that a crash can't leave a family that nobody can reach. It's no use unless the founding then succeeds.

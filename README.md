@@ -65,8 +65,8 @@ Proved of a whole day:
 - A bird that lives through the day is where its flock landed, or has gone home from there by open
   stretches that it knows. A family moves in just one other way: at the season's turn it may start
   again where a lent bird of its own is, and then none of its old flock comes along.
-- After the season's turn, every family with a living bird has a flock. That a lent bird does go
-  home whenever it knows a way is only tested.
+- After the season's turn, every family with a living bird has a flock, and a lent bird is still
+  away only if it knew no open way home.
 - A bird learns a stretch only if it was sent to scout it, or is a youngster whose flock flew it
   that day. That every such youngster behind an older leader does learn is only tested.
 

@@ -66,9 +66,15 @@ pub fn send_all_home(edit world: World) {
       go_home(edit world, bird)
     }
 
-    // A flock's last guest may have left after its own birds were considered. The first of those
-    // is sure to get home in the next round, so this ends.
-    leaving = birds_away(world).filter(bird => not world.has_flock(bird.family))
+    // Since a bird was considered, its family's last guest may have left, or the family may have
+    // started again within its reach. The first such bird gets home in the next round, so this
+    // ends.
+    away = birds_away(world)
+    leaving = away.filter(bird => not world.has_flock(bird.family))
+    if leaving.is_empty() {
+      leaving = away.filter(bird => can_join(world, bird, bird.family))
+    }
+
     if leaving.is_empty() { break }
   }
 
