@@ -61,7 +61,7 @@ Proved of a whole day:
   was alive at dawn knew that stretch, or if it was told to follow, a bird at the same place did.
   That the route's first stretch starts where the flock is, is checked on every call. That it does
   fly, by the best route, or behind the flock that was named, is only tested.
-- No order to fly, scout or follow outlasts its day.
+- No order outlasts its day, except that a flock that has finished the crossing may go on resting.
 - A bird that lives through the day is where its flock landed, or has gone home from there by open
   stretches that it knows. A family moves in just one other way: at the season's turn it may start
   again where a lent bird of its own is, and then none of its old flock comes along.

@@ -4,7 +4,6 @@ import ./calendar
 import ./flights
 import ./laws
 import ./luck { happens }
-import ./names { FamilyName }
 import ./orders
 import ./scouting
 import ./seasons
@@ -23,8 +22,8 @@ pub fn pass(edit world: World, edit rng: random.Rng) {
     laws.the_living_have_flocks(world) and laws.only_the_lost_stay_away(world, (old world).troubles)
   }
 
-  // No order outlasts its day, so a flock whose player has left follows nobody.
-  claim every name: FamilyName { world.families.row(name)?.order is none | some(:rest) }
+  // No order outlasts its day, so a flock whose player has left neither follows nor idles.
+  claim laws.only_the_arrived_have_orders(world)
 
   flights.fly_all(edit world, edit rng)
   scouting.send_all(edit world, edit rng)

@@ -288,6 +288,15 @@ pub spec fn only_the_lost_stay_away(world: World, troubles: [Trouble]) -> Bool {
 // What's true of every world that the game saves.
 pub spec fn is_valid(world: World) -> Bool { is_sound(world) and orders_fit(world) }
 
+// The only order that stands is to rest, for a flock that has finished this crossing.
+pub spec fn only_the_arrived_have_orders(world: World) -> Bool {
+  every name: FamilyName {
+    if world.families.row(name) is some(family) and family.order is some(order) {
+      order is :rest and family.place == world.date.season.goal
+    }
+  }
+}
+
 // Each bird ends the day where its flock could fly, or has gone home from there.
 pub spec fn birds_travel_by_memory(dawn: World, dusk: World) -> Bool {
   every id: BirdId {

@@ -83,7 +83,7 @@ pub fn are_all_in(world: World) -> Bool {
 // Whoever gave one is awaited the next day, unless their flock has arrived, and has only to rest.
 pub fn expire_all(edit world: World) {
   claim laws.families_stay(old world, world)
-  claim every name: FamilyName { world.families.row(name)?.order is none | some(:rest) }
+  claim laws.only_the_arrived_have_orders(world)
 
   for (name, family) in world.families.all().to_list() {
     is_awaited = family.order is not none
