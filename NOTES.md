@@ -8,6 +8,7 @@
 - **Should a loan need the borrower's consent?** Here it doesn't, so that a player can help a flock whose own player is away. But a guest's memory steers an unattended flock, so a stranger can also lead one into a dead end. The alternative is to let a family refuse guests.
 - **Should an abandoned family keep its place?** Here it does until it dies out, and one that has learned a route seldom does: of 500 left alone, 466 were alive after 40 years. A full world then turns newcomers away, and one address can fill it in about a day. The alternative is to retire a family whose player has long been away.
 - **Should reading be rationed?** Here it isn't, even for strangers. In a full world, 1,000 connections that ask for traces without a pause delay an order by 2 to 7 seconds. The alternative is a limit for each address, which players behind one address would share.
+- **Should a founder have to type the key back?** Here `found` is one step. So a key that's lost on its way, as the server's power fails or the link goes dead, can leave a new family that nobody can reach, and its founder has to pick another name. The alternative is to save a family only at its first `login`.
 
 ## Rules that must always hold
 1. While I'm away, my flock flies only stretches that one of its living members knows.
@@ -32,7 +33,7 @@
 - At the season's turn, lent birds go home after the season's deaths, and before chicks hatch. They go one at a time, in the order that they came into the world. A family whose last guest leaves meanwhile starts again too, so every living family begins a season with a flock. Its other birds then join it if they know a way.
 - A new family has five birds, and starts beside the flock that knows most, even at a closed place, or at the season's goal if none knows anything.
 - There's room for 500 players' families. When it's full, a newcomer replaces one that has died out. One public address can try to found 20 an hour.
-- A key is sent before its family is saved, so that a crash can't leave a family that nobody can reach. It's no use unless the founding then succeeds.
+- A key is sent before its family is saved, so that the founder has it even if the server stops or crashes before it can confirm. It's no use unless the founding then succeeds.
 - A lost key can't be recovered. A wrong key closes the connection, and so does a line over 256 bytes. Until a player has signed in, so does a line that isn't a command, or 10 minutes of silence.
 - While the disk is full, time stands still, and nobody can sign in or give an order.
 - Anyone can read the map, the chronicle, flocks and traces without signing in. Only its own player can read a family's journal.

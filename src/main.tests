@@ -68,19 +68,35 @@ test "a key isn't held back behind the next command, and lost in a crash" {
   })
 }
 
-test "whatever fails, a family that's saved can be reached by its founder" {
+// It reads all the while, as a reset connection discards what hasn't been read.
+fn found_and_follow() -> Text {
+  reply = write_bytes_until("reed", "found reed\nfollow wild\n", 1m, it => it.contains("will go"))
+  reply.bytes().utf8_lossy()
+}
+
+fn was_founded() -> Bool {
+  wait(10s)  // A slow save can outlast the connection that asked for it.
+  send("again", "flock reed").contains("The Reed flock")
+}
+
+test "whatever fails, a confirmed family is saved, and a key works just if its family is" {
   with_server(() => {
     _ = send("reed", "help")
-    heard = simulate(() => {
-      // It reads all the while, as a reset connection discards what hasn't been read.
-      reply =
-        write_bytes_until("reed", "found reed\nfollow wild\n", 1m, it => it.contains("will go"))
-      reply.bytes().utf8_lossy()
-    })
-
-    is_saved = send("again", "flock reed").contains("The Reed flock")
+    heard = simulate(() => found_and_follow())
+    is_saved = was_founded()
     if heard.contains("You guide") { expect is_saved }
-    if is_saved {
+    if heard.contains("  login") {
+      expect send("again", login_line(heard)).contains("Welcome back") == is_saved
+    }
+  })
+}
+
+// A power failure can lose a key that's on its way, and the server can't tell. See NOTES.md.
+test "whatever fails but the power, a family that's saved can be reached by its founder" {
+  with_server(() => {
+    _ = send("reed", "help")
+    heard = simulate(except: [:power_loss], () => found_and_follow())
+    if was_founded() {
       expect send("again", login_line(heard)).contains("Welcome back")
     }
   })
