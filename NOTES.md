@@ -9,6 +9,8 @@
 - **Should an abandoned family keep its place?** Here it does until it dies out, and one that has learned a route seldom does: of 500 left alone, 466 were alive after 40 years. A full world then turns newcomers away, and one address can fill it in about a day. The alternative is to retire a family whose player has long been away.
 - **Should reading be rationed?** Here it isn't, even for strangers. In a full world, 1,000 connections that ask for traces without a pause delay an order by 2 to 7 seconds. The alternative is a limit for each address, which players behind one address would share.
 - **Should a founder have to type the key back?** Here `found` is one step. So a key that's lost on its way, as the server's power fails or the link goes dead, can leave a new family that nobody can reach, and its founder has to pick another name. The alternative is to save a family only at its first `login`.
+- **Is a key in plain text good enough?** Here anyone who can watch a connection can read its key, and a key can't be changed or recovered. The alternative is TLS, which plain `nc` can't speak, or a command that replaces a key.
+- **Should a resting flock hurry the days on?** Here a guided flock that has arrived counts as having given its order, even once its player has left. So if the only other player misses a day, the days last 3 seconds each until that player gives an order or the season turns. The alternative is to end a day early only for an order that was typed that day.
 
 ## Rules that must always hold
 1. While I'm away, my flock flies only stretches that one of its living members knows.
