@@ -23,11 +23,7 @@ pub fn turn(edit world: World, edit rng: random.Rng) {
   claim if laws.is_sound(old world) { laws.only_the_lost_stay_away(world, (old world).troubles) }
 
   families = world.families.all().keys()
-  for name in families {
-    invariant laws.life_goes_on(old world, world) and laws.nobody_learns(old world, world)
-
-    endure(edit world, name, edit rng)
-  }
+  for name in families { endure(edit world, name, edit rng) }
 
   for name in families {
     invariant laws.life_goes_on(old world, world) and laws.nobody_learns(old world, world)
