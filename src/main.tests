@@ -3,8 +3,8 @@ import fake_net
 import net
 import tasks
 import server/scenarios {
-  checkpoint, count_writes_containing, kill, power_loss, send_sigterm, set_disk_fault, start, wait,
-  write_bytes, write_bytes_until,
+  checkpoint, close, count_writes_containing, kill, power_loss, send_sigterm, set_disk_fault, start,
+  stored_rows, wait, write_bytes, write_bytes_until,
 }
 
 with scenarios
@@ -305,5 +305,85 @@ test "the day waits for a player who has just signed in" {
     _ = send("again", "rest")
     wait(3s)
     expect send("again", "").contains("day 3 of 14")
+  })
+}
+
+// ## Days that nobody asked to end
+
+fn with_short_days(scenario: fn()) {
+  scenarios.run(main, settings: ["--listen", "127.0.0.1:8090", "--day", "4s"], scenario)
+}
+
+// Sends a line, and returns what arrives up to the view of this day.
+fn send_until_day(connection: Str, line: Str, day: Int) -> Text {
+  reply = write_bytes_until(connection, "{line}\n", 10s, it => it.contains("day {day} of 14"))
+  expect reply.contains("day {day} of 14")
+  reply.bytes().utf8_lossy()
+}
+
+// Reed follows Wild to the Tundra while these others rest. It returns just after dawn on day 7.
+fn cross_ahead_of(others: [Str]) {
+  _ = found("reed")
+  for name in others { _ = found(name) }
+  for day in 2..=7 {
+    for name in others { _ = send(name, "rest") }
+    _ = send_until_day("reed", "follow wild", day)
+  }
+}
+
+// It's read from the disk, since signing in to look would make the day wait.
+fn saved_date() -> Text { stored_rows("world.date")[0].value }
+
+// Call this less than 200 ms after a dawn.
+fn expect_full_days(count: Int) {
+  for _ in 0..count {
+    today = saved_date()
+    wait(3800ms)
+    expect saved_date() == today
+    wait(200ms)
+    expect saved_date() != today
+  }
+}
+
+test "a player who misses a day still has the rest of the season, though another has arrived" {
+  with_short_days(() => {
+    cross_ahead_of(["moss"])
+    close("reed")
+    if each(false, true) { close("moss") }
+    expect_full_days(8)
+  })
+}
+
+test "a restart doesn't forget that a player is still crossing" {
+  with_short_days(() => {
+    cross_ahead_of(["moss"])
+    _ = send("reed", "quit")
+    _ = send_until_day("moss", "", 9)
+    start([])
+    expect_full_days(6)
+  })
+}
+
+test "a lone player who has arrived is hurried through the season, with nothing typed" {
+  with_short_days(() => {
+    cross_ahead_of([])
+    for _ in 7..=14 {
+      today = saved_date()
+      wait(200ms)
+      expect saved_date() != today
+    }
+
+    expect send("reed", "").contains("autumn, day 1 of 14")
+  })
+}
+
+test "a day isn't cut short for a player whose joining is still being saved" {
+  with_short_days(() => {
+    cross_ahead_of([])
+    set_disk_fault(:slow(500ms))
+    _ = found("moss")
+    wait(3s)
+    heard = send("moss", "")
+    expect heard.contains("day 7 of 14") and not heard.contains("day 8 of 14")
   })
 }
