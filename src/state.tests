@@ -115,3 +115,109 @@ test "what's in a journal makes no difference to what anyone else reads" (query:
     expect told.world.news.unread(name, 0) == state.world.news.unread(name, 0)
   }
 }
+
+// ## When a day may end early
+
+type Player = fen | moss | reed
+
+// Flocks are placed and emptied by hand, so that a short run meets every mix of them.
+type Deed = join | look | rest | fly | follow | lend | anew | be_at_goal | be_with_wild | die_out
+type Event = deed(Player, Deed) | dusk | last_dusk
+
+// An account of the players that's kept from nothing but what they typed, and what was accepted.
+type Attendance {
+  season: Int = 0,
+  played_in: Map<Text, Int> = Map(),
+  awaited: Set<Text> = Set(),
+  ordered: Set<Text> = Set(),
+  resting: Set<Text> = Set(),
+}
+
+fn Attendance.act(edit self, edit state: State, name: Str, deed: Deed) {
+  var rng = random.new(1)
+  login = Login { family: name, key: "key" }
+  if not state.world.families.has(name) {
+    state.found(name, login.key, edit rng)
+    @awaited.add(name)
+    @played_in[name] = @season
+  }
+
+  match deed {
+    :join => state.sign_in(login)
+    :look => _ = state.answer(login, :look)
+    :rest => _ = state.run(login, :rest, edit rng)
+    :fly => _ = state.run(login, :fly(none), edit rng)
+    :follow => _ = state.run(login, :follow("wild"), edit rng)
+    :lend => {
+      bird = state.world.kin(name).first() else return
+      _ = state.run(login, :lend(bird.name, "wild"), edit rng)
+    }
+    :anew => _ = state.run(login, :anew, edit rng)
+    :be_at_goal => state.place(name, state.world.date.season.goal)
+    :be_with_wild => state.place(name, state.world.family("wild").place)
+    :die_out => state.wipe_out(name)
+  }
+
+  if deed is :join | :rest | :fly | :follow | :lend | :anew { @played_in[name] = @season }
+  if deed is :join | :anew { @awaited.add(name) }
+  if deed is :rest | :fly | :follow { @ordered.add(name) }
+  if deed is :anew {
+    @ordered.swap_remove(name)
+    @resting.swap_remove(name)
+  }
+}
+
+// An order to fly starts from where the flock is, so that flock stays there.
+fn State.place(edit self, name: Str, place: land.Place) {
+  if @world.family(name).order is some(:fly(_)) { return }
+  @world.edit_family(name, family => { family.place = place })
+}
+
+fn Attendance.end_day(edit self, edit world: World) {
+  pass_safely(edit world)
+  if world.date.day == 1 { @season += 1 }
+  @awaited = @ordered.union(@resting)
+  @resting = Set.of(@awaited.keys().filter(name => world.has_arrived(name)))
+  @ordered = Set()
+}
+
+fn Attendance.may_end_early(self, world: World) -> Bool {
+  if not @ordered.union(@resting).has_all(@awaited) { return false }
+  if not @ordered.is_empty() { return true }
+  not @resting.is_empty() and @played_in.all((name, season) => {
+    season < @season - 1 or world.has_arrived(name) or world.flock(name).is_empty()
+  })
+}
+
+fn expect_fair_days(events: [Event]) {
+  var state = State { world: world_with([]) }, attendance = Attendance {}
+  for event in events {
+    match event {
+      :deed(player, deed) => attendance.act(edit state, player.name, deed) catch _ {}
+      :dusk => attendance.end_day(edit state.world)
+      :last_dusk => {
+        state.world.date.day = calendar.days_in_season
+        attendance.end_day(edit state.world)
+      }
+    }
+
+    expect orders.are_all_in(state.world) == attendance.may_end_early(state.world)
+  }
+}
+
+test "a day ends early just for a typed order, or when no player is crossing" (events: [Event]) {
+  arrival: List<Event> = [:deed(:reed, :be_at_goal), :deed(:reed, :rest)]
+  expect_fair_days(if each(false, true) { arrival + events + [:dusk, :dusk] } else { events })
+}
+
+test "whatever a player last did, it counts for this season and the next, or not at all" {
+  var events: List<Event> = [:deed(:moss, :join), :last_dusk, :last_dusk]
+  if each(false, true) { events.push(:deed(:moss, :die_out)) }
+  events += [:deed(:moss, :be_with_wild), :deed(:moss, each(Deed.all))]
+  for _ in 0..3 {
+    events += [:deed(:reed, :be_at_goal), :deed(:reed, :rest), :dusk]
+    events += [:deed(:moss, :be_with_wild), :dusk, :last_dusk]
+  }
+
+  expect_fair_days(events)
+}
