@@ -10,7 +10,6 @@
 - **Should reading be rationed?** Here it isn't, even for strangers. In a full world, 1,000 connections that ask for traces without a pause delay an order by 2 to 7 seconds. The alternative is a limit for each address, which players behind one address would share.
 - **Should a founder have to type the key back?** Here `found` is one step. So a key that's lost on its way, as the server's power fails or the link goes dead, can leave a new family that nobody can reach, and its founder has to pick another name. The alternative is to save a family only at its first `login`.
 - **Is a key in plain text good enough?** Here anyone who can watch a connection can read its key, and a key can't be changed or recovered. The alternative is TLS, which plain `nc` can't speak, or a command that replaces a key.
-- **Should a resting flock hurry the days on?** Here a guided flock that has arrived counts as having given its order, even once its player has left. So if the only other player misses a day, the days last 3 seconds each until that player gives an order or the season turns. The alternative is to end a day early only for an order that was typed that day.
 
 ## Rules that must always hold
 1. While I'm away, my flock flies only stretches that one of its living members knows.
@@ -20,9 +19,12 @@
 5. The chronicle shows exactly the stretches that are down to one last bird.
 6. Nobody else can order my flock about, lend my birds or send them scouting.
 7. What the server has told me happened stays so, even after a crash.
+8. While my family is playing and my flock is still crossing, no day is cut short unless someone typed an order that day.
 
 ## Other rules that a player would notice
 - The day waits for players who gave an order the day before, or have just signed in. It's extended once for a latecomer, and is never shorter than a twentieth of `--day`.
+- A family is *playing* if its player founded it, signed in, or had an order, a loan or `anew` accepted, this season or last. Reading, staying connected and refused commands don't count.
+- Once it waits for nobody, a day ends early if a player typed an order that day, even `rest`. It also does if some arrived flock is resting by itself, and every playing family has arrived or has an empty flock.
 - An order can be replaced until the day ends. A guided flock that has arrived rests until the next crossing without more orders.
 - An unattended flock that knows no whole route flies as near to its goal as it can. A stranded flock starts the next crossing from where it is, and the further short it was, the more birds it loses.
 - Flocks that fly the same stretch the same way on the same day are led by the eldest bird among them who knows it. A bird teaches only youngsters who are younger than itself.

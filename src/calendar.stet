@@ -27,3 +27,12 @@ pub fn Date.next(self) -> Date {
 
 expect Date { day: 14 }.next() == Date { year: 1, season: :autumn, day: 1 }
 expect Date { season: :autumn, day: 14 }.next() == Date { year: 2, season: :spring, day: 1 }
+
+// How many times the season has turned since that date.
+pub fn Date.seasons_since(self, earlier: Date) -> Int {
+  2 * (@year - earlier.year) + Int(@season) - Int(earlier.season)
+}
+
+expect Date { day: 14 }.seasons_since(Date {}) == 0
+expect Date { year: 2 }.seasons_since(Date { season: :autumn }) == 1
+expect Date { year: 2 }.seasons_since(Date { day: 14 }) == 2

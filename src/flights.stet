@@ -45,7 +45,7 @@ fn heading(world: World, name: FamilyName) -> Leg? {
 
     // The bird who knew the way may have left the flock since the order was given.
     some(:fly(leg)) => if world.flock_knows(leader, leg.stretch) { leg } else { none }
-    some(:follow(_) | :scout(_, _) | :rest) => none
+    some(:follow(_) | :scout(_, _) | :rest | :roost) => none
   }
 }
 

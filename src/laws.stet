@@ -148,7 +148,7 @@ pub spec fn orders_fit(world: World) -> Bool {
         some(:fly(leg)) => is_open_from(world, family.place, leg)
         some(:scout(id, leg)) =>
           is_open_from(world, family.place, leg) and world.birds.row(id)?.family == name
-        some(:follow(_) | :rest) | none => true
+        some(:follow(_) | :rest | :roost) | none => true
       }
     }
   }
@@ -288,11 +288,11 @@ pub spec fn only_the_lost_stay_away(world: World, troubles: [Trouble]) -> Bool {
 // What's true of every world that the game saves.
 pub spec fn is_valid(world: World) -> Bool { is_sound(world) and orders_fit(world) }
 
-// The only order that stands is to rest, for a flock that has finished this crossing.
+// The only order that stands is to roost, for a flock that has finished this crossing.
 pub spec fn only_the_arrived_have_orders(world: World) -> Bool {
   every name: FamilyName {
     if world.families.row(name) is some(family) and family.order is some(order) {
-      order is :rest and family.place == world.date.season.goal
+      order is :roost and family.place == world.date.season.goal
     }
   }
 }
@@ -343,6 +343,39 @@ pub spec fn birds_learn_by_flying(dawn: World, dusk: World) -> Bool {
 
 pub spec fn families_stay(before: World, after: World) -> Bool {
   every name: FamilyName { place_of(after, name) == place_of(before, name) }
+}
+
+// ## When a day ends
+
+// Its player was here this season or last, and its flock has birds that haven't arrived.
+pub spec fn is_player_crossing(world: World, name: FamilyName) -> Bool {
+  world.families.row(name) is some(family)
+    and family.last_visit is some(visit)
+    and (visit.date.year >= world.date.year
+      or (visit.date.year == world.date.year - 1
+        and visit.date.season is :autumn
+        and world.date.season is :spring))
+    and family.place != world.date.season.goal
+    and any id: BirdId { world.birds.row(id)?.flock == name }
+}
+
+pub spec fn an_order_was_typed(world: World) -> Bool {
+  any name: FamilyName {
+    world.families.row(name)?.order is some(order) and order is not :roost
+  }
+}
+
+pub spec fn the_awaited_have_orders(world: World) -> Bool {
+  every name: FamilyName {
+    if world.families.row(name) is some(family) and family.is_awaited { family.order is not none }
+  }
+}
+
+pub spec fn day_may_end_early(world: World) -> Bool {
+  the_awaited_have_orders(world)
+    and (an_order_was_typed(world)
+      or (any name: FamilyName { world.families.row(name)?.order is some(:roost) }
+        and every name: FamilyName { not is_player_crossing(world, name) }))
 }
 
 // ## Who follows

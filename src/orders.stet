@@ -68,15 +68,48 @@ pub fn await_player(edit world: World, name: FamilyName) {
 }
 
 pub fn still_deciding(world: World) -> List<FamilyName> {
+  claim result.is_empty() == laws.the_awaited_have_orders(world)
+
   world.families.all()
     .keys()
     .filter(name => world.family(name).is_awaited and world.family(name).order is none)
 }
 
-// Whether someone is playing, and nobody who is playing still has to give an order.
+// Whether the day may end early.
 pub fn are_all_in(world: World) -> Bool {
-  world.families.all().values().any(family => family.order is not none)
-    and still_deciding(world).is_empty()
+  claim result == laws.day_may_end_early(world)
+
+  // No player loses time on a day when nobody asked to move on.
+  claim every name: FamilyName {
+    if result and laws.is_player_crossing(world, name) { laws.an_order_was_typed(world) }
+  }
+
+  is_any_roosting = world.families.all().values().any(family => family.order is some(:roost))
+  still_deciding(world).is_empty()
+    and (has_typed_order(world) or (is_any_roosting and not has_player_crossing(world)))
+}
+
+// Whether the day goes on only because players are still crossing, and any order would end it.
+pub fn waits_only_for_crossing(world: World) -> Bool {
+  still_deciding(world).is_empty() and not has_typed_order(world) and has_player_crossing(world)
+}
+
+fn has_typed_order(world: World) -> Bool {
+  claim result == laws.an_order_was_typed(world)
+
+  world.families.all().values().any(family => family.order is some(order) and order is not :roost)
+}
+
+fn has_player_crossing(world: World) -> Bool {
+  claim result == any name: FamilyName { laws.is_player_crossing(world, name) }
+
+  world.families.all().keys().any(name => is_crossing(world, name))
+}
+
+fn is_crossing(world: World, name: FamilyName) -> Bool {
+  claim result == laws.is_player_crossing(world, name)
+
+  world.is_playing(name) and not world.has_arrived(name) and world.has_flock(name)
 }
 
 // An order lasts one day, so that a flock never goes on following after its player has left.
@@ -87,7 +120,7 @@ pub fn expire_all(edit world: World) {
 
   for (name, family) in world.families.all().to_list() {
     is_awaited = family.order is not none
-    order: Order? = if is_awaited and world.has_arrived(name) { :rest } else { none }
+    order: Order? = if is_awaited and world.has_arrived(name) { :roost } else { none }
     next = Family { ..family, order, is_awaited }
     if next != family { world.families.put(name, next) }
   }

@@ -128,6 +128,7 @@ pub fn State.found(edit self, name: FamilyName, key: Str, edit rng: random.Rng) 
   prove laws.only_the_extinct_go(old @world, @world) and @world.families.row(name) is none
   @accounts.insert(name, Account { key_hash: hash_of(key) })
   founding.found(edit @world, name, edit rng)
+  @world.note_visit(name)
 }
 
 // Fails if this family can't be founded. In a full world, it returns the family that has to give up
@@ -170,6 +171,7 @@ pub fn State.sign_in(edit self, login: Login) {
 
   @check_login(login)
   orders.await_player(edit @world, login.family)
+  @world.note_visit(login.family)
 }
 
 pub fn State.run(edit self, login: Login, command: Command, edit rng: random.Rng) -> Text {
@@ -179,7 +181,9 @@ pub fn State.run(edit self, login: Login, command: Command, edit rng: random.Rng
   claim command is :follow(_) or laws.nobody_starts_following(old @world, @world)
 
   @check_login(login)
-  commands.run(edit @world, login.family, command, edit rng)
+  confirmation = commands.run(edit @world, login.family, command, edit rng)
+  @world.note_visit(login.family)
+  confirmation
 }
 
 pub fn State.answer(self, login: Login?, query: Query) -> Text {

@@ -234,7 +234,7 @@ fn describe_order(family: Family) -> Text {
     some(:fly(leg)) => "to {capitalized(leg.to.name)}"
     some(:follow(leader)) => "behind {capitalized(leader)}"
     some(:scout(_, leg)) => "scouting {capitalized(leg.to.name)}"
-    some(:rest) => "resting"
+    some(:rest | :roost) => "resting"
   }
 }
 

@@ -11,16 +11,21 @@ import ./news { News }
 import ./refusal { Refusal }
 import ./troubles { Trouble }
 
-// What a player wants their flock to do today.
-pub type Order = fly(Leg) | follow(FamilyName) | scout(BirdId, Leg) | rest
+// What a player wants their flock to do today. Nobody types `roost`, which is the rest that a
+// guided flock takes by itself once it has arrived.
+pub type Order = fly(Leg) | follow(FamilyName) | scout(BirdId, Leg) | rest | roost
+
+// When a player founded a family, signed in, or had a command accepted.
+pub data Visit { date: Date }
 
 pub data Family {
-  place: Place,              // where its flock is
-  order: Order? = none,      // With none, the flock is unattended.
-  is_awaited: Bool = false,  // whether the day waits for its player to give an order
-  founded: Int,              // the year
-  discoveries: Int = 0,      // the stretches that its scouts found when no living bird knew them
-  lessons_given: Int = 0,    // by its birds, to the youngsters of other families
+  place: Place,               // where its flock is
+  order: Order? = none,       // With none, the flock is unattended.
+  is_awaited: Bool = false,   // whether the day waits for its player to give an order
+  founded: Int,               // the year
+  discoveries: Int = 0,       // the stretches that its scouts found when no living bird knew them
+  lessons_given: Int = 0,     // by its birds, to the youngsters of other families
+  last_visit: Visit? = none,  // The wild flock has none.
 }
 
 pub data BirdIndexes { family: store.Index<Text>, flock: store.Index<Text> }
@@ -74,6 +79,15 @@ pub fn World.edit_family(edit self, name: FamilyName, make_edit: fn(edit Family)
 
 pub fn World.has_arrived(self, name: FamilyName) -> Bool {
   @family(name).place == @date.season.goal
+}
+
+pub fn World.note_visit(edit self, name: FamilyName) {
+  visit = Visit { date: @date }
+  @edit_family(name, family => { family.last_visit = visit })
+}
+
+pub fn World.is_playing(self, name: FamilyName) -> Bool {
+  @family(name).last_visit is some(visit) and @date.seasons_since(visit.date) <= 1
 }
 
 // The other flocks that are at the same place.
