@@ -25,6 +25,7 @@
 - The day waits for players who gave an order the day before, or have just signed in. It's extended once for a latecomer, and is never shorter than a twentieth of `--day`.
 - A family is *playing* if its player founded it, signed in, or had an order, a loan or `anew` accepted, this season or last. Reading, staying connected and refused commands don't count.
 - Once it waits for nobody, a day ends early if a player typed an order that day, even `rest`. It also does if some arrived flock is resting by itself, and every playing family has arrived or has an empty flock.
+- An arrived player is told that others are still crossing, and that `rest` moves the day on, if the day waits for nobody, no order has been typed, and some playing family is crossing.
 - An order can be replaced until the day ends. A guided flock that has arrived rests until the next crossing without more orders.
 - An unattended flock that knows no whole route flies as near to its goal as it can. A stranded flock starts the next crossing from where it is, and the further short it was, the more birds it loses.
 - Flocks that fly the same stretch the same way on the same day are led by the eldest bird among them who knows it. A bird teaches only youngsters who are younger than itself.

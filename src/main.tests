@@ -364,6 +364,20 @@ test "a restart doesn't forget that a player is still crossing" {
   })
 }
 
+test "an arrived player is told that `rest` moves the day on, and it moves on just that day" {
+  with_short_days(() => {
+    cross_ahead_of(["moss"])
+    expect not send("reed", "look").contains("still crossing")  // Day 7 waits for Moss anyway.
+    expect send_until_day("reed", "", 8)
+      .contains("Others are still crossing. `rest` moves the day on.")
+
+    typed = Clock.monotonic()
+    _ = send_until_day("reed", "rest", 9)
+    expect Clock.monotonic() - typed < 400ms
+    expect_full_days(1)
+  })
+}
+
 test "a lone player who has arrived is hurried through the season, with nothing typed" {
   with_short_days(() => {
     cross_ahead_of([])

@@ -6,6 +6,7 @@ import ./flights
 import ./land { Leg, Stretch }
 import ./names { FamilyName, capitalized, listed }
 import ./news { Entry }
+import ./orders
 import ./tradition { Lesson }
 import ./world { Family, World }
 
@@ -44,6 +45,12 @@ pub fn look(world: World, name: FamilyName) -> Text {
     if world.weather is :stormy {
       lines.push("The storm triples the risk of any flight today.")
     }
+  }
+
+  if world.has_arrived(name)
+      and not world.has_died_out(name)
+      and orders.waits_only_for_crossing(world) {
+    lines.push("Others are still crossing. `rest` moves the day on.")
   }
 
   if world.family(name).order is none and not world.has_died_out(name) {

@@ -1,5 +1,4 @@
 import ./fixtures { eldest, pass_safely, world_with }
-import ./orders
 
 test "stretches that meet are shown as one chain" {
   expect chains([:delta_alder, :delta_bittern, :alder_fern, :moon_quill])
@@ -54,4 +53,24 @@ test "a newcomer is shown what to type" {
   world = world_with(["reed"])
   expect look(world, "reed")
     .ends_with("You could: follow wild | scout {eldest(world, "reed").name} bittern | rest")
+}
+
+test "an arrived player is told of others who are crossing, only if nothing else holds up the day" {
+  var world = world_with(["reed", "moss"])
+  world.edit_family("reed", family => { family.place = :tundra })
+  if each(false, true) { _ = orders.rest(edit world, "reed") }
+  pass_safely(edit world)
+  expect not look(world, "reed").contains("still crossing")  // Moss isn't playing.
+
+  world.note_visit("moss")
+  expect look(world, "reed").contains("still crossing")
+  expect not look(world, "moss").contains("still crossing")
+
+  match each("moss signs in", "moss rests", "reed rests") {
+    "moss signs in" => orders.await_player(edit world, "moss")
+    "moss rests" => _ = orders.rest(edit world, "moss")
+    else => _ = orders.rest(edit world, "reed")
+  }
+
+  expect not look(world, "reed").contains("still crossing")
 }
