@@ -1,16 +1,5 @@
 # Notes
 
-## Open questions about the spec
-- **Do grown birds learn by following?** The spec only says that youngsters do. Here they don't: a grown bird learns a stretch only by scouting it. That's what makes knowledge scarce.
-- **When is a flock unattended?** Here it's on any day for which its player gave no order, connected or not.
-- **Where does the first knowledge come from?** A new world has one wild flock, whose eldest has scouted one way across. That happens once, and new families know nothing.
-- **Should time pass with nobody connected?** Here it does, at about 28 minutes a year, though not while the server is stopped. So a family that's left for days may die out. So may the wild flock, and then newcomers have to scout everything.
-- **Should a loan need the borrower's consent?** Here it doesn't, so that a player can help a flock whose own player is away. But a guest's memory steers an unattended flock, so a stranger can also lead one into a dead end. The alternative is to let a family refuse guests.
-- **Should an abandoned family keep its place?** Here it does until it dies out, and one that has learned a route seldom does: of 500 left alone, 466 were alive after 40 years. A full world then turns newcomers away, and one address can fill it in about a day. The alternative is to retire a family whose player has long been away.
-- **Should reading be rationed?** Here it isn't, even for strangers. In a full world, 1,000 connections that ask for traces without a pause delay an order by 2 to 7 seconds. The alternative is a limit for each address, which players behind one address would share.
-- **Should a founder have to type the key back?** Here `found` is one step. So a key that's lost on its way, as the server's power fails or the link goes dead, can leave a new family that nobody can reach, and its founder has to pick another name. The alternative is to save a family only at its first `login`.
-- **Is a key in plain text good enough?** Here anyone who can watch a connection can read its key, and a key can't be changed or recovered. The alternative is TLS, which plain `nc` can't speak, or a command that replaces a key.
-
 ## Rules that must always hold
 1. While I'm away, my flock flies only stretches that one of its living members knows.
 2. Every remembered stretch traces back through teachers to the bird that scouted it.
@@ -22,6 +11,8 @@
 8. While my family is playing and my flock is still crossing, no day is cut short unless someone typed an order that day.
 
 ## Other rules that a player would notice
+- Time passes with nobody connected, at about 28 minutes a year by default, though not while the server is stopped. So a family that's left for days may die out. So may the wild flock, and then newcomers have to scout everything.
+- A new world has one wild flock, whose eldest has scouted one way across. That happens once, and new families know nothing.
 - The day waits for players who gave an order the day before, or have just signed in. It's extended once for a latecomer, and is never shorter than a twentieth of `--day`.
 - A family is *playing* if its player founded it, signed in, or had an order, a loan or `anew` accepted, this season or last. Reading, staying connected and refused commands don't count.
 - Once it waits for nobody, a day ends early if a player typed an order that day, even `rest`. It also does if some arrived flock is resting by itself, and every playing family has arrived or has an empty flock.
@@ -33,13 +24,13 @@
 - A flight costs a flock one bird with a chance of 1, 3 or 8 percent, by its danger. A scout's risk is 4, 10 or 20. A storm triples both.
 - Nobody can land at a closed place, but a flock can leave one. Closed places recover, and the land always has some way across.
 - A family whose flock ends the spring on the Tundra, with a grown bird of its own in it, hatches one chick, or two if it has fewer than 10 birds.
-- Only a family's own grown birds can scout or be lent. A loan needs no consent, can't be recalled, and can't go to a flock that has already arrived.
+- Only a family's own grown birds can scout or be lent. A loan needs no consent, can't be recalled, and can't go to a flock that has already arrived. A guest's memory steers an unattended flock, so a stranger's bird can help one across, or lead it into a dead end.
 - A lent bird travels between flocks at once, but only by open stretches that it knows. If it knows no way home, it stays another season. If its own flock is empty, the family starts again from where it is.
 - At the season's turn, lent birds go home after the season's deaths, and before chicks hatch. They go one at a time, in the order that they came into the world. A family whose last guest leaves meanwhile starts again too, so every living family begins a season with a flock. Its other birds then join it if they know a way.
 - A new family has five birds, and starts beside the flock that knows most, even at a closed place, or at the season's goal if none knows anything.
 - There's room for 500 players' families. When it's full, a newcomer replaces one that has died out. One public address can try to found 20 an hour.
 - A key is sent before its family is saved, so that the founder has it even if the server stops or crashes before it can confirm. It's no use unless the founding then succeeds.
-- A lost key can't be recovered. A wrong key closes the connection, and so does a line over 256 bytes. Until a player has signed in, so does a line that isn't a command, or 10 minutes of silence.
+- A wrong key closes the connection, and so does a line over 256 bytes. Until a player has signed in, so does a line that isn't a command, or 10 minutes of silence.
 - While the disk is full, time stands still, and nobody can sign in or give an order.
 - Anyone can read the map, the chronicle, flocks and traces without signing in. Only its own player can read a family's journal.
 - The chronicle keeps its latest 1,000 entries, and a journal its latest 40. A line of teachers is kept whole for as long as a living bird traces back through it.

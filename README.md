@@ -27,14 +27,19 @@ A few seconds later the day ends, with news like this:
     Here too: Wild.
     You could: follow wild | scout dawn fern | rest
 
-`found` gives you a `login` line to come back with. The connection isn't encrypted, so anyone who
-can watch it can read that key. Each message from the server ends with an empty line.
+`found` gives you a `login` line to come back with. Keep it, since a key can't be changed or
+recovered. If it's lost during `found`, as when your link or the server's power fails, you have to
+choose another name. The connection isn't encrypted, so anyone who can watch it can read your key.
+
+Each message from the server ends with an empty line. Reading isn't rationed, even for strangers, so
+a flood of queries can delay the players' orders by seconds.
 
 ## Playing
 
 A season is 14 days, and a crossing is six stretches of a day each. Your flock takes one order a
-day, and the day ends early once everyone who is playing has given theirs. Without an order, it
-pieces together the safest route that its birds know, and flies that whatever the weather.
+day, and the day ends early once everyone who is playing has given theirs. On a day without an
+order it's unattended, whether or not you're connected. It then pieces together the safest route
+that its birds know, and flies that whatever the weather.
 
 | Type | To |
 |-|-|
@@ -50,9 +55,10 @@ pieces together the safest route that its birds know, and flies that whatever th
 | `anew` | start again after your family has died out |
 | `help`, `quit` | |
 
-Only youngsters, who are under 3, learn by following. Birds die of old age between 10 and 16, so a
-stretch that no youngster flies is soon forgotten. You may need it: marshes dry up and passes close,
-with a season's warning. A flock that's stranded loses birds, and chicks hatch only on the Tundra.
+Only youngsters, who are under 3, learn by following, and a grown bird has to scout. Birds die of
+old age between 10 and 16, so a stretch that no youngster flies is soon forgotten. You may need it:
+marshes dry up and passes close, with a season's warning. A flock that's stranded loses birds, and
+chicks hatch only on the Tundra.
 
 ## What's proved, and what isn't
 

@@ -91,7 +91,7 @@ test "whatever fails, a confirmed family is saved, and a key works just if its f
   })
 }
 
-// A power failure can lose a key that's on its way, and the server can't tell. See NOTES.md.
+// A power failure can lose a key that's on its way, and the server can't tell. See README.md.
 test "whatever fails but the power, a family that's saved can be reached by its founder" {
   with_server(() => {
     _ = send("reed", "help")
