@@ -9,6 +9,8 @@
 6. Nobody else can order my flock about, lend my birds or send them scouting.
 7. What the server has told me happened stays so, even after a crash.
 8. While my family is playing and my flock is still crossing, no day is cut short unless someone typed an order that day.
+9. My living family is retired only to make room in a full world, and only after I've been away for the whole of `--keep`.
+10. Retiring a family changes no other family's birds, memories or lines of teachers.
 
 ## Other rules that a player would notice
 - Time passes with nobody connected, at about 28 minutes a year by default, though not while the server is stopped. So a family that's left for days may die out. So may the wild flock, and then newcomers have to scout everything.
@@ -28,7 +30,11 @@
 - A lent bird travels between flocks at once, but only by open stretches that it knows. If it knows no way home, it stays another season. If its own flock is empty, the family starts again from where it is.
 - At the season's turn, lent birds go home after the season's deaths, and before chicks hatch. They go one at a time, in the order that they came into the world. A family whose last guest leaves meanwhile starts again too, so every living family begins a season with a flock. Its other birds then join it if they know a way.
 - A new family has five birds, and starts beside the flock that knows most, even at a closed place, or at the season's goal if none knows anything.
-- There's room for 500 players' families. When it's full, a newcomer replaces one that has died out. One public address can try to found 20 an hour.
+- There's room for 500 players' families. One public address can try to found 20 an hour. A name stays taken until its family has gone, and a founding that's refused removes nobody.
+- A family is *abandoned* once `--keep` has passed since its player last did anything that counts as playing. That goes by the machine's clock, and includes time while the server is stopped.
+- A family from a save that has no such record counts as having played when this version first opened it.
+- In a full world, a newcomer replaces a family that has died out, has no guest and isn't awaited. Failing that, the family that has been abandoned longest is retired, with ties going to the first name alphabetically. The wild flock is passed over, and so is a family with a guest or a bird out on loan. If none qualifies, the newcomer is refused.
+- A retired family's birds count as dead. The chronicle says that it left the flyway, and what that leaves forgotten or down to one bird. Its key stops working, its journal goes, and its name is free. A player who is still connected to it is told why, and is signed out.
 - A key is sent before its family is saved, so that the founder has it even if the server stops or crashes before it can confirm. It's no use unless the founding then succeeds.
 - A wrong key closes the connection, and so does a line over 256 bytes. Until a player has signed in, so does a line that isn't a command, or 10 minutes of silence.
 - While the disk is full, time stands still, and nobody can sign in or give an order.
