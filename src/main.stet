@@ -43,7 +43,8 @@ fn main() {
   options = cli.read<Options>("cranes")
   folder: Path = options.data?.path() else "data"
   with saved_state.Store = database.open_in(folder) {
-    change((state, rng) => founding.begin_world(edit state.world, edit rng))
+    change((state, rng, _) => founding.begin_world(edit state.world, edit rng))
+    change((state, _, now) => state.adopt_older_save(now))
     database.upkeep().run(() => serve(options))
   }
 }

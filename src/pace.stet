@@ -41,7 +41,7 @@ fn wait_for_orders(day_length: Duration) -> Outcome {
 
 // Returns false if the day can't end early after all. If it can't be saved, the day begins again.
 fn end_day(is_early: Bool) -> Bool {
-  change((state, rng) => {
+  change((state, rng, _) => {
     // Unlike `database.state()`, this has the players whose visits are still being saved.
     may_end = not is_early or orders.are_all_in(state.world)
     if may_end { days.pass(edit state.world, edit rng) }

@@ -93,21 +93,36 @@ fn the_dead_forgot(before: World, after: World) -> Bool {
   })
 }
 
-// Makes one change, with fresh luck, and returns once it's on disk. A refusal saves nothing.
+// Makes one change, with fresh luck and the time, and returns once it's on disk. A refusal saves
+// nothing.
 pub fn change<T: Copy + Owned, E: Copy + Owned>(
-  apply: pure fn(edit State, edit random.Rng) -> T fails E uses nothing,
+  apply: pure fn(edit State, edit random.Rng, Moment) -> T fails E uses nothing,
 ) -> T {
   seed = Random.bytes(8).load_le64(0)
-  database.change(rules.no_caller(), (state, _) => {
+  database.change(rules.no_caller(), (state, tx) => {
     var rng = random.new(seed)
-    apply(edit state, edit rng)
+    apply(edit state, edit rng, tx.now)
   })
+}
+
+// An older save has no visits, so its families count from when it's first opened. Nor does it say
+// whether an arrived flock's rest was typed, and it's safer to suppose that it wasn't.
+pub fn State.adopt_older_save(edit self, now: Moment) {
+  for name in @accounts.all().keys() {
+    family = @world.family(name)
+    if family.last_visit is not none { continue }
+    if family.order is some(:rest) and @world.has_arrived(name) {
+      @world.edit_family(name, it => { it.order = :roost })
+    }
+
+    @world.note_visit(name, now)
+  }
 }
 
 // Keys are long and random, so a fast hash is enough.
 fn hash_of(key: Str) -> Text { codec.hex(sha256.sha256(key)) }
 
-pub fn State.found(edit self, name: FamilyName, key: Str, edit rng: random.Rng) {
+pub fn State.found(edit self, name: FamilyName, key: Str, now: Moment, edit rng: random.Rng) {
   // A newcomer takes over no family, and takes the place of none that has birds.
   claim if (old @world).families.row(name) is not none { fails and identical(self, old self) }
   claim laws.only_the_extinct_go(old @world, @world)
@@ -128,7 +143,7 @@ pub fn State.found(edit self, name: FamilyName, key: Str, edit rng: random.Rng) 
   prove laws.only_the_extinct_go(old @world, @world) and @world.families.row(name) is none
   @accounts.insert(name, Account { key_hash: hash_of(key) })
   founding.found(edit @world, name, edit rng)
-  @world.note_visit(name)
+  @world.note_visit(name, now)
 }
 
 // Fails if this family can't be founded. In a full world, it returns the family that has to give up
@@ -164,17 +179,23 @@ pub fn State.check_login(self, login: Login) {
   if @accounts.get(login.family)?.key_hash != hash_of(login.key) { fail Refusal.wrong_key }
 }
 
-pub fn State.sign_in(edit self, login: Login) {
+pub fn State.sign_in(edit self, login: Login, now: Moment) {
   claim succeeds == (old self).has_key(login)
   claim laws.is_fair_play(old @world, @world, login.family)
   claim laws.nobody_starts_following(old @world, @world)
 
   @check_login(login)
   orders.await_player(edit @world, login.family)
-  @world.note_visit(login.family)
+  @world.note_visit(login.family, now)
 }
 
-pub fn State.run(edit self, login: Login, command: Command, edit rng: random.Rng) -> Text {
+pub fn State.run(
+  edit self,
+  login: Login,
+  command: Command,
+  now: Moment,
+  edit rng: random.Rng,
+) -> Text {
   claim if not (old self).has_key(login) { fails and identical(self, old self) }
   claim identical(@accounts, old @accounts)
   claim laws.is_fair_play(old @world, @world, login.family)
@@ -182,7 +203,7 @@ pub fn State.run(edit self, login: Login, command: Command, edit rng: random.Rng
 
   @check_login(login)
   confirmation = commands.run(edit @world, login.family, command, edit rng)
-  @world.note_visit(login.family)
+  @world.note_visit(login.family, now)
   confirmation
 }
 
@@ -200,6 +221,7 @@ pub fn keeps_keys_secret(
   login: Login,
   query: Query,
   command: Command,
+  now: Moment,
   rng: random.Rng,
 ) -> Bool fails nothing {
   claim result
@@ -217,9 +239,9 @@ pub fn keeps_keys_secret(
   // allow(lost-edit): so are these
   reply(() => first.answer(none, query)) == reply(() => second.answer(none, query))
     and reply(() => first.answer(login, query)) == reply(() => second.answer(login, query))
-    and reply(() => first.run(login, command, edit first_rng))
-      == reply(() => second.run(login, command, edit second_rng))
-    and reply(() => first.sign_in(login)) == reply(() => second.sign_in(login))
+    and reply(() => first.run(login, command, now, edit first_rng))
+      == reply(() => second.run(login, command, now, edit second_rng))
+    and reply(() => first.sign_in(login, now)) == reply(() => second.sign_in(login, now))
 }
 
 type Reply<T> = given(T) | refused(Refusal)

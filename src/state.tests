@@ -1,6 +1,8 @@
 import ./fixtures { can_save, eldest, pass_safely, save, world_with }
 import ./loans
 
+const noon = Moment.epoch() + 12h
+
 fn State.wipe_out(edit self, family: Str) {
   for bird in @world.kin(family) { @world.lose_bird(bird, "died") }
 }
@@ -8,20 +10,20 @@ fn State.wipe_out(edit self, family: Str) {
 test "a family can start anew only once it has died out, and then knows nothing" {
   var state = State { world: world_with([]) }, rng = random.new(1)
   login = Login { family: "reed", key: "key" }
-  state.found("reed", "key", edit rng)
+  state.found("reed", "key", noon, edit rng)
   state.world.lore.scout(:delta_alder, state.world.kin("reed")[0], 1)
-  expect state.run(login, :anew, edit rng) fails :still_alive
+  expect state.run(login, :anew, noon, edit rng) fails :still_alive
 
   for family in ["reed", "wild"] { state.wipe_out(family) }
   expect state.answer(login, :look).contains("`anew`")
-  _ = state.run(login, :anew, edit rng)
+  _ = state.run(login, :anew, noon, edit rng)
   expect state.answer(login, :flock(none)).count("knows nothing") == 5
   expect state.world.family("reed").place == :tundra
 }
 
 test "a full world gives a dead family's place to a newcomer, and its old key stops working" {
   var state = State { world: world_with([]) }, rng = random.new(1)
-  state.found("reed", "old", edit rng)
+  state.found("reed", "old", noon, edit rng)
   for i in 1..max_players {
     name = "{Char(u8(97 + i / 26))}{Char(u8(97 + i % 26))}"
     state.accounts.insert(name, Account { key_hash: "" })
@@ -29,15 +31,15 @@ test "a full world gives a dead family's place to a newcomer, and its old key st
   }
 
   state.world.edit_family("reed", family => { family.is_awaited = false })
-  expect state.found("moss", "key", edit rng) fails :world_full
+  expect state.found("moss", "key", noon, edit rng) fails :world_full
   state.wipe_out("reed")
-  state.found("moss", "key", edit rng)
+  state.found("moss", "key", noon, edit rng)
   stale = Login { family: "reed", key: "old" }
   expect state.answer(stale, :look) fails :wrong_key
 
   state.world.edit_family("ab", family => { family.is_awaited = false })
-  state.found("reed", "new", edit rng)
-  expect state.run(stale, :rest, edit rng) fails :wrong_key
+  state.found("reed", "new", noon, edit rng)
+  expect state.run(stale, :rest, noon, edit rng) fails :wrong_key
   expect state.answer(Login { family: "reed", key: "new" }, :journal)
     .contains("Nothing has happened")
 }
@@ -100,7 +102,7 @@ test "starting again is no way to carry a flock over stretches that it doesn't k
 
 test "what's in a journal makes no difference to what anyone else reads" (query: Query) {
   var state = State { world: world_with([]) }, rng = random.new(1)
-  for family in ["reed", "reeds", "re"] { state.found(family, "key", edit rng) }
+  for family in ["reed", "reeds", "re"] { state.found(family, "key", noon, edit rng) }
   var told = copy state
   for _ in 0..45 { told.world.tell("reed", "a private matter") }
   expect told.answer(Login { family: "reed", key: "key" }, :journal).contains("a private matter")
@@ -114,6 +116,23 @@ test "what's in a journal makes no difference to what anyone else reads" (query:
   if viewer is some(name) {
     expect told.world.news.unread(name, 0) == state.world.news.unread(name, 0)
   }
+}
+
+test "an older save's families count from when it's first opened, and its rests end no day" {
+  var state = State { world: world_with(["moss", "reed"]) }
+  for name in ["moss", "reed"] { state.accounts.insert(name, Account { key_hash: "" }) }
+  state.world.families.put("moss", world.Family { place: :delta, founded: 1 })
+  state.world.families.put("reed", world.Family { place: :tundra, order: :rest, founded: 1 })
+
+  state.adopt_older_save(noon)
+  expect state.world.family("moss").last_visit == world.Visit { date: calendar.Date {}, time: noon }
+  expect state.world.family("wild").last_visit is none
+  expect not orders.are_all_in(state.world)
+
+  _ = orders.rest(edit state.world, "reed")
+  families = state.world.families.all().to_list()
+  state.adopt_older_save(noon + 1h)
+  expect state.world.families.all().to_list() == families
 }
 
 // ## When a day may end early
@@ -137,22 +156,22 @@ fn Attendance.act(edit self, edit state: State, name: Str, deed: Deed) {
   var rng = random.new(1)
   login = Login { family: name, key: "key" }
   if not state.world.families.has(name) {
-    state.found(name, login.key, edit rng)
+    state.found(name, login.key, noon, edit rng)
     @awaited.add(name)
     @played_in[name] = @season
   }
 
   match deed {
-    :join => state.sign_in(login)
+    :join => state.sign_in(login, noon)
     :look => _ = state.answer(login, :look)
-    :rest => _ = state.run(login, :rest, edit rng)
-    :fly => _ = state.run(login, :fly(none), edit rng)
-    :follow => _ = state.run(login, :follow("wild"), edit rng)
+    :rest => _ = state.run(login, :rest, noon, edit rng)
+    :fly => _ = state.run(login, :fly(none), noon, edit rng)
+    :follow => _ = state.run(login, :follow("wild"), noon, edit rng)
     :lend => {
       bird = state.world.kin(name).first() else return
-      _ = state.run(login, :lend(bird.name, "wild"), edit rng)
+      _ = state.run(login, :lend(bird.name, "wild"), noon, edit rng)
     }
-    :anew => _ = state.run(login, :anew, edit rng)
+    :anew => _ = state.run(login, :anew, noon, edit rng)
     :be_at_goal => state.place(name, state.world.date.season.goal)
     :be_with_wild => state.place(name, state.world.family("wild").place)
     :die_out => state.wipe_out(name)

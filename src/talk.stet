@@ -110,14 +110,14 @@ fn Session.run(edit self, edit connection: listener.Connection, request: protoco
     :found(family) => @found(edit connection, family)
     :login(family, key) => {
       login = Login { family, key }
-      change((state, _) => state.sign_in(login))
+      change((state, _, now) => state.sign_in(login, now))
       @sign_in(login)
       "Welcome back to the {capitalized(family)} family. `journal` says what you missed."
     }
     :query(query) => database.state().answer(@login, query)
     :command(command) => {
       login = @login else fail Refusal.not_signed_in
-      change((state, rng) => state.run(login, command, edit rng))
+      change((state, rng, now) => state.run(login, command, now, edit rng))
     }
     :help => protocol.help()
     :quit => {
@@ -141,7 +141,7 @@ fn Session.found(edit self, edit connection: listener.Connection, family: Family
   connection.send("  login {family} {key}\n")
   connection.flush()
 
-  change((state, rng) => state.found(family, key, edit rng))
+  change((state, rng, now) => state.found(family, key, now, edit rng))
   @sign_in(Login { family, key })
   "You guide {title}."
 }

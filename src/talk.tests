@@ -5,8 +5,8 @@ with Fs, Disk, FileInfo, FileControl = FakeDisk.new()
 
 test "a connection that has outlasted its family hears no news of the next one with that name" {
   with saved_state.Store = database.open_in("data") {
-    change((state, rng) => {
-      state.found("reed", "new", edit rng)
+    change((state, rng, now) => {
+      state.found("reed", "new", now, edit rng)
       state.world.tell("reed", "a private matter")
     })
 

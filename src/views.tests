@@ -62,7 +62,7 @@ test "an arrived player is told of others who are crossing, only if nothing else
   pass_safely(edit world)
   expect not look(world, "reed").contains("still crossing")  // Moss isn't playing.
 
-  world.note_visit("moss")
+  world.note_visit("moss", Moment.epoch())
   expect look(world, "reed").contains("still crossing")
   expect not look(world, "moss").contains("still crossing")
 

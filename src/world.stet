@@ -16,7 +16,7 @@ import ./troubles { Trouble }
 pub type Order = fly(Leg) | follow(FamilyName) | scout(BirdId, Leg) | rest | roost
 
 // When a player founded a family, signed in, or had a command accepted.
-pub data Visit { date: Date }
+pub data Visit { date: Date, time: Moment }
 
 pub data Family {
   place: Place,               // where its flock is
@@ -81,8 +81,8 @@ pub fn World.has_arrived(self, name: FamilyName) -> Bool {
   @family(name).place == @date.season.goal
 }
 
-pub fn World.note_visit(edit self, name: FamilyName) {
-  visit = Visit { date: @date }
+pub fn World.note_visit(edit self, name: FamilyName, now: Moment) {
+  visit = Visit { date: @date, time: now }
   @edit_family(name, family => { family.last_visit = visit })
 }
 
