@@ -106,6 +106,18 @@ pub spec fn life_goes_on(before: World, after: World) -> Bool {
   }
 }
 
+// This bird is gone with all that it knew, and every other bird and memory is as it was.
+pub spec fn just_one_dies(before: World, after: World, dead: BirdId) -> Bool {
+  every id: BirdId {
+    after.birds.row(id) == if id == dead { none } else { before.birds.row(id) }
+  }
+    and every id: BirdId {
+      every stretch: Stretch {
+        after.lore.remembers(id, stretch) == (before.lore.remembers(id, stretch) and id != dead)
+      }
+    }
+}
+
 // No bird hatches, dies or changes, except that some go home.
 pub spec fn birds_only_go_home(before: World, after: World) -> Bool {
   every id: BirdId {

@@ -1,4 +1,4 @@
-import ./fixtures { eldest, pass_safely, world_with }
+import ./fixtures { eldest, pass_safely, scouted, world_with }
 
 test "stretches that meet are shown as one chain" {
   expect chains([:delta_alder, :delta_bittern, :alder_fern, :moon_quill])
@@ -36,6 +36,37 @@ test "the chronicle names a stretch's last bird, and then records its loss" {
   text = chronicle(world, false)
   expect text.contains("Fern-Knife is forgotten. {kin[4]} was the last to know it.")
   expect text.ends_with("remember 0 of the 34 stretches.\nNone is down to one last bird.")
+}
+
+test "the chronicle says what a retired family leaves forgotten, or down to one bird" {
+  var world = world_with(["reed", "moss"])
+  (scout, pupil) = (eldest(world, "reed"), world.kin("moss")[4])
+  scouted(edit world, scout, [:delta_alder, :delta_cattail])
+  _ = world.lore.fly(:delta_cattail, [scout, pupil], 1)
+
+  // It makes no difference how many of the family knew them.
+  if each(false, true) {
+    for stretch in world.lore.known_to([scout]) {
+      _ = world.lore.fly(stretch, world.kin("reed"), 1)
+    }
+  }
+
+  latest = world.news.latest
+  world.retire_birds("reed")
+  expect world.news.unread("moss", latest).map(entry => entry.text) == [
+    "The Reed family left the flyway.",
+    "Delta-Alder is forgotten. The Reed family was the last to know it.",
+    "Only {pupil} still remembers Delta-Cattail.",
+  ]
+  expect chronicle(world, false).cut_text("Down to one last bird:\n").1
+    == "  Delta-Cattail  {pupil}  age 0, youngster"
+  expect lineage(world, :delta_cattail, "moss", pupil)
+    .ends_with("{scout} (dead), who scouted it in year 1.")
+  expect lineage(world, :delta_alder, none, none).starts_with("No living bird knows")
+
+  _ = orders.scout(edit world, "moss", eldest(world, "moss").name, :alder)
+  pass_safely(edit world)
+  expect chronicle(world, false).contains("rediscovered Delta-Alder")
 }
 
 test "families get credit for discoveries, and for teaching others" {

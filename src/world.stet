@@ -182,24 +182,34 @@ pub fn World.move_bird(edit self, id: BirdId, flock: FamilyName) {
   if not @birds.update(id, bird => { bird.flock = flock }) { panic("that bird isn't alive") }
 }
 
-// The only way that a bird leaves the world, so what it knew always goes with it. `how` follows the
-// bird's name in a sentence.
+// `how` follows the bird's name in a sentence.
 pub fn World.lose_bird(edit self, bird: Bird, how: Str) {
   claim laws.life_goes_on(old self, self) and laws.nobody_learns(old self, self)
-  claim every id: BirdId {
-    @birds.row(id) == if id == bird.id { none } else { (old @birds).row(id) }
-  }
+  claim laws.just_one_dies(old self, self, bird.id)
 
-  claim every id: BirdId {
-    every stretch: Stretch {
-      @lore.remembers(id, stretch) == ((old @lore).remembers(id, stretch) and id != bird.id)
-    }
-  }
-
-  @birds.remove(bird.id)
+  known = @remove_bird(bird)
   @tell(bird.family, "{bird} {how}.")
   if bird.flock != bird.family { @tell(bird.flock, "{bird} {how}.") }
+  @record_losses(known, "{bird}")
+  if @has_died_out(bird.family) {
+    @record("The {capitalized(bird.family)} family has died out.")
+  }
+}
 
+// A family's birds all go before anything is recorded, so none is named as a stretch's last hope.
+pub fn World.retire_birds(edit self, name: FamilyName) {
+  kin = @kin(name)
+  known = @lore.known_to(kin)
+  for bird in kin { _ = @remove_bird(bird) }
+  @record("The {capitalized(name)} family left the flyway.")
+  @record_losses(known, "The {capitalized(name)} family")
+}
+
+// The only way that a bird leaves the world, so what it knew always goes with it. Returns that.
+fn World.remove_bird(edit self, bird: Bird) -> List<Stretch> {
+  claim laws.just_one_dies(old self, self, bird.id)
+
+  @birds.remove(bird.id)
   known = @lore.known_to([bird])
   for done, stretch in known {
     invariant every other: Stretch {
@@ -213,14 +223,18 @@ pub fn World.lose_bird(edit self, bird: Bird, how: Str) {
     }
 
     @lore.forget(stretch, bird.id)
+  }
+
+  known
+}
+
+// Says which of these stretches are forgotten or down to one bird, now that `knower` has gone.
+fn World.record_losses(edit self, known: [Stretch], knower: Str) {
+  for stretch in known {
     if @lore.count_knowers(stretch) == 0 {
-      @record("{stretch} is forgotten. {bird} was the last to know it.")
+      @record("{stretch} is forgotten. {knower} was the last to know it.")
     } else if @lore.last_knower(stretch) is some(last) {
       @record("Only {@bird(last)} still remembers {stretch}.")
     }
-  }
-
-  if @has_died_out(bird.family) {
-    @record("The {capitalized(bird.family)} family has died out.")
   }
 }
