@@ -22,7 +22,7 @@
 - An order can be replaced until the day ends. A guided flock that has arrived rests until the next crossing without more orders.
 - An unattended flock that knows no whole route flies as near to its goal as it can. A stranded flock starts the next crossing from where it is, and the further short it was, the more birds it loses.
 - Flocks that fly the same stretch the same way on the same day are led by the eldest bird among them who knows it. A bird teaches only youngsters who are younger than itself.
-- Followers may form a line. If they form a ring, or the flock in front doesn't fly, they stay put.
+- Followers may form a line. If they form a ring, or the flock in front doesn't fly, they stay put. An order to follow goes by name, so if that family is retired before dusk, the flock stays put, unless a newcomer beside it takes the name and flies.
 - A flight costs a flock one bird with a chance of 1, 3 or 8 percent, by its danger. A scout's risk is 4, 10 or 20. A storm triples both.
 - Nobody can land at a closed place, but a flock can leave one. Closed places recover, and the land always has some way across.
 - A family whose flock ends the spring on the Tundra, with a grown bird of its own in it, hatches one chick, or two if it has fewer than 10 birds.

@@ -453,9 +453,56 @@ pub spec fn is_fair_play(before: World, after: World, name: FamilyName) -> Bool 
 pub spec fn only_the_extinct_go(before: World, after: World) -> Bool {
   every name: FamilyName {
     if before.families.row(name) is some(family) and after.families.row(name) != family {
-      after.families.row(name) is none and every id: BirdId {
-        if before.birds.row(id) is some(bird) { bird.family != name and bird.flock != name }
-      }
+      after.families.row(name) is none and is_extinct(before, name)
+    }
+  }
+}
+
+// ## Making room
+
+pub spec fn is_extinct(world: World, name: FamilyName) -> Bool {
+  every id: BirdId {
+    if world.birds.row(id) is some(bird) { bird.family != name and bird.flock != name }
+  }
+}
+
+// Its player has been away for the whole of `keep`, and it has no guest, and no bird out on loan.
+pub spec fn may_retire(world: World, name: FamilyName, now: Moment, keep: Duration) -> Bool {
+  world.families.row(name)?.last_visit is some(visit)
+    and now - visit.time >= keep
+    and every id: BirdId {
+      if world.birds.row(id) is some(bird) { (bird.family == name) == (bird.flock == name) }
+    }
+}
+
+// Every family is as it was, unless it was extinct or could be retired, and has been removed.
+pub spec fn only_the_extinct_or_abandoned_go(
+  before: World,
+  after: World,
+  now: Moment,
+  keep: Duration,
+) -> Bool {
+  every name: FamilyName {
+    if before.families.row(name) is some(family) and after.families.row(name) != family {
+      after.families.row(name) is none
+        and (is_extinct(before, name) or may_retire(before, name, now, keep))
+    }
+  }
+}
+
+pub spec fn has_gone(before: World, after: World, name: FamilyName) -> Bool {
+  before.families.row(name) is not none and after.families.row(name) is none
+}
+
+// A family that has gone leaves no birds. Every other bird is as it was, and where it was, and only
+// the newcomer gains any.
+pub spec fn remaining_birds_stay(before: World, after: World, newcomer: FamilyName) -> Bool {
+  every id: BirdId {
+    match before.birds.row(id) {
+      some(bird) if has_gone(before, after, bird.family) => after.birds.row(id) is none
+      some(bird) =>
+        after.birds.row(id) == bird and place_of(after, bird.flock) == place_of(before, bird.flock)
+      none => after.birds.row(id) is none or after.birds.row(id)?.family == newcomer
     }
   }
 }

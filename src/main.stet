@@ -1,4 +1,4 @@
-// cranes --listen HOST:PORT [--data DIR] [--day 60s]
+// cranes --listen HOST:PORT [--data DIR] [--day 60s] [--keep 30d]
 //
 // What the Cranes Remember: a migration world that players reach with a line-by-line client.
 import cli
@@ -17,12 +17,13 @@ import ./talk
 // A line of teachers ends at a bird that was sent scouting, or at the one in a new world's past.
 claim never uses lore.Lore.scout except [scouting.send_all, founding.begin_world]
 
-type DayLength = Duration where it > 0s, "has to be more than 0s"
+type Period = Duration where it > 0s, "has to be more than 0s"
 
 data Options is cli.Cli {
-  listen: net.Address,   // where players connect
-  data: cli.File?,       // the folder that holds the world (data by default)
-  day: DayLength = 60s,  // how long a day waits for the players' orders
+  listen: net.Address,  // where players connect
+  data: cli.File?,      // the folder that holds the world (data by default)
+  day: Period = 60s,    // how long a day waits for the players' orders
+  keep: Period = 720h,  // how long a player can be away before a newcomer may take their place
 }
 
 fn serve(options: Options) {
@@ -31,7 +32,7 @@ fn serve(options: Options) {
     options.listen.port,
     talk.options,
     port => Console.line("listening on {options.listen.line_with_port(port)}"),
-    connection => talk.handle_connection(edit connection),
+    connection => talk.handle_connection(edit connection, options.keep),
     talk.send_goodbye,
     background: () => pace.run_days(options.day),
   )

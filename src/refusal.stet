@@ -51,7 +51,7 @@ pub Refusal is Shown {
       :empty_flock => "That flock has no birds."
       :out_of_reach => "That bird knows no open way to where that flock is."
       :still_alive => "Your family is still alive."
-      :world_full => "The flyway has no room for another family until one dies out."
+      :world_full => "The flyway has no room for another family just now. Try again later."
     }
   }
 }

@@ -122,15 +122,25 @@ pub fn State.adopt_older_save(edit self, now: Moment) {
 // Keys are long and random, so a fast hash is enough.
 fn hash_of(key: Str) -> Text { codec.hex(sha256.sha256(key)) }
 
-pub fn State.found(edit self, name: FamilyName, key: Str, now: Moment, edit rng: random.Rng) {
-  // A newcomer takes over no family, and takes the place of none that has birds.
-  claim if (old @world).families.row(name) is not none { fails and identical(self, old self) }
-  claim laws.only_the_extinct_go(old @world, @world)
+pub fn State.found(
+  edit self,
+  name: FamilyName,
+  key: Str,
+  now: Moment,
+  keep: Duration,
+  edit rng: random.Rng,
+) {
+  // A newcomer takes over no family, and takes the place of one only in a full world.
+  claim if (old @world).families.row(name) is not none { fails }
+  claim if fails { identical(self, old self) }
+  claim if (old @accounts).size() < max_players {
+    laws.other_families_stay(old @world, @world, name)
+  }
+
+  claim laws.only_the_extinct_or_abandoned_go(old @world, @world, now, keep)
   claim laws.nobody_starts_following(old @world, @world)
   claim if laws.is_valid(old @world) {
-    laws.is_valid(@world)
-      and laws.others_birds_stay(old @world, @world, name)
-      and laws.birds_go_by_known_ways(old @world, @world)
+    laws.is_valid(@world) and laws.remaining_birds_stay(old @world, @world, name)
   }
 
   claim every other: FamilyName {
@@ -139,23 +149,39 @@ pub fn State.found(edit self, name: FamilyName, key: Str, now: Moment, edit rng:
       or (@accounts.row(other) is none and @world.families.row(other) is none)
   }
 
-  if @room_for(name) is some(extinct) { @remove(extinct) }
-  prove laws.only_the_extinct_go(old @world, @world) and @world.families.row(name) is none
+  match @room_for(name, now, keep) {
+    :free => {}
+    :extinct(other) => @remove(other)
+    :abandoned(other) => {
+      @world.retire_birds(other)
+      @remove(other)
+    }
+  }
+
   @accounts.insert(name, Account { key_hash: hash_of(key) })
   founding.found(edit @world, name, edit rng)
   @world.note_visit(name, now)
 }
 
-// Fails if this family can't be founded. In a full world, it returns the family that has to give up
-// its place, which has died out, and whose player is away.
-pub fn State.room_for(self, name: FamilyName) -> FamilyName? {
-  if @world.families.has(name) { fail Refusal.name_taken }
-  if @accounts.size() < max_players { return none }
-  extinct = @accounts.all().keys().first_where(it => {
-    @world.has_died_out(it) and @world.flock(it).is_empty() and not @world.family(it).is_awaited
-  }) else fail Refusal.world_full
+// A newcomer's place, and the family that has to give it up.
+pub type Room = free | extinct(FamilyName) | abandoned(FamilyName)
 
-  extinct
+// Fails if this family can't be founded.
+pub fn State.room_for(self, name: FamilyName, now: Moment, keep: Duration) -> Room {
+  if @world.families.has(name) { fail Refusal.name_taken }
+  if @accounts.size() < max_players { return :free }
+
+  players = @accounts.all().keys()  // The wild flock has no account.
+  extinct = players.first_where(it => {
+    @world.has_died_out(it) and @world.flock(it).is_empty() and not @world.family(it).is_awaited
+  })
+
+  if extinct is some(other) { return :extinct(other) }
+  abandoned = players
+    .filter(it => not @world.has_loan(it))
+    .filter_map(it => (try @world.abandoned_since(it, now, keep), it))
+  (_, longest) = abandoned.min() else fail Refusal.world_full
+  :abandoned(longest)
 }
 
 fn State.remove(edit self, name: FamilyName) {

@@ -1,4 +1,4 @@
-import ./fixtures { can_save, eldest, pass_safely, save, world_with }
+import ./fixtures { can_save, eldest, pass_safely, save, was_told, world_with }
 import ./loans
 
 const noon = Moment.epoch() + 12h
@@ -10,7 +10,7 @@ fn State.wipe_out(edit self, family: Str) {
 test "a family can start anew only once it has died out, and then knows nothing" {
   var state = State { world: world_with([]) }, rng = random.new(1)
   login = Login { family: "reed", key: "key" }
-  state.found("reed", "key", noon, edit rng)
+  state.found("reed", "key", noon, 1h, edit rng)
   state.world.lore.scout(:delta_alder, state.world.kin("reed")[0], 1)
   expect state.run(login, :anew, noon, edit rng) fails :still_alive
 
@@ -23,7 +23,7 @@ test "a family can start anew only once it has died out, and then knows nothing"
 
 test "a full world gives a dead family's place to a newcomer, and its old key stops working" {
   var state = State { world: world_with([]) }, rng = random.new(1)
-  state.found("reed", "old", noon, edit rng)
+  state.found("reed", "old", noon, 1h, edit rng)
   for i in 1..max_players {
     name = "{Char(u8(97 + i / 26))}{Char(u8(97 + i % 26))}"
     state.accounts.insert(name, Account { key_hash: "" })
@@ -31,14 +31,14 @@ test "a full world gives a dead family's place to a newcomer, and its old key st
   }
 
   state.world.edit_family("reed", family => { family.is_awaited = false })
-  expect state.found("moss", "key", noon, edit rng) fails :world_full
+  expect state.found("moss", "key", noon, 1h, edit rng) fails :world_full
   state.wipe_out("reed")
-  state.found("moss", "key", noon, edit rng)
+  state.found("moss", "key", noon, 1h, edit rng)
   stale = Login { family: "reed", key: "old" }
   expect state.answer(stale, :look) fails :wrong_key
 
   state.world.edit_family("ab", family => { family.is_awaited = false })
-  state.found("reed", "new", noon, edit rng)
+  state.found("reed", "new", noon, 1h, edit rng)
   expect state.run(stale, :rest, noon, edit rng) fails :wrong_key
   expect state.answer(Login { family: "reed", key: "new" }, :journal)
     .contains("Nothing has happened")
@@ -102,7 +102,7 @@ test "starting again is no way to carry a flock over stretches that it doesn't k
 
 test "what's in a journal makes no difference to what anyone else reads" (query: Query) {
   var state = State { world: world_with([]) }, rng = random.new(1)
-  for family in ["reed", "reeds", "re"] { state.found(family, "key", noon, edit rng) }
+  for family in ["reed", "reeds", "re"] { state.found(family, "key", noon, 1h, edit rng) }
   var told = copy state
   for _ in 0..45 { told.world.tell("reed", "a private matter") }
   expect told.answer(Login { family: "reed", key: "key" }, :journal).contains("a private matter")
@@ -135,6 +135,103 @@ test "an older save's families count from when it's first opened, and its rests 
   expect state.world.families.all().to_list() == families
 }
 
+// ## Making room in a full world
+
+// Aa, Ab, Ac and so on, founded a second apart from noon. To be quick, each has just two birds.
+fn state_with_players(count: Int) -> State {
+  var state = State { world: world_with([]) }, rng = random.new(1)
+  for i in 0..count {
+    name = "{Char(u8(97 + i / 26))}{Char(u8(97 + i % 26))}"
+    state.accounts.insert(name, Account { key_hash: hash_of("key") })
+    state.world.families.insert(name, world.Family { place: :delta, founded: 1 })
+    for age in [8, 1] { _ = state.world.add_bird(name, age, edit rng) }
+    state.world.note_visit(name, noon + 1s * i)
+  }
+
+  state
+}
+
+// Founds a family with `--keep 1h`, and returns those that gave up their places.
+fn State.admit(edit self, name: Str, now: Moment) -> List<FamilyName> {
+  var rng = random.new(1)
+  before = @world.families.all().keys()
+  @found(name, "new", now, 1h, edit rng)
+  before.filter(it => not @world.families.has(it))
+}
+
+test "a newcomer to a full world retires the family that has been abandoned longest" {
+  var state = state_with_players(500)
+  state.world.tell("ab", "a private matter")
+  expect state.admit("late", noon + 30m) fails :world_full
+
+  later = noon + 2h
+  state.sign_in(Login { family: "aa", key: "key" }, later)
+  expect state.admit("ab", later) fails :name_taken
+  expect state.admit("late", later) == ["ab"]
+  expect state.world.kin("ab").is_empty()
+  expect state.sign_in(Login { family: "ab", key: "key" }, later) fails :wrong_key
+
+  expect state.admit("ab", later) == ["ac"]
+  expect state.answer(Login { family: "ab", key: "new" }, :journal).contains("Nothing has happened")
+  expect state.sign_in(Login { family: "ab", key: "key" }, later) fails :wrong_key
+}
+
+test "a family is kept for the whole of --keep, even if the clock is set back" {
+  var state = state_with_players(500)
+  for now in [noon - 24h, noon + 1h - 1ms] { expect state.admit("late", now) fails :world_full }
+  expect state.admit("late", noon + 1h) == ["aa"]
+}
+
+test "of families that were abandoned together, the first name goes" {
+  var state = state_with_players(500)
+  for name in ["ca", "bz", "da"] { state.world.note_visit(name, noon - 1s) }
+  expect state.admit("late", noon + 2h) == ["bz"]
+}
+
+test "a family with a guest, or a bird out on loan, is passed over" {
+  var state = state_with_players(500)
+  state.sign_in(Login { family: "aa", key: "key" }, noon + 2h)
+  _ = loans.lend(edit state.world, "ab", eldest(state.world, "ab").name, "ac")
+  expect state.admit("late", noon + 1h + 2s) fails :world_full
+  expect state.admit("late", noon + 2h) == ["ad"]
+}
+
+test "a family that has died out goes before any that's abandoned" {
+  var state = state_with_players(500)
+  state.world.note_visit("mm", noon + 2h)
+  state.wipe_out("mm")
+  expect state.admit("late", noon + 2h) == ["mm"]
+  expect not was_told(state.world, "late", "left the flyway")
+}
+
+test "nobody is retired while there's room" {
+  var state = state_with_players(499)
+  expect state.admit("late", noon + 2h).is_empty()
+}
+
+test "an accepted command keeps a family's place, and reading or a refused command doesn't" {
+  var state = state_with_players(500), rng = random.new(1)
+  later = noon + 2h
+  _ = state.run(Login { family: "aa", key: "key" }, :rest, later, edit rng)
+  state.wipe_out("ab")
+  _ = state.run(Login { family: "ab", key: "key" }, :anew, later, edit rng)
+
+  idler = Login { family: "ac", key: "key" }
+  _ = state.answer(idler, :look)
+  expect state.run(idler, :fly(none), later, edit rng) fails :no_leader
+  expect state.sign_in(Login { family: "ac", key: "guess" }, later) fails :wrong_key
+  expect state.admit("late", later) == ["ac"]
+}
+
+test "a flock that was to follow a retired one stays where it is" {
+  var state = state_with_players(500)
+  state.world.lore.scout(:delta_alder, eldest(state.world, "aa"), 1)
+  _ = orders.follow(edit state.world, "ab", "aa")
+  expect state.admit("late", noon + 2h) == ["aa"]
+  expect save(edit state.world, after => pass_safely(edit after))
+  expect was_told(state.world, "ab", "Nobody led the way")
+}
+
 // ## When a day may end early
 
 type Player = fen | moss | reed
@@ -156,7 +253,7 @@ fn Attendance.act(edit self, edit state: State, name: Str, deed: Deed) {
   var rng = random.new(1)
   login = Login { family: name, key: "key" }
   if not state.world.families.has(name) {
-    state.found(name, login.key, noon, edit rng)
+    state.found(name, login.key, noon, 1h, edit rng)
     @awaited.add(name)
     @played_in[name] = @season
   }

@@ -35,10 +35,15 @@ fn Seen.is_behind(self, world: World, family: FamilyName) -> Bool {
   @date != world.date or not world.news.unread(family, @entry).is_empty()
 }
 
-type Session { login: Login? = none, seen: Seen = Seen {}, is_over: Bool = false }
+type Session {
+  keep: Duration,  // the server's `--keep`
+  login: Login? = none,
+  seen: Seen = Seen {},
+  is_over: Bool = false,
+}
 
-pub fn handle_connection(edit connection: listener.Connection) {
-  var session = Session {}
+pub fn handle_connection(edit connection: listener.Connection, keep: Duration) {
+  var session = Session { keep }
   connection.send("{greeting}\n\n")
   while not session.is_over {
     line = session.read_line(edit connection)
@@ -132,7 +137,8 @@ fn Session.found(edit self, edit connection: listener.Connection, family: Family
     if not rate.spend(foundings, "{address.network}", 1) { fail Refusal.founding_too_fast }
   }
 
-  _ = database.state().room_for(family)  // so as not to give a key along with a plain refusal
+  // This is so as not to give a key along with a plain refusal.
+  _ = database.state().room_for(family, Clock.now(), @keep)
 
   // The key goes out first, since the family may be saved even if no reply can ever say so.
   key = codec.hex(Random.bytes(16))
@@ -141,7 +147,7 @@ fn Session.found(edit self, edit connection: listener.Connection, family: Family
   connection.send("  login {family} {key}\n")
   connection.flush()
 
-  change((state, rng, now) => state.found(family, key, now, edit rng))
+  change((state, rng, now) => state.found(family, key, now, @keep, edit rng))
   @sign_in(Login { family, key })
   "You guide {title}."
 }

@@ -90,6 +90,17 @@ pub fn World.is_playing(self, name: FamilyName) -> Bool {
   @family(name).last_visit is some(visit) and @date.seasons_since(visit.date) <= 1
 }
 
+// When its player was last here, if that's at least `keep` ago.
+pub fn World.abandoned_since(self, name: FamilyName, now: Moment, keep: Duration) -> Moment? {
+  visit = try @family(name).last_visit
+  if now - visit.time >= keep { visit.time } else { none }
+}
+
+// Whether it has a guest, or a bird out on loan.
+pub fn World.has_loan(self, name: FamilyName) -> Bool {
+  @flock(name).any(bird => bird.family != name) or @kin(name).any(bird => bird.flock != name)
+}
+
 // The other flocks that are at the same place.
 pub fn World.neighbors(self, name: FamilyName) -> List<FamilyName> {
   place = @family(name).place
