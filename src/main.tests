@@ -3,8 +3,8 @@ import fake_net
 import net
 import tasks
 import server/scenarios {
-  checkpoint, close, count_writes_containing, kill, power_loss, send_sigterm, set_disk_fault, start,
-  stored_rows, wait, write_bytes, write_bytes_until,
+  checkpoint, close, count_writes_containing, kill, move_clock, power_loss, run_command,
+  send_sigterm, set_disk_fault, start, stored_rows, wait, write_bytes, write_bytes_until,
 }
 
 with scenarios
@@ -400,4 +400,73 @@ test "a day isn't cut short for a player whose joining is still being saved" {
     heard = send("moss", "")
     expect heard.contains("day 7 of 14") and not heard.contains("day 8 of 14")
   })
+}
+
+// ## A full world
+
+test "--keep has to be more than zero" {
+  scenarios.run(main, autostart: false, () => {
+    result = run_command("--listen 127.0.0.1:8090 --keep 0s")
+    expect result.exit_code == 2 and result.stderr.contains("--keep: has to be more than 0s")
+  })
+}
+
+// Founds Aa, Ab, Ac and so on, and returns their `login` lines.
+fn fill_world() -> List<Text> {
+  List.filled_by(500, i => {
+    name = "{Char(u8(97 + i / 26))}{Char(u8(97 + i % 26))}"
+    login_line(send("crowd", "found {name}"))
+  })
+}
+
+// It's one long story, since filling a world is slow. No day ends in it, so no bird dies.
+test "a full world makes room after 30 days, even if the server was stopped for them" {
+  set_time_limit(300s)
+  scenarios.run(main, settings: ["--listen", "127.0.0.1:8090", "--day", "24h"], () => {
+    logins = fill_world()
+    send_sigterm()
+    move_clock(719h)
+    start([])
+    refusal = send("late", "found late")
+    expect refusal.contains("no room") and not refusal.contains("login late")
+
+    power_loss()
+    move_clock(1h)
+    start([])
+    expect send("again", logins[0]).contains("Welcome back")
+    expect send("later", "found ab").contains("already has that name")
+    expect send("later", "found late").contains("You guide")
+    expect send("too-late", logins[1]).contains("don't match")
+    expect send("new-ab", "found ab").contains("You guide")
+    expect send("new-ab", "journal").contains("Nothing has happened")
+    expect retired_families("visitor") == ["Ab", "Ac"]
+
+    // Newcomers who come at once each retire one family, unless they lose a race for the name.
+    names: List<Text> = ["reed", "moss", "reed"]
+    replies = tasks.map_index(3, i => send("rush-{i}", "found {names[i]}"))
+    expect replies.count(reply => reply.contains("You guide")) == 2
+    power_loss()
+    start([])
+    expect retired_families("historian") == ["Ab", "Ac", "Ad", "Ae"]
+
+    // Two players connect, and then do nothing for longer than anyone.
+    move_clock(-1_000h)
+    _ = send("silent", logins[10])
+    _ = send("just-too-slow", logins[11])
+    move_clock(1_000h)
+    _ = found("fen")
+    expect send("silent", "").contains("your family left the flyway, to make room")
+    expect send("silent", "rest").starts_with("First `found NAME`")
+
+    set_disk_fault(:slow(500ms))
+    _ = found("rush")
+    heard = write_bytes_until("just-too-slow", "rest\n", 5s, it => it.contains("to make room"))
+    expect heard.contains("your family left the flyway") and not heard.is_closed()
+  })
+}
+
+fn retired_families(connection: Str) -> List<Text> {
+  chronicle = send(connection, "chronicle")
+  notices = chronicle.lines().filter_map(line => line.strip_suffix(" family left the flyway."))
+  notices.filter_map(notice => Text(try notice.words().last()))
 }

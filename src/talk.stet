@@ -75,10 +75,7 @@ fn Session.read_line(edit self, edit connection: listener.Connection) -> List<u8
 // Returns what the player hasn't been told yet.
 fn Session.catch_up(edit self, login: Login) -> Text? {
   state = database.state()
-  state.check_login(login) catch _ {
-    @login = none
-    return "Your family has died out, and a newcomer has taken its place."
-  }
+  state.check_login(login) catch _ { return @sign_out(login) }
 
   world = state.world
   var lines = world.news.unread(login.family, @seen.entry).map(entry => "* {entry.text}")
@@ -90,6 +87,16 @@ fn Session.catch_up(edit self, login: Login) -> Text? {
 fn Session.sign_in(edit self, login: Login) {
   @login = login
   @seen = Seen { entry: database.state().world.news.latest }
+}
+
+// The player's family has given way to a newcomer. Returns what to tell them.
+fn Session.sign_out(edit self, login: Login) -> Text {
+  @login = none
+  if database.state().world.was_retired(login.family, after: @seen.entry) {
+    "You hadn't played for so long that your family left the flyway, to make room for a newcomer."
+  } else {
+    "Your family has died out, and a newcomer has taken its place."
+  }
 }
 
 fn Session.respond(edit self, edit connection: listener.Connection, line: [u8]) -> Text {
@@ -119,10 +126,15 @@ fn Session.run(edit self, edit connection: listener.Connection, request: protoco
       @sign_in(login)
       "Welcome back to the {capitalized(family)} family. `journal` says what you missed."
     }
-    :query(query) => database.state().answer(@login, query)
+    :query(query) => {
+      login = copy @login else return database.state().answer(none, query)
+      database.state().answer(login, query) catch :wrong_key { @sign_out(login) }
+    }
     :command(command) => {
-      login = @login else fail Refusal.not_signed_in
-      change((state, rng, now) => state.run(login, command, now, edit rng))
+      login = copy @login else fail Refusal.not_signed_in
+      change((state, rng, now) => state.run(login, command, now, edit rng)) catch :wrong_key {
+        @sign_out(login)
+      }
     }
     :help => protocol.help()
     :quit => {

@@ -18,3 +18,16 @@ test "a connection that has outlasted its family hears no news of the next one w
     expect (session.login is none) == (key == "old")
   }
 }
+
+test "a player whose family has gone is told why, whatever became of an earlier one of that name" {
+  with saved_state.Store = database.open_in("data") {
+    change((state, _, _) => state.world.retire_birds("reed"))
+    login = Login { family: "reed", key: "key" }
+    var session = Session { keep: 1h }
+    session.sign_in(login)
+
+    (retired, reason) = each(("reed", "left the flyway"), ("moss", "has died out"))
+    change((state, _, _) => state.world.retire_birds(retired))
+    expect session.catch_up(login) is some(news) and news.contains(reason)
+  }
+}

@@ -212,8 +212,16 @@ pub fn World.retire_birds(edit self, name: FamilyName) {
   kin = @kin(name)
   known = @lore.known_to(kin)
   for bird in kin { _ = @remove_bird(bird) }
-  @record("The {capitalized(name)} family left the flyway.")
+  @record(retirement_notice(name))
   @record_losses(known, "The {capitalized(name)} family")
+}
+
+fn retirement_notice(name: FamilyName) -> Text { "The {capitalized(name)} family left the flyway." }
+
+// Whether the chronicle tells of this family's retirement, after the entry with this number.
+pub fn World.was_retired(self, name: FamilyName, after: Int) -> Bool {
+  notice = retirement_notice(name)
+  @news.read(:chronicle, after).any(entry => entry.text == notice)
 }
 
 // The only way that a bird leaves the world, so what it knew always goes with it. Returns that.
