@@ -13,6 +13,7 @@ const storm_chance = 20
 
 pub fn pass(edit world: World, edit rng: random.Rng) {
   claim laws.memories_last(old world, world)
+  claim laws.no_family_goes(old world, world)
   claim if laws.is_sound(old world) { laws.only_scouts_discover(old world, world) }
   claim if laws.is_valid(old world) { laws.is_valid(world) }
   claim if laws.is_valid(old world) { laws.birds_learn_by_flying(old world, world) }

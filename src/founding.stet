@@ -28,7 +28,9 @@ pub fn begin_world(edit world: World, edit rng: random.Rng) {
   claim if old world.birds_ever > 0 { identical(world, old world) }
   claim laws.life_goes_on(old world, world)
   claim if laws.is_valid(old world) { laws.is_valid(world) }
-  claim laws.only_the_extinct_go(old world, world)
+  claim every name: FamilyName {
+    if (old world).families.row(name) is some(family) { world.families.row(name) == family }
+  }
 
   if world.birds_ever > 0 { return }
   world.families.insert(wild, Family { place: :delta, founded: world.date.year })
@@ -47,6 +49,10 @@ pub fn begin_world(edit world: World, edit rng: random.Rng) {
 
 pub fn found(edit world: World, name: FamilyName, edit rng: random.Rng) {
   claim laws.is_fair_play(old world, world, name)
+  claim laws.life_goes_on(old world, world)
+  claim every id: BirdId {
+    if (old world).birds.row(id) is some(bird) { world.birds.row(id) == bird }
+  }
 
   // Birds that were lent to a family can outlive it, and mustn't be carried off when it starts
   // anew.

@@ -359,6 +359,12 @@ pub spec fn families_stay(before: World, after: World) -> Bool {
 
 // ## When a day ends
 
+pub spec fn has_just_played(world: World, name: FamilyName, now: Moment) -> Bool {
+  world.families.row(name)?.last_visit is some(visit)
+    and visit.date == world.date
+    and visit.time == now
+}
+
 // Its player was here this season or last, and its flock has birds that haven't arrived.
 pub spec fn is_player_crossing(world: World, name: FamilyName) -> Bool {
   world.families.row(name) is some(family)
@@ -449,15 +455,6 @@ pub spec fn is_fair_play(before: World, after: World, name: FamilyName) -> Bool 
     }
 }
 
-// Every family is as it was, unless it had no birds, at home or away, and has been removed.
-pub spec fn only_the_extinct_go(before: World, after: World) -> Bool {
-  every name: FamilyName {
-    if before.families.row(name) is some(family) and after.families.row(name) != family {
-      after.families.row(name) is none and is_extinct(before, name)
-    }
-  }
-}
-
 // ## Making room
 
 pub spec fn is_extinct(world: World, name: FamilyName) -> Bool {
@@ -466,13 +463,17 @@ pub spec fn is_extinct(world: World, name: FamilyName) -> Bool {
   }
 }
 
-// Its player has been away for the whole of `keep`, and it has no guest, and no bird out on loan.
+// It has no guest, and no bird out on loan.
+pub spec fn keeps_to_itself(world: World, name: FamilyName) -> Bool {
+  every id: BirdId {
+    if world.birds.row(id) is some(bird) { (bird.family == name) == (bird.flock == name) }
+  }
+}
+
 pub spec fn may_retire(world: World, name: FamilyName, now: Moment, keep: Duration) -> Bool {
   world.families.row(name)?.last_visit is some(visit)
     and now - visit.time >= keep
-    and every id: BirdId {
-      if world.birds.row(id) is some(bird) { (bird.family == name) == (bird.flock == name) }
-    }
+    and keeps_to_itself(world, name)
 }
 
 // Every family is as it was, unless it was extinct or could be retired, and has been removed.
@@ -494,6 +495,18 @@ pub spec fn has_gone(before: World, after: World, name: FamilyName) -> Bool {
   before.families.row(name) is not none and after.families.row(name) is none
 }
 
+pub spec fn no_family_goes(before: World, after: World) -> Bool {
+  every name: FamilyName { not has_gone(before, after, name) }
+}
+
+pub spec fn at_most_one_goes(before: World, after: World) -> Bool {
+  every name: FamilyName {
+    every other: FamilyName {
+      if has_gone(before, after, name) and has_gone(before, after, other) { other == name }
+    }
+  }
+}
+
 // A family that has gone leaves no birds. Every other bird is as it was, and where it was, and only
 // the newcomer gains any.
 pub spec fn remaining_birds_stay(before: World, after: World, newcomer: FamilyName) -> Bool {
@@ -503,6 +516,33 @@ pub spec fn remaining_birds_stay(before: World, after: World, newcomer: FamilyNa
       some(bird) =>
         after.birds.row(id) == bird and place_of(after, bird.flock) == place_of(before, bird.flock)
       none => after.birds.row(id) is none or after.birds.row(id)?.family == newcomer
+    }
+  }
+}
+
+// Lessons may be dropped, but none is added or rewritten.
+pub spec fn lessons_stand(before: World, after: World) -> Bool {
+  every id: BirdId {
+    every stretch: Stretch {
+      if after.lore.lesson(id, stretch) is some(lesson) {
+        before.lore.lesson(id, stretch) == lesson
+      }
+    }
+  }
+}
+
+// Whoever knows a stretch has the same lesson as before, and so has its teacher, and so on back.
+pub spec fn lines_of_teachers_stay(before: World, after: World) -> Bool {
+  lessons_stand(before, after) and every id: BirdId {
+    every stretch: Stretch {
+      match after.lore.lesson(id, stretch) {
+        some(lesson) => if lesson.teacher is some(teacher) {
+          after.lore.lesson(teacher, stretch) is not none
+        } else {
+          true
+        }
+        none => not after.lore.remembers(id, stretch)
+      }
     }
   }
 }

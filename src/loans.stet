@@ -44,6 +44,7 @@ pub fn send_all_home(edit world: World) {
   claim if laws.is_sound(old world) { laws.birds_only_go_home(old world, world) }
   claim if laws.is_sound(old world) { laws.birds_stay_or_go_home(old world, world) }
   claim if laws.is_sound(old world) { laws.families_stay_or_start_again(old world, world) }
+  claim laws.no_family_goes(old world, world)
   claim laws.the_living_have_flocks(world)
   claim if laws.is_sound(old world) { laws.only_the_lost_stay_away(world, world.troubles) }
 

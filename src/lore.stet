@@ -41,7 +41,7 @@ pub spec fn Lore.is_last_knower(self, bird: BirdId, stretch: Stretch) -> Bool {
   every id: BirdId { @remembers(id, stretch) == (id == bird) }
 }
 
-spec fn Lore.lesson(self, bird: BirdId, stretch: Stretch) -> Lesson? {
+pub spec fn Lore.lesson(self, bird: BirdId, stretch: Stretch) -> Lesson? {
   way = try @traditions.row(stretch.name)
   way.lessons.get(bird)
 }

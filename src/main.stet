@@ -13,9 +13,13 @@ import ./pace
 import ./scouting
 import ./state { change, database }
 import ./talk
+import ./world
 
 // A line of teachers ends at a bird that was sent scouting, or at the one in a new world's past.
 claim never uses lore.Lore.scout except [scouting.send_all, founding.begin_world]
+
+// Nobody is retired at any other time than a founding.
+claim never uses world.World.retire_birds except [state.State.found]
 
 type Period = Duration where it > 0s, "has to be more than 0s"
 

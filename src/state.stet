@@ -50,6 +50,11 @@ pub State is saved_state.Stored {
         laws.only_scouts_discover(before.world, after.world)
       }
 
+      // A family goes only from a full world.
+      proved require if before.accounts.size() < max_players and laws.is_valid(before.world) {
+        laws.no_family_goes(before.world, after.world)
+      }
+
       // The checks above never reject the game's own change, which would stop time if it's a day.
       proved require if laws.is_valid(before.world) { have_forgotten }
       proved require if laws.is_valid(before.world) { knew_the_way }
@@ -132,21 +137,41 @@ pub fn State.found(
 ) {
   // A newcomer takes over no family, and takes the place of one only in a full world.
   claim if (old @world).families.row(name) is not none { fails }
-  claim if fails { identical(self, old self) }
+  claim if fails { identical(self, old self) } else { laws.has_just_played(@world, name, now) }
   claim if (old @accounts).size() < max_players {
     laws.other_families_stay(old @world, @world, name)
   }
 
   claim laws.only_the_extinct_or_abandoned_go(old @world, @world, now, keep)
+  claim laws.at_most_one_goes(old @world, @world)
   claim laws.nobody_starts_following(old @world, @world)
   claim if laws.is_valid(old @world) {
     laws.is_valid(@world) and laws.remaining_birds_stay(old @world, @world, name)
+  }
+
+  claim laws.memories_last(old @world, @world) and laws.nobody_learns(old @world, @world)
+  claim laws.lines_of_teachers_stay(old @world, @world)
+  claim every other: FamilyName {
+    if laws.has_gone(old @world, @world, other) { @accounts.row(other) is none }
   }
 
   claim every other: FamilyName {
     other == name
       or @accounts.row(other) == (old @accounts).row(other)
       or (@accounts.row(other) is none and @world.families.row(other) is none)
+  }
+
+  @make_room(name, now, keep)
+  @accounts.insert(name, Account { key_hash: hash_of(key) })
+  founding.found(edit @world, name, edit rng)
+  @world.note_visit(name, now)
+}
+
+fn State.make_room(edit self, name: FamilyName, now: Moment, keep: Duration) {
+  claim laws.only_the_extinct_or_abandoned_go(old @world, @world, now, keep)
+  claim laws.memories_last(old @world, @world) and laws.nobody_learns(old @world, @world)
+  claim if laws.is_valid(old @world) {
+    laws.is_valid(@world) and laws.remaining_birds_stay(old @world, @world, name)
   }
 
   match @room_for(name, now, keep) {
@@ -157,10 +182,6 @@ pub fn State.found(
       @remove(other)
     }
   }
-
-  @accounts.insert(name, Account { key_hash: hash_of(key) })
-  founding.found(edit @world, name, edit rng)
-  @world.note_visit(name, now)
 }
 
 // A newcomer's place, and the family that has to give it up.
@@ -168,6 +189,14 @@ pub type Room = free | extinct(FamilyName) | abandoned(FamilyName)
 
 // Fails if this family can't be founded.
 pub fn State.room_for(self, name: FamilyName, now: Moment, keep: Duration) -> Room {
+  claim if succeeds {
+    match result {
+      :free => @accounts.size() < max_players
+      :extinct(other) => laws.is_extinct(@world, other)
+      :abandoned(other) => laws.may_retire(@world, other, now, keep)
+    }
+  }
+
   if @world.families.has(name) { fail Refusal.name_taken }
   if @accounts.size() < max_players { return :free }
 
@@ -207,6 +236,7 @@ pub fn State.check_login(self, login: Login) {
 
 pub fn State.sign_in(edit self, login: Login, now: Moment) {
   claim succeeds == (old self).has_key(login)
+  claim if succeeds { laws.has_just_played(@world, login.family, now) }
   claim laws.is_fair_play(old @world, @world, login.family)
   claim laws.nobody_starts_following(old @world, @world)
 
@@ -223,6 +253,7 @@ pub fn State.run(
   edit rng: random.Rng,
 ) -> Text {
   claim if not (old self).has_key(login) { fails and identical(self, old self) }
+  claim if succeeds { laws.has_just_played(@world, login.family, now) }
   claim identical(@accounts, old @accounts)
   claim laws.is_fair_play(old @world, @world, login.family)
   claim command is :follow(_) or laws.nobody_starts_following(old @world, @world)

@@ -132,7 +132,9 @@ fn Session.run(edit self, edit connection: listener.Connection, request: protoco
     }
     :command(command) => {
       login = copy @login else fail Refusal.not_signed_in
-      change((state, rng, now) => state.run(login, command, now, edit rng)) catch :wrong_key {
+      change(
+        (state, rng, now) => state.run(login, command, now, edit rng)
+      ) catch Refusal.wrong_key {
         @sign_out(login)
       }
     }

@@ -98,6 +98,8 @@ pub fn World.abandoned_since(self, name: FamilyName, now: Moment, keep: Duration
 
 // Whether it has a guest, or a bird out on loan.
 pub fn World.has_loan(self, name: FamilyName) -> Bool {
+  claim result == not laws.keeps_to_itself(self, name)
+
   @flock(name).any(bird => bird.family != name) or @kin(name).any(bird => bird.flock != name)
 }
 
@@ -209,9 +211,26 @@ pub fn World.lose_bird(edit self, bird: Bird, how: Str) {
 
 // A family's birds all go before anything is recorded, so none is named as a stretch's last hope.
 pub fn World.retire_birds(edit self, name: FamilyName) {
+  claim laws.life_goes_on(old self, self) and laws.nobody_learns(old self, self)
+  claim laws.lessons_stand(old self, self)
+  claim if laws.is_sound(old self) {
+    every id: BirdId {
+      @birds.row(id)
+        == if (old @birds).row(id)?.family == name { none } else { (old @birds).row(id) }
+    }
+  }
+
   kin = @kin(name)
   known = @lore.known_to(kin)
-  for bird in kin { _ = @remove_bird(bird) }
+  for done, bird in kin {
+    invariant laws.life_goes_on(old self, self) and laws.nobody_learns(old self, self)
+    invariant every id: BirdId {
+      @birds.row(id) == if kin[..done].any(it => it.id == id) { none } else { (old @birds).row(id) }
+    }
+
+    _ = @remove_bird(bird)
+  }
+
   @record(retirement_notice(name))
   @record_losses(known, "The {capitalized(name)} family")
 }
@@ -227,6 +246,7 @@ pub fn World.was_retired(self, name: FamilyName, after: Int) -> Bool {
 // The only way that a bird leaves the world, so what it knew always goes with it. Returns that.
 fn World.remove_bird(edit self, bird: Bird) -> List<Stretch> {
   claim laws.just_one_dies(old self, self, bird.id)
+  claim laws.lessons_stand(old self, self)
 
   @birds.remove(bird.id)
   known = @lore.known_to([bird])
