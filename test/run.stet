@@ -1,5 +1,6 @@
 // Runs the built server with as many players as it allows, all connected and flying together. Then
-// it kills the server, and checks that the world comes back and goes on for a year.
+// it kills the server, and checks that the world comes back and goes on for a year. Last, as many
+// newcomers take the place of every family.
 import exec
 import net
 import settings
@@ -28,9 +29,10 @@ fn Client.ask(edit self, line: Str, words: Str) -> Text {
   @hear(words)
 }
 
-fn start(port: net.Port, day: Str) -> exec.Child {
+fn start(port: net.Port, day: Str, keep: Str = "30d") -> exec.Child {
   program = Env.get("PROGRAM") else panic("PROGRAM isn't set")
-  command = exec.any_program(program, ["--listen", "127.0.0.1:{port}", "--day", day])
+  command =
+    exec.any_program(program, ["--listen", "127.0.0.1:{port}", "--day", day, "--keep", keep])
   :started(server) = exec.start(command, exec.Start { output: :pipe, error: :inherit })
     else panic("the server didn't start")
   if Exec.stream(server, :output)?.next() is none { panic("the server didn't start") }
@@ -39,13 +41,15 @@ fn start(port: net.Port, day: Str) -> exec.Child {
 
 fn connect(port: net.Port) -> Client { Client { socket: net.connect("127.0.0.1", port) } }
 
+fn nth_name(n: Int) -> Text { "{Char(u8(97 + n / 26))}{Char(u8(97 + n % 26))}" }
+
 fn main() {
   port = settings.port("PORT") else panic("PORT isn't set")
   first = start(port, "40s")
   var players = List<Client>(), login = ""
   for i in 0..max_players {
     var player = connect(port)
-    name = "{Char(u8(97 + i / 26))}{Char(u8(97 + i % 26))}"
+    name = nth_name(i)
     login = Text(player.ask("found {name}", "login {name} ").cut('\n').0)
     players.push(player)
   }
@@ -71,4 +75,12 @@ fn main() {
   _ = player.ask("stretches", "Willow-Tundra")
   _ = player.ask("map", "winter home")
   if exec.stop(second, :term, 10s) is not :exited(0) { panic("the server didn't stop cleanly") }
+
+  third = start(port, "1h", keep: "1ms")
+  var idler = connect(port), newcomer = connect(port)
+  _ = idler.ask(login, "Welcome back")
+  for i in 0..max_players { _ = newcomer.ask("found zz{nth_name(i)}", "You guide") }
+  _ = idler.hear("your family left the flyway")
+  _ = idler.ask(login, "don't match")
+  if exec.stop(third, :term, 10s) is not :exited(0) { panic("the server didn't stop cleanly") }
 }
