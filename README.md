@@ -10,7 +10,8 @@ back each autumn.
     tmp/main --listen 127.0.0.1:7000
 
 The world is saved in `data/`, or in the folder that `--data` names. `--day 60s` sets how long a day
-waits for orders. Connect with any line-by-line client, such as `nc 127.0.0.1 7000`, and type:
+waits for orders, and `--keep 30d` how long a player can be away before their family is abandoned.
+Connect with any line-by-line client, such as `nc 127.0.0.1 7000`, and type:
 
     found reed
     follow wild
@@ -37,9 +38,12 @@ a flood of queries can delay the players' orders by seconds.
 ## Playing
 
 A season is 14 days, and a crossing is six stretches of a day each. Your flock takes one order a
-day, and the day ends early once everyone who is playing has given theirs. On a day without an
-order it's unattended, whether or not you're connected. It then pieces together the safest route
-that its birds know, and flies that whatever the weather.
+day. On a day without one it's unattended, whether or not you're connected. It then pieces together
+the safest route that its birds know, and flies that whatever the weather.
+
+A day waits for whoever gave an order the day before or has just signed in, and ends early once the
+orders are in. But if you've played this season or last, and your flock is still crossing, no day is
+cut short unless someone types an order. Once you've arrived, `rest` moves the day on.
 
 | Type | To |
 |-|-|
@@ -60,6 +64,11 @@ old age between 10 and 16, so a stretch that no youngster flies is soon forgotte
 marshes dry up and passes close, with a season's warning. A flock that's stranded loses birds, and
 chicks hatch only on the Tundra.
 
+There's room for 500 players' families. In a full world, a newcomer replaces one that has died out,
+or else the one that has been abandoned longest, which is retired for good. Signing in starts your
+time again, and so does an order, a loan or `anew`. Just reading or staying connected doesn't.
+NOTES.md has the exact rules.
+
 ## What's proved, and what isn't
 
 Proved of a whole day:
@@ -67,6 +76,9 @@ Proved of a whole day:
   was alive at dawn knew that stretch, or if it was told to follow, a bird at the same place did.
   That the route's first stretch starts where the flock is, is checked on every call. That it does
   fly, by the best route, or behind the flock that was named, is only tested.
+- The test for ending a day early passes just when every awaited player has an order, and either one
+  was typed, or a flock is resting by itself and no playing family is still crossing. That the clock
+  obeys that test, and what an arrived player is told, are only tested.
 - No order outlasts its day, except that a flock that has finished the crossing may go on resting.
 - A bird that lives through the day is where its flock landed, or has gone home from there by open
   stretches that it knows. A family moves in just one other way: at the season's turn it may start
@@ -83,8 +95,13 @@ Proved of a whole command:
   that a wrong key has another hash.
 - It changes nobody's memory, and moves a bird only by open stretches that the bird knows. Only a
   family's own bird can be sent scouting, and only `follow` makes a flock follow.
-- Founding a family changes no other, except that it may remove one that has no birds or guests.
-  Under a name that's taken, it changes nothing.
+- Founding a family changes no other, except that in a full world it may remove one, along with its
+  birds and its key. That one has no guest or bird on loan, and has either died out or not been
+  played for the whole of `--keep`. Every other bird keeps its place, its memories and its lines of
+  teachers. A founding that's refused changes nothing. That room is made when it can be, which
+  family is chosen, the loss of its journal and what its player is told are only tested.
+- A founding, sign-in or command that's accepted records when the family was played. That the server
+  passes on the right time and `--keep` is only tested, and so is opening an older save.
 - No reply to a query, a command or a sign-in depends on a key that it wasn't given. That leaves out
   `found`, and how long a reply takes.
 
@@ -92,6 +109,7 @@ Proved of every change that's saved, including any that's added later:
 - A living bird never forgets a stretch, and a dead one knows nothing.
 - After the world's first change, a stretch that nobody knows is learned only by a bird who was sent
   to scout it.
+- No family is removed unless the world is full.
 - The change passes the two checks that run on every save, which are that an unattended flock flies
   only what it knows, and that the dead know nothing. So they can't reject a day and stop time.
 
@@ -119,7 +137,7 @@ be.
 
 All of it is in src/.
 - **The server:** `main`, `talk` (one connection), `protocol`, `pace` (the clock), and `state`
-  (accounts, and the checks on every save).
+  (accounts, room for newcomers, and the checks on every save).
 - **What there is:** `world`, `land`, `birds`, `calendar` and `news`, with `tradition` for who knows
   one stretch and `lore` for all of them.
 - **What players do and see:** `commands`, `orders`, `loans`, `founding`, `views` and `chart`.
