@@ -1,6 +1,7 @@
 // Carries out what a player asks of the world. Nothing here waits.
 import random
 import ./chart
+import ./customs
 import ./founding
 import ./laws
 import ./loans
@@ -21,6 +22,7 @@ pub fn run(edit world: World, family: FamilyName, command: Command, edit rng: ra
     :scout(bird, to) => orders.scout(edit world, family, bird, to)
     :rest => orders.rest(edit world, family)
     :lend(bird, borrower) => loans.lend(edit world, family, bird, borrower)
+    :custom(custom, is_on) => customs.set(edit world, family, custom, is_on)
     :anew => founding.start_anew(edit world, family, edit rng)
   }
 }
@@ -32,6 +34,7 @@ pub fn answer(world: World, viewer: FamilyName?, query: Query) -> Text {
     :map => chart.draw(world, viewer)
     :stretches => views.stretches(world, own(viewer))
     :families => views.families(world)
+    :customs => views.customs(world, own(viewer))
     :journal => views.dated(world.news.read(:journal(own(viewer))))
     :chronicle(in_full) => views.chronicle(world, in_full)
     :flock(name) => views.flock(world, name else own(viewer))

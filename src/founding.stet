@@ -57,7 +57,8 @@ pub fn found(edit world: World, name: FamilyName, edit rng: random.Rng) {
   // Birds that were lent to a family can outlive it, and mustn't be carried off when it starts
   // anew.
   place = if world.flock(name).is_empty() { landing_place(world) } else { world.family(name).place }
-  world.families.put(name, Family { place, founded: world.date.year, is_awaited: true })
+  customs = world.families.get(name)?.customs else []
+  world.families.put(name, Family { place, founded: world.date.year, is_awaited: true, customs })
   for age in founders_ages { _ = world.add_bird(name, age, edit rng) }
   world.record("The {capitalized(name)} family joined the flyway.")
 }

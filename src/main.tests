@@ -402,6 +402,58 @@ test "a day isn't cut short for a player whose joining is still being saved" {
   })
 }
 
+// ## Customs
+
+fn settings_in(listing: Str) -> List<Text> {
+  listing.trim().lines()[1..].map(line => line.words().list()[..2].join(" "))
+}
+
+test "a founder is told of customs, which begin off" {
+  with_server(() => {
+    expect send("reed", "found reed").contains("`custom` lists the customs")
+    expect send("reed", "help").contains("custom [NAME on|off]")
+    listing = send("reed", "custom")
+    expect settings_in(listing) == ["shelter off", "teach off", "guide off"]
+    expect listing.contains("wait out storms")
+    expect send("reed", "flock wild").contains("Customs: shelter off, teach off, guide off.")
+  })
+}
+
+test "a custom isn't an order, outlasts a crash, and is set only by its own player" {
+  with_server(() => {
+    login = found("reed")
+    wait(125s)
+    _ = send("again", login)
+    expect send("again", "custom teach on").starts_with("`teach` is on.")
+    wait(45s)
+    expect send("again", "look").starts_with("-- Year 1, spring, day 2 of 14")
+
+    power_loss()
+    start([])
+    _ = send("back", login)
+    expect send("back", "custom teach maybe").starts_with("Write it as `custom [NAME on|off]`")
+    expect send("back", "custom scout on").starts_with("There's no such custom")
+    _ = send("stranger", "help")
+    for line in ["custom teach off", "custom"] {
+      expect send("stranger", line).starts_with("First `found NAME`")
+    }
+
+    expect settings_in(send("back", "custom")) == ["shelter off", "teach on", "guide off"]
+    expect send("stranger", "flock reed").contains("Customs: shelter off, teach on, guide off.")
+  })
+}
+
+test "customs that are set at once from several connections all take effect" {
+  with_server(() => {
+    login = found("reed")
+    _ = send("reed", "custom teach on")
+    changes: List<Text> = ["shelter on", "teach off", "guide on"]
+    for i in 0..3 { _ = send("reed-{i}", login) }
+    _ = simulate(only: [], () => tasks.map_index(3, i => send("reed-{i}", "custom {changes[i]}")))
+    expect send("stranger", "flock reed").contains("Customs: shelter on, teach off, guide on.")
+  })
+}
+
 // ## A full world
 
 test "--keep has to be more than zero" {

@@ -1,5 +1,6 @@
 // Turns a player's line into a request.
 import unicode
+import ./customs { Custom }
 import ./land { Place, Stretch }
 import ./names { FamilyName }
 import ./refusal { Refusal }
@@ -18,6 +19,7 @@ pub type Query =
   | map
   | stretches
   | families
+  | customs
   | chronicle(in_full: Bool)
   | flock(FamilyName?)
   | trace(Stretch, bird: Text?)
@@ -28,6 +30,7 @@ pub type Command =
   | scout(bird: Text, Place)
   | rest
   | lend(bird: Text, FamilyName)
+  | custom(Custom, is_on: Bool)
   | anew
 
 table Verb  | form: Str                  | purpose: Str {
@@ -38,6 +41,7 @@ table Verb  | form: Str                  | purpose: Str {
   scout     | "scout BIRD PLACE"         | "today: risk a grown bird to learn a stretch"
   rest      | "rest"                     | "today: stay where you are"
   lend      | "lend BIRD FAMILY"         | "send another flock a leader for this crossing"
+  custom    | "custom [NAME on|off]"     | "list or set your customs: shelter, teach and guide"
   anew      | "anew"                     | "start again, if your family has died out"
   look      | "look"                     | "where your flock is, and the ways from there"
   map       | "map"                      | "the whole flyway"
@@ -56,6 +60,7 @@ const advice = """
   Your flock can fly a stretch if one of its birds knows it, or behind a flock
   that does. Only youngsters learn by following. Grown birds have to scout.
   Give one order each day, or your flock will go by what it remembers.
+  Customs say how it goes while you're away, and whether it helps others.
   A place's first letter is enough, as in `fly b`.
   """
 
@@ -78,6 +83,9 @@ pub fn parse(line: [u8]) -> Request fails Refusal {
     (:scout, [bird, to]) => :command(:scout(bird, place(to)))
     (:rest, []) => :command(:rest)
     (:lend, [bird, name]) => :command(:lend(bird, family_name(name)))
+    (:custom, []) => :query(:customs)
+    (:custom, [name, "on"]) => :command(:custom(custom(name), true))
+    (:custom, [name, "off"]) => :command(:custom(custom(name), false))
     (:anew, []) => :command(:anew)
     (:look, []) => :query(:look)
     (:map, []) => :query(:map)
@@ -97,6 +105,8 @@ pub fn parse(line: [u8]) -> Request fails Refusal {
 }
 
 fn family_name(word: Str) -> FamilyName { FamilyName.of(word) else fail Refusal.bad_name }
+
+fn custom(word: Str) -> Custom { Custom.from_name(word) else fail Refusal.no_such_custom }
 
 // Any start of a name will do, since no two places have the same first letter.
 fn place(word: Str) -> Place {

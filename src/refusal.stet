@@ -12,6 +12,7 @@ pub type Refusal =
   | no_such_family
   | no_such_bird
   | no_such_place
+  | no_such_custom
   | no_stretch(Place, Place)
   | closed(Place)
   | has_arrived
@@ -39,6 +40,7 @@ pub Refusal is Shown {
       :no_such_family => "There's no such family."
       :no_such_bird => "Your family has no bird of that name. `flock` lists them."
       :no_such_place => "There's no such place."
+      :no_such_custom => "There's no such custom. `custom` lists them."
       :no_stretch(from, to) => "No stretch leads from {from} to {to}."
       :closed(place) => "No crane can land at {place} this season."
       :has_arrived => "This crossing is already over for that flock."

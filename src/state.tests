@@ -1,3 +1,4 @@
+import ./customs
 import ./fixtures { can_save, eldest, pass_safely, save, was_told, world_with }
 import ./loans
 
@@ -223,6 +224,27 @@ test "an accepted command keeps a family's place, and reading or a refused comma
   expect state.admit("late", later) == ["ac"]
 }
 
+test "setting a custom keeps a family's place, and listing its customs doesn't" {
+  var state = state_with_players(500), rng = random.new(1)
+  later = noon + 2h
+  _ = state.run(Login { family: "aa", key: "key" }, :custom(:guide, false), later, edit rng)
+  _ = state.answer(Login { family: "ab", key: "key" }, :customs)
+  expect state.admit("late", later) == ["ab"]
+}
+
+test "customs survive `anew`, but don't pass to a newcomer who takes a retired family's name" {
+  var state = state_with_players(500), rng = random.new(1)
+  login = Login { family: "aa", key: "key" }
+  _ = state.run(login, :custom(:teach, true), noon, edit rng)
+  state.wipe_out("aa")
+  _ = state.run(login, :anew, noon, edit rng)
+  expect state.world.family("aa").customs == [:teach]
+
+  expect state.admit("late", noon + 2h) == ["aa"]
+  _ = state.admit("aa", noon + 2h)
+  expect state.world.family("aa").customs.is_empty()
+}
+
 test "a flock that was to follow a retired one stays where it is" {
   var state = state_with_players(500)
   state.world.lore.scout(:delta_alder, eldest(state.world, "aa"), 1)
@@ -237,7 +259,19 @@ test "a flock that was to follow a retired one stays where it is" {
 type Player = fen | moss | reed
 
 // Flocks are placed and emptied by hand, so that a short run meets every mix of them.
-type Deed = join | look | rest | fly | follow | lend | anew | be_at_goal | be_with_wild | die_out
+type Deed =
+  | join
+  | look
+  | rest
+  | fly
+  | follow
+  | lend
+  | keep_customs
+  | anew
+  | be_at_goal
+  | be_with_wild
+  | die_out
+
 type Event = deed(Player, Deed) | dusk | last_dusk
 
 // An account of the players that's kept from nothing but what they typed, and what was accepted.
@@ -268,13 +302,21 @@ fn Attendance.act(edit self, edit state: State, name: Str, deed: Deed) {
       bird = state.world.kin(name).first() else return
       _ = state.run(login, :lend(bird.name, "wild"), noon, edit rng)
     }
+    :keep_customs => {
+      for custom in customs.Custom.all {
+        _ = state.run(login, :custom(custom, true), noon, edit rng)
+      }
+    }
     :anew => _ = state.run(login, :anew, noon, edit rng)
     :be_at_goal => state.place(name, state.world.date.season.goal)
     :be_with_wild => state.place(name, state.world.family("wild").place)
     :die_out => state.wipe_out(name)
   }
 
-  if deed is :join | :rest | :fly | :follow | :lend | :anew { @played_in[name] = @season }
+  if deed is :join | :rest | :fly | :follow | :lend | :keep_customs | :anew {
+    @played_in[name] = @season
+  }
+
   if deed is :join | :anew { @awaited.add(name) }
   if deed is :rest | :fly | :follow { @ordered.add(name) }
   if deed is :anew {

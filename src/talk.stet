@@ -163,7 +163,7 @@ fn Session.found(edit self, edit connection: listener.Connection, family: Family
 
   change((state, rng, now) => state.found(family, key, now, @keep, edit rng))
   @sign_in(Login { family, key })
-  "You guide {title}."
+  "You guide {title}. `custom` lists the customs that it can keep while you're away."
 }
 
 pub fn send_goodbye(socket: net.Conn, reason: listener.EndReason) {

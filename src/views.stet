@@ -2,6 +2,7 @@
 import unicode
 import ./birds { Bird }
 import ./calendar
+import ./customs { Custom }
 import ./flights
 import ./land { Leg, Stretch }
 import ./names { FamilyName, capitalized, listed }
@@ -125,6 +126,23 @@ pub fn dated(entries: [Entry]) -> Text {
   columns(entries.map(entry => ["  Year {entry.date.year}, {entry.date.season.name}", entry.text]))
 }
 
+// ## Customs
+
+pub fn customs(world: World, name: FamilyName) -> Text {
+  rows: List<List<Text>> =
+    Custom.all.map(it => ["  {it.name}", on_or_off(world, name, it), it.purpose])
+  "Your customs, which `custom NAME on` or `custom NAME off` sets:\n{columns(rows)}"
+}
+
+fn on_or_off(world: World, name: FamilyName, custom: Custom) -> Text {
+  if world.keeps(name, custom) { "on" } else { "off" }
+}
+
+fn customs_in_brief(world: World, name: FamilyName) -> Text {
+  settings = Custom.all.map(it => "{it.name} {on_or_off(world, name, it)}")
+  "Customs: {settings.join(", ")}."
+}
+
 // ## Birds and what they know
 
 pub fn flock(world: World, name: FamilyName) -> Text {
@@ -138,8 +156,12 @@ pub fn flock(world: World, name: FamilyName) -> Text {
     rows.push(["  {title}", about(world, bird), "knows {knowledge}"])
   }
 
-  if rows.is_empty() { return "The {capitalized(name)} family has died out." }
-  "The {capitalized(name)} flock, at {world.family(name).place}:\n{columns(rows)}"
+  kept = customs_in_brief(world, name)
+  if rows.is_empty() {
+    return "The {capitalized(name)} family has died out.\n{kept}"
+  }
+
+  "The {capitalized(name)} flock, at {world.family(name).place}:\n{columns(rows)}\n{kept}"
 }
 
 fn about(world: World, bird: Bird) -> Text {

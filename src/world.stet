@@ -3,6 +3,7 @@ import random
 import server/store
 import ./birds { Bird, BirdId, unused_name }
 import ./calendar { Date, Weather }
+import ./customs { Custom }
 import ./land { Leg, Place, Stretch }
 import ./laws
 import ./lore { Lore }
@@ -19,13 +20,14 @@ pub type Order = fly(Leg) | follow(FamilyName) | scout(BirdId, Leg) | rest | roo
 pub data Visit { date: Date, time: Moment }
 
 pub data Family {
-  place: Place,               // where its flock is
-  order: Order? = none,       // With none, the flock is unattended.
-  is_awaited: Bool = false,   // whether the day waits for its player to give an order
-  founded: Int,               // the year
-  discoveries: Int = 0,       // the stretches that its scouts found when no living bird knew them
-  lessons_given: Int = 0,     // by its birds, to the youngsters of other families
-  last_visit: Visit? = none,  // The wild flock has none.
+  place: Place,                // where its flock is
+  order: Order? = none,        // With none, the flock is unattended.
+  is_awaited: Bool = false,    // whether the day waits for its player to give an order
+  founded: Int,                // the year
+  discoveries: Int = 0,        // the stretches that its scouts found when no living bird knew them
+  lessons_given: Int = 0,      // by its birds, to the youngsters of other families
+  last_visit: Visit? = none,   // The wild flock has none.
+  customs: List<Custom> = [],  // those that are on
 }
 
 pub data BirdIndexes { family: store.Index<Text>, flock: store.Index<Text> }
@@ -79,6 +81,10 @@ pub fn World.edit_family(edit self, name: FamilyName, make_edit: fn(edit Family)
 
 pub fn World.has_arrived(self, name: FamilyName) -> Bool {
   @family(name).place == @date.season.goal
+}
+
+pub fn World.keeps(self, name: FamilyName, custom: Custom) -> Bool {
+  @family(name).customs.has(custom)
 }
 
 pub fn World.note_visit(edit self, name: FamilyName, now: Moment) {
