@@ -28,6 +28,11 @@ pub fn Date.next(self) -> Date {
 expect Date { day: 14 }.next() == Date { year: 1, season: :autumn, day: 1 }
 expect Date { season: :autumn, day: 14 }.next() == Date { year: 2, season: :spring, day: 1 }
 
+// Including today.
+pub fn Date.days_left(self) -> Int { days_in_season - @day + 1 }
+
+expect Date { day: 14 }.days_left() == 1
+
 // How many times the season has turned since that date.
 pub fn Date.seasons_since(self, earlier: Date) -> Int {
   2 * (@year - earlier.year) + Int(@season) - Int(earlier.season)

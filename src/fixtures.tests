@@ -2,6 +2,7 @@
 import random
 import server/saved_state
 import ./birds { Bird }
+import ./customs { Custom }
 import ./days
 import ./founding
 import ./land { Stretch }
@@ -23,6 +24,19 @@ pub fn eldest(world: World, family: Str) -> Bird {
 // Has a bird know these stretches, as if it had scouted them.
 pub fn scouted(edit world: World, bird: Bird, stretches: [Stretch]) {
   for stretch in stretches { world.lore.scout(stretch, bird, world.date.year) }
+}
+
+pub const old_way: List<Stretch> = [
+  :delta_bittern,
+  :bittern_fern,
+  :fern_knife,
+  :knife_plover,
+  :plover_sedge,
+  :sedge_tundra,
+]
+
+pub fn keep(edit world: World, family: Str, kept: [Custom]) {
+  for custom in kept { _ = customs.set(edit world, family, custom, true) }
 }
 
 pub fn was_told(world: World, family: Str, words: Str) -> Bool {

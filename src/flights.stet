@@ -21,8 +21,34 @@ pub fn own_route(world: World, name: FamilyName) -> List<Leg> {
       and laws.flock_remembers(world, name, leg.stretch)
   }
 
+  (goal, from) = (world.date.season.goal, world.family(name).place)
+  (known, closed) = (world.lore.known_to(world.flock(name)), world.closed())
+  if world.keeps(name, :shelter) {
+    routes.nearest_in(world.date.days_left(), goal, from, known, closed).legs
+  } else {
+    routes.toward(goal, from, known, closed)
+  }
+}
+
+// Whether a flock that has somewhere to fly stays put today, as it would lose nothing by that.
+pub fn waits_out_storm(world: World, name: FamilyName) -> Bool {
+  family = world.family(name)
+  if world.weather is not :stormy or family.order is not none or not world.keeps(name, :shelter) {
+    return false
+  }
+
+  (goal, days) = (world.date.season.goal, world.date.days_left())
+  (known, closed) = (world.lore.known_to(world.flock(name)), world.closed())
+  today = routes.nearest_in(days, goal, family.place, known, closed)
+  tomorrow = routes.nearest_in(days - 1, goal, family.place, known, closed)
+  not today.legs.is_empty() and tomorrow.end.rows_from(goal) == today.end.rows_from(goal)
+}
+
+// Whether a flock has birds, hasn't arrived, and knows no whole route to its goal.
+pub fn is_stuck(world: World, name: FamilyName) -> Bool {
   known = world.lore.known_to(world.flock(name))
-  routes.toward(world.date.season.goal, world.family(name).place, known, world.closed())
+  world.has_flock(name)
+    and not routes.connects(world.family(name).place, world.date.season.goal, known, world.closed())
 }
 
 // Where a flock flies today, if it does.
@@ -41,7 +67,7 @@ fn heading(world: World, name: FamilyName) -> Leg? {
   if world.flock(name).is_empty() { return none }
   leader = try leader_of(world, name)
   match world.family(leader).order {
-    none => own_route(world, leader).first()
+    none => if waits_out_storm(world, leader) { none } else { own_route(world, leader).first() }
 
     // The bird who knew the way may have left the flock since the order was given.
     some(:fly(leg)) => if world.flock_knows(leader, leg.stretch) { leg } else { none }
@@ -80,6 +106,8 @@ pub fn fly_all(edit world: World, edit rng: random.Rng) {
   for (name, family) in world.families.all().to_list() {
     if family.order is some(:fly(_) | :follow(_)) and departures.all(it => it.1 != name) {
       world.tell(name, "Nobody led the way, so your flock stayed where it was.")
+    } else if waits_out_storm(world, name) {
+      world.tell(name, "Your flock waited out the storm at {family.place}.")
     }
   }
 

@@ -28,6 +28,45 @@ fn best_path(goal: Place, from: Place, legs: [Leg]) -> List<u32> {
   best.edges
 }
 
+// ## Routes that have to fit in the days left
+
+pub data Route { legs: List<Leg> = [], end: Place, risk: Int = 0 }
+
+// The safest of the routes that get nearest to the goal in this many days.
+pub fn nearest_in(days: Int, goal: Place, from: Place, known: [Stretch], closed: [Place]) -> Route {
+  best_routes(days, goal, open_legs(known, closed))[Int(from)]
+}
+
+// The best route from each place, in the order of `Place.all`.
+fn best_routes(days: Int, goal: Place, legs: [Leg]) -> List<Route> {
+  if days <= 0 { return Place.all.map(place => Route { end: place }) }
+  tomorrow = best_routes(days - 1, goal, legs)
+  Place.all.map(place => best_from(place, goal, legs, tomorrow))
+}
+
+// The best route either stays put, or flies one leg and then takes the best route from there.
+fn best_from(place: Place, goal: Place, legs: [Leg], tomorrow: [Route]) -> Route {
+  var best = Route { end: place }
+  for leg in legs {
+    if leg.from != place { continue }
+    route = tomorrow[Int(leg.to)].after(leg)
+    if route.rank(goal) < best.rank(goal) { best = route }
+  }
+
+  best
+}
+
+fn Route.after(self, leg: Leg) -> Route {
+  Route { legs: [leg] + @legs, end: @end, risk: @risk + leg.stretch.danger.flock_risk }
+}
+
+// Lower is better. The routes that are compared differ in their first stop, so that settles a tie.
+fn Route.rank(self, goal: Place) -> (Int, Int, Str) {
+  (@end.rows_from(goal), @risk, @legs.first().map(leg => leg.to.name) else "")
+}
+
+// ## Whether there's a way at all
+
 // Each of these places is the start, or is open and one known stretch from an earlier one.
 pub spec fn is_trail(trail: [Place], from: Place, known: [Stretch], closed: [Place]) -> Bool {
   every at, place in trail {

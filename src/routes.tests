@@ -1,3 +1,5 @@
+import ./calendar
+
 fn stops(goal: Place, from: Place, known: [Stretch], closed: [Place]) -> List<Place> {
   toward(goal, from, known, closed).map(leg => leg.to)
 }
@@ -49,4 +51,37 @@ test "a route is unbroken, gets as near as any, and is as safe as any" (
   for place, least in least_risks(from, known, closed) {
     expect ((goal.row - here.row).abs(), risk) <= ((goal.row - place.row).abs(), least)
   }
+}
+
+// Every route of at most this many legs that doesn't come back to a place.
+fn all_routes(days: Int, visited: [Place], known: [Stretch], closed: [Place]) -> List<List<Leg>> {
+  var found: List<List<Leg>> = [[]]
+  if days == 0 { return found }
+  for leg in land.legs_from(visited[visited.size - 1]) {
+    if not known.has(leg.stretch) or closed.has(leg.to) or visited.has(leg.to) { continue }
+    for rest in all_routes(days - 1, visited + [leg.to], known, closed) { found.push([leg] + rest) }
+  }
+
+  found
+}
+
+fn risk_of(route: [Leg]) -> Int { route.sum(leg => Int(leg.stretch.danger.flock_risk)) }
+
+fn spelled(route: [Leg]) -> Text { route.map(leg => leg.to.name).join(" ") }
+
+test "of all the routes that fit, the nearest is taken, then the safest, then the first by name" (
+  from: Place,
+  is_northward: Bool,
+  day: calendar.Day,
+  unknown: [Stretch; 8],
+  closed: [Place; 2],
+) {
+  goal: Place = if is_northward { :tundra } else { :delta }
+  known = Stretch.all.filter(stretch => not unknown.has(stretch))
+  best = all_routes(day - 1, [from], known, closed).min_by(route => {
+    ((goal.row - (route.last()?.to else from).row).abs(), risk_of(route), spelled(route))
+  })
+
+  route = nearest_in(day - 1, goal, from, known, closed)
+  expect route.legs == best and route.end == (route.legs.last()?.to else from)
 }

@@ -115,10 +115,26 @@ fn describe_knowers(world: World, name: FamilyName, stretch: Stretch) -> Text {
 
 fn describe_plan(world: World, name: FamilyName) -> Text {
   route = flights.own_route(world, name)
-  end = route.last() else return "It knows no way on, so left to itself it will stay here."
+  is_stuck = flights.is_stuck(world, name)
+  end = route.last() else {
+    reason = if is_stuck { "It knows no way on" } else { "It can get no nearer in the days left" }
+    return "{reason}, so left to itself it will stay here."
+  }
+
   stops = route.map(leg => capitalized(leg.to.name)).join(", ")
-  ending = if end.to == world.date.season.goal { "" } else { ", and be stuck there" }
-  "Left to itself it will fly to {stops}{ending}."
+  ending = if end.to == world.date.season.goal {
+    ""
+  } else if is_stuck {
+    ", and be stuck there"
+  } else {
+    ", and get no nearer this season"
+  }
+
+  if flights.waits_out_storm(world, name) {
+    "Left to itself it will wait out today's storm. Otherwise it would fly to {stops}{ending}."
+  } else {
+    "Left to itself it will fly to {stops}{ending}."
+  }
 }
 
 pub fn dated(entries: [Entry]) -> Text {
