@@ -1,6 +1,8 @@
 import random
+import ./birds { Bird }
 import ./calendar { Day, Weather }
-import ./fixtures { eldest, keep, old_way, pass_safely, scouted, was_told, world_with }
+import ./fixtures { eldest, jackal_way, keep, old_way, pass_safely, scouted, was_told, world_with }
+import ./flights
 import ./land { Place, Stretch }
 import ./orders
 import ./troubles { Trouble }
@@ -92,6 +94,7 @@ test "whatever the weather, `shelter` gets a flock as near as any route that fit
   known = Stretch.all.filter(_ => rng.below(100) < 70)
   from = Place.all[rng.below(Place.all.size)]
   var world = world_with_reed(from, [:shelter], known), reach: List<Place> = [from]
+  if each(false, true) { keep(edit world, "reed", [:teach]) }
   world.date = calendar.Date { season: calendar.Season.all[rng.below(2)], day: 1 + rng.below(14) }
   world.troubles = [Trouble { place: Place.all[1 + rng.below(19)], is_closed: true }]
   goal = world.date.season.goal
@@ -102,4 +105,74 @@ test "whatever the weather, `shelter` gets a flock as near as any route that fit
   }
 
   expect world.family("reed").place.rows_from(goal) == reach.map(it => it.rows_from(goal)).min()
+}
+
+// ## Teach
+
+const both_ways: List<Stretch> = old_way + [:fern_jackal, :jackal_opal, :opal_sedge]
+
+// Leaves Reed one youngster, who knows these stretches.
+fn only_youngster(edit world: World, known: [Stretch]) -> Bird {
+  kin = world.kin("reed")
+  world.lose_bird(kin[3], "died")
+  scouted(edit world, kin[4], known)
+  kin[4]
+}
+
+test "a flock with `teach` flies the way that its youngster doesn't know, and it learns that way" {
+  var world = world_with_reed(:delta, [:teach], both_ways)
+  pupil = only_youngster(edit world, jackal_way)
+  expect views.look(world, "reed").contains("fly to Bittern, Fern, Knife, Plover, Sedge, Tundra.")
+  stops = List.filled_by(6, _ => pass_in(edit world, each(Weather.all)))
+  expect stops == [:bittern, :fern, :knife, :plover, :sedge, :tundra]
+  expect Set.of(world.lore.known_to([pupil])) == Set.of(both_ways)
+}
+
+test "a flock takes the safest way if the other has no more to teach, or `teach` is off" {
+  var world = world_with_reed(:delta, [:teach], both_ways)
+  reason = each("off", "no youngster", "knows nothing", "closed")
+  pupil = only_youngster(edit world, if reason == "knows nothing" { [] } else { jackal_way })
+  if reason == "off" { _ = set(edit world, "reed", :teach, false) }
+  if reason == "no youngster" { world.lose_bird(pupil, "died") }
+  if reason == "closed" {
+    world.troubles = [Trouble { place: :knife, is_closed: true }]
+  }
+
+  stops = List.filled_by(6, _ => pass_in(edit world, :clear))
+  expect stops == [:bittern, :fern, :jackal, :opal, :sedge, :tundra]
+}
+
+test "a stretch isn't untaught if any one youngster knows it" {
+  var world =
+    world_with_reed(:opal, [:teach], [:opal_rush, :rush_tundra, :opal_sedge, :sedge_tundra])
+  scouted(edit world, world.kin("reed")[each(3, 4)], [:rush_tundra])
+  expect orders.fly(edit world, "reed", none) == "Your flock will fly to Sedge Marsh."
+}
+
+test "with both customs, `teach` chooses the route and `shelter` decides whether to wait" {
+  cases: List<(List<Stretch>, Day, Weather, Place)> = [
+    ([], 1, :clear, :rush),
+    ([:rush_tundra], 1, :clear, :sedge),
+    ([], 12, :stormy, :opal),
+    ([], 13, :stormy, :rush),
+    ([:rush_tundra], 13, :stormy, :sedge),
+    ([:rush_tundra], 14, :stormy, :sedge),  // It's too late to arrive. See NOTES.md.
+  ]
+  (taught, day, weather, stop) = cases[each(0..cases.size)]
+  known: List<Stretch> = [:opal_rush, :rush_tundra, :opal_sedge, :sedge_tundra]
+  var world = world_with_reed(:opal, [:teach, :shelter], known)
+  _ = only_youngster(edit world, taught)
+  world.date.day = day
+  expect pass_in(edit world, weather) == stop
+}
+
+test "`teach` does nothing if every way to the goal begins by turning back" {
+  var world = world_with_reed(:alder, [:teach], old_way + [:delta_alder, :alder_egret])
+  expect flights.own_route(world, "reed").first()?.to == :delta
+
+  // There's no time for that way now, which only matters to `shelter`.
+  world.date.day = 14
+  expect flights.own_route(world, "reed").first()?.to == :delta
+  keep(edit world, "reed", [:shelter])
+  expect flights.own_route(world, "reed").first()?.to == :egret
 }

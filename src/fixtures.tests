@@ -35,6 +35,15 @@ pub const old_way: List<Stretch> = [
   :sedge_tundra,
 ]
 
+pub const jackal_way: List<Stretch> = [
+  :delta_bittern,
+  :bittern_fern,
+  :fern_jackal,
+  :jackal_opal,
+  :opal_sedge,
+  :sedge_tundra,
+]
+
 pub fn keep(edit world: World, family: Str, kept: [Custom]) {
   for custom in kept { _ = customs.set(edit world, family, custom, true) }
 }

@@ -23,11 +23,21 @@ pub fn own_route(world: World, name: FamilyName) -> List<Leg> {
 
   (goal, from) = (world.date.season.goal, world.family(name).place)
   (known, closed) = (world.lore.known_to(world.flock(name)), world.closed())
-  if world.keeps(name, :shelter) {
+  if world.keeps(name, :teach)
+      and routes.most_instructive(goal, from, known, closed, untaught(world, name)) is some(route) {
+    route.legs
+  } else if world.keeps(name, :shelter) {
     routes.nearest_in(world.date.days_left(), goal, from, known, closed).legs
   } else {
     routes.toward(goal, from, known, closed)
   }
+}
+
+// The stretches that none of a flock's youngsters knows, if it has any youngsters.
+fn untaught(world: World, name: FamilyName) -> List<Stretch> {
+  youngsters = world.flock(name).filter(bird => bird.is_youngster(world.date.year))
+  taught = world.lore.known_to(youngsters)
+  if youngsters.is_empty() { [] } else { Stretch.all.filter(stretch => not taught.has(stretch)) }
 }
 
 // Whether a flock that has somewhere to fly stays put today, as it would lose nothing by that.

@@ -28,41 +28,62 @@ fn best_path(goal: Place, from: Place, legs: [Leg]) -> List<u32> {
   best.edges
 }
 
-// ## Routes that have to fit in the days left
+// ## The routes that customs choose
 
-pub data Route { legs: List<Leg> = [], end: Place, risk: Int = 0 }
+pub data Route { legs: List<Leg> = [], end: Place, lessons: Int = 0, risk: Int = 0 }
 
 // The safest of the routes that get nearest to the goal in this many days.
 pub fn nearest_in(days: Int, goal: Place, from: Place, known: [Stretch], closed: [Place]) -> Route {
-  best_routes(days, goal, open_legs(known, closed))[Int(from)]
+  best_routes(days, goal, open_legs(known, closed), [])[Int(from)]
+}
+
+// Of the routes that reach the goal by going onward every day, the one that has the most untaught
+// stretches, and then the safest.
+pub fn most_instructive(
+  goal: Place,
+  from: Place,
+  known: [Stretch],
+  closed: [Place],
+  untaught: [Stretch],
+) -> Route? {
+  // With just one day for each row, a route that arrives has never turned back.
+  route = best_routes(from.rows_from(goal), goal, open_legs(known, closed), untaught)[Int(from)]
+  if route.end == goal { route } else { none }
 }
 
 // The best route from each place, in the order of `Place.all`.
-fn best_routes(days: Int, goal: Place, legs: [Leg]) -> List<Route> {
+fn best_routes(days: Int, goal: Place, legs: [Leg], untaught: [Stretch]) -> List<Route> {
   if days <= 0 { return Place.all.map(place => Route { end: place }) }
-  tomorrow = best_routes(days - 1, goal, legs)
-  Place.all.map(place => best_from(place, goal, legs, tomorrow))
+  tomorrow = best_routes(days - 1, goal, legs, untaught)
+  Place.all.map(place => best_from(place, goal, legs, untaught, tomorrow))
 }
 
 // The best route either stays put, or flies one leg and then takes the best route from there.
-fn best_from(place: Place, goal: Place, legs: [Leg], tomorrow: [Route]) -> Route {
+fn best_from(
+  place: Place,
+  goal: Place,
+  legs: [Leg],
+  untaught: [Stretch],
+  tomorrow: [Route],
+) -> Route {
   var best = Route { end: place }
   for leg in legs {
     if leg.from != place { continue }
-    route = tomorrow[Int(leg.to)].after(leg)
+    route = tomorrow[Int(leg.to)].after(leg, untaught)
     if route.rank(goal) < best.rank(goal) { best = route }
   }
 
   best
 }
 
-fn Route.after(self, leg: Leg) -> Route {
-  Route { legs: [leg] + @legs, end: @end, risk: @risk + leg.stretch.danger.flock_risk }
+fn Route.after(self, leg: Leg, untaught: [Stretch]) -> Route {
+  lessons = @lessons + if untaught.has(leg.stretch) { 1 } else { 0 }
+  Route { legs: [leg] + @legs, end: @end, lessons, risk: @risk + leg.stretch.danger.flock_risk }
 }
 
 // Lower is better. The routes that are compared differ in their first stop, so that settles a tie.
-fn Route.rank(self, goal: Place) -> (Int, Int, Str) {
-  (@end.rows_from(goal), @risk, @legs.first().map(leg => leg.to.name) else "")
+fn Route.rank(self, goal: Place) -> (Int, Int, Int, Str) {
+  (@end.rows_from(goal), -@lessons, @risk, @legs.first().map(leg => leg.to.name) else "")
 }
 
 // ## Whether there's a way at all

@@ -85,3 +85,24 @@ test "of all the routes that fit, the nearest is taken, then the safest, then th
   route = nearest_in(day - 1, goal, from, known, closed)
   expect route.legs == best and route.end == (route.legs.last()?.to else from)
 }
+
+test "of all the onward routes to the goal, the most instructive is taken, and then the safest" (
+  from: Place,
+  is_northward: Bool,
+  unknown: [Stretch; 8],
+  closed: [Place; 2],
+  untaught: List<Stretch>,
+) {
+  goal: Place = if is_northward { :tundra } else { :delta }
+  known = Stretch.all.filter(stretch => not unknown.has(stretch))
+  onward = all_routes(14, [from], known, closed).filter(route => {
+    (route.last()?.to else from) == goal
+      and route.all(leg => (leg.to.row > leg.from.row) == is_northward)
+  })
+
+  best = onward.min_by(route => {
+    (-route.count(leg => untaught.has(leg.stretch)), risk_of(route), spelled(route))
+  })
+
+  expect most_instructive(goal, from, known, closed, untaught)?.legs == best
+}
