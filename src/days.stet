@@ -2,6 +2,7 @@
 import random
 import ./calendar
 import ./flights
+import ./guides
 import ./laws
 import ./luck { happens }
 import ./orders
@@ -11,7 +12,13 @@ import ./world { World }
 
 const storm_chance = 20
 
+// The new day's loans are part of the same change, so nobody sees that day without them.
 pub fn pass(edit world: World, edit rng: random.Rng) {
+  pass_until_dawn(edit world, edit rng)
+  guides.lend_all(edit world)
+}
+
+fn pass_until_dawn(edit world: World, edit rng: random.Rng) {
   claim laws.memories_last(old world, world)
   claim laws.no_family_goes(old world, world)
   claim if laws.is_sound(old world) { laws.only_scouts_discover(old world, world) }

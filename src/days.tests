@@ -2,7 +2,8 @@
 // NOTES.md. It keeps its own account of who knows what, from nothing but where each bird went.
 import ./birds { Bird, BirdId }
 import ./commands
-import ./fixtures { save, scouted, world_with }
+import ./customs { Custom }
+import ./fixtures { keep, save, scouted, world_with }
 import ./land { Stretch }
 import ./protocol { Command }
 import ./views
@@ -79,6 +80,25 @@ fn Witness.watch_homecomings(self, landed: World, turned: World) {
   }
 }
 
+// At dawn a bird moves only if its family keeps `guide`, by open stretches that it knows, and its
+// flock still knows all that it did.
+fn Witness.watch_guides(self, night: World, dawn: World) {
+  expect dawn.birds.all().keys() == night.birds.all().keys()
+  for (name, family) in night.families.all().to_list() {
+    expect dawn.family(name).place == family.place
+  }
+
+  for bird in night.birds.all().values() {
+    flock = dawn.bird(bird.id).flock
+    if flock == bird.flock { continue }
+    expect bird.flock == bird.family and night.family(bird.family).customs.has(:guide)
+    expect @reach(night, bird).has(dawn.family(flock).place)
+    for stretch in Stretch.all.filter(it => @lines.has((bird.id, it))) {
+      expect dawn.flock(bird.family).any(other => @lines.has((other.id, stretch)))
+    }
+  }
+}
+
 // The places that a bird could get to alone.
 fn Witness.reach(self, world: World, bird: Bird) -> List<land.Place> {
   var reach: List<land.Place> = [world.family(bird.flock).place]
@@ -140,23 +160,41 @@ fn obey(edit world: World, name: Str, command: Command, edit rng: random.Rng) {
 }
 
 fn Witness.end_day(edit self, edit world: World, edit rng: random.Rng) {
-  // At the season's turn a family can start again elsewhere, which isn't a flight. So the witness
-  // watches the same day with the same luck, as if it weren't the last.
-  var dusk = copy world, same_luck = copy rng
-  dusk.date.day = 1
-  pass(edit dusk, edit same_luck)
+  // At the season's turn a family can start again elsewhere, which isn't a flight, and at dawn
+  // birds are lent. So the witness watches the same day with the same luck, and stops it sooner.
+  var dusk = copy world, dusk_luck = copy rng
+  flights.fly_all(edit dusk, edit dusk_luck)
+  scouting.send_all(edit dusk, edit dusk_luck)
   @watch_day(world, dusk)
 
+  var night = copy world, night_luck = copy rng
+  pass_until_dawn(edit night, edit night_luck)
+  @watch_homecomings(dusk, night)
+
   expect save(edit world, draft => pass(edit draft, edit rng))
-  @watch_homecomings(dusk, world)
+  @watch_guides(night, world)
   @compare(world)
 }
 
 test "the rules hold for twenty years, and each change can be saved" {
   set_time_limit(120s)
-  var world = world_with(["fen", "moss", "reed"]), rng = random.new(each(0..6))
+  play_twenty_years(each(0..6), with_customs: false)
+}
+
+test "the rules hold for twenty years of changing customs, and each change can be saved" {
+  set_time_limit(120s)
+  play_twenty_years(each(0..4), with_customs: true)
+}
+
+fn play_twenty_years(seed: Int, with_customs: Bool) {
+  var world = world_with(["fen", "moss", "reed"]), rng = random.new(seed)
   var witness = Witness.of_new_world(world)
   while world.date.year <= 20 {
+    if with_customs {
+      setting = Command.custom(Custom.all[rng.below(3)], rng.below(4) > 0)
+      obey(edit world, players[rng.below(players.size)], setting, edit rng)
+    }
+
     for _ in 0..rng.below(6) {
       name = players[rng.below(players.size)]
       obey(edit world, name, whim(world, name, edit rng), edit rng)
@@ -171,10 +209,19 @@ test "the rules hold for twenty years, and each change can be saved" {
 // their guests die or go home.
 test "the rules hold through a year of reckless lending, and each change can be saved" (seed: Int) {
   set_time_limit(120s)
+  lend_recklessly(seed, each(0, 15, 80), [])
+}
+
+test "the rules hold through a year of reckless lending with every custom" (seed: Int) {
+  set_time_limit(120s)
+  lend_recklessly(seed, each(50, 80), Custom.all)
+}
+
+fn lend_recklessly(seed: Int, percent_known: Int, kept: [Custom]) {
   var world = world_with(["fen", "moss", "reed"]), rng = random.new(seed)
   var witness = Witness.of_new_world(world)
   world.date.year = 4  // Every bird is grown.
-  percent_known = each(0, 15, 80)
+  for name in players { keep(edit world, name, kept) }
   for bird in players.flat_map(name => world.kin(name)) {
     for stretch in Stretch.all.filter(_ => rng.below(100) < percent_known) {
       scouted(edit world, bird, [stretch])

@@ -58,7 +58,8 @@ pub fn waits_out_storm(world: World, name: FamilyName) -> Bool {
 pub fn is_stuck(world: World, name: FamilyName) -> Bool {
   known = world.lore.known_to(world.flock(name))
   world.has_flock(name)
-    and not routes.connects(world.family(name).place, world.date.season.goal, known, world.closed())
+    and not routes.reachable(world.family(name).place, known, world.closed())
+      .has(world.date.season.goal)
 }
 
 // Where a flock flies today, if it does.

@@ -18,17 +18,29 @@ pub fn lend(edit world: World, owner: FamilyName, bird_name: Str, borrower: Fami
   if world.has_arrived(borrower) { fail Refusal.has_arrived }
   if not can_join(world, bird, borrower) { fail Refusal.out_of_reach }
 
-  world.move_bird(bird.id, borrower)
-  world.tell(borrower, "{bird} has been lent to your flock for this crossing.")
+  hand_over(edit world, bird, borrower)
   "{capitalized(bird.name)} flies with the {capitalized(borrower)} flock until the season turns."
 }
 
-// A bird that travels alone has only its own memory to go by.
+pub fn hand_over(edit world: World, bird: Bird, borrower: FamilyName) {
+  world.move_bird(bird.id, borrower)
+  world.tell(borrower, "{bird} has been lent to your flock for this crossing.")
+}
+
 fn can_join(world: World, bird: Bird, flock: FamilyName) -> Bool {
   claim laws.place_of(world, bird.flock) is some(from)
     and laws.place_of(world, flock) is some(to)
     and result == laws.knows_a_way(world.lore, world.troubles, bird.id, from, to)
   claim if laws.place_of(world, bird.flock) == laws.place_of(world, flock) { result }
+
+  reach_of(world, bird).has(world.family(flock).place)
+}
+
+// A bird that travels alone has only its own memory to go by.
+pub fn reach_of(world: World, bird: Bird) -> Set<Place> {
+  claim laws.place_of(world, bird.flock) is some(from) and result.has(from) and every to: Place {
+    result.has(to) == laws.knows_a_way(world.lore, world.troubles, bird.id, from, to)
+  }
 
   from = world.family(bird.flock).place
   (known, closed) = (world.lore.known_to([bird]), world.closed())
@@ -37,7 +49,7 @@ fn can_join(world: World, bird: Bird, flock: FamilyName) -> Bool {
       == laws.knows_trail(world.lore, world.troubles, bird.id, from, trail)
   }
 
-  routes.connects(from, world.family(flock).place, known, closed)
+  routes.reachable(from, known, closed)
 }
 
 pub fn send_all_home(edit world: World) {

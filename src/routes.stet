@@ -51,6 +51,19 @@ pub fn most_instructive(
   if route.end == goal { route } else { none }
 }
 
+// The places from which some route reaches the goal in this many days.
+pub fn starts_within(days: Int, goal: Place, known: [Stretch], closed: [Place]) -> List<Place> {
+  legs = open_legs(known, closed)
+  var starts: List<Place> = [goal]
+  for _ in 0..days {
+    further = legs.filter(leg => starts.has(leg.to) and not starts.has(leg.from))
+    if further.is_empty() { break }
+    for leg in further { starts.push_unique(leg.from) }
+  }
+
+  starts
+}
+
 // The best route from each place, in the order of `Place.all`.
 fn best_routes(days: Int, goal: Place, legs: [Leg], untaught: [Stretch]) -> List<Route> {
   if days <= 0 { return Place.all.map(place => Route { end: place }) }
@@ -98,9 +111,13 @@ pub spec fn is_trail(trail: [Place], from: Place, known: [Stretch], closed: [Pla
   }
 }
 
-pub fn connects(from: Place, to: Place, known: [Stretch], closed: [Place]) -> Bool {
-  claim result == any trail: List<Place> { trail.has(to) and is_trail(trail, from, known, closed) }
-  claim if from == to { result }
+pub fn reachable(from: Place, known: [Stretch], closed: [Place]) -> Set<Place> {
+  claim every to: Place {
+    result.has(to)
+      == any trail: List<Place> { trail.has(to) and is_trail(trail, from, known, closed) }
+  }
+
+  claim result.has(from)
 
   legs = open_legs(known, closed)
   reach = graph.reachable([from], place => legs.filter(leg => leg.from == place).map(leg => leg.to))
@@ -112,7 +129,7 @@ pub fn connects(from: Place, to: Place, known: [Stretch], closed: [Place]) -> Bo
     trail_stays_within(reach, trail, from, known, closed)
   }
 
-  reach.has(to)
+  reach
 }
 
 spec fn has_no_way_out(region: Set<Place>, known: [Stretch], closed: [Place]) -> Bool {

@@ -85,11 +85,15 @@ fn unattended_knew_the_way(before: World, after: World) -> Bool {
 }
 
 // A flock can empty on the season's last day, as its birds die or go home. Its family then starts
-// again where a lent bird of its own is. That's no flight, since none of the old flock goes there.
+// again where a lent bird of its own is. That's no flight, since none of the old flock goes there
+// with it. But a guest that went home may be lent to it again at dawn, by `guide`.
 fn has_started_again(before: World, after: World, name: FamilyName) -> Bool {
   before.date.day == calendar.days_in_season
     and before.kin(name).any(bird => bird.flock != name)
-    and after.flock(name).all(bird => before.birds.get(bird.id)?.flock != name)
+    and after.flock(name).all(bird => {
+      before.birds.get(bird.id)?.flock != name
+        or (bird.family != name and after.keeps(bird.family, :guide))
+    })
 }
 
 fn the_dead_forgot(before: World, after: World) -> Bool {

@@ -1,5 +1,7 @@
 import ./customs
-import ./fixtures { can_save, eldest, pass_safely, save, was_told, world_with }
+import ./fixtures {
+  can_save, eldest, keep, old_way, pass_safely, save, scouted, was_told, world_with,
+}
 import ./loans
 
 const noon = Moment.epoch() + 12h
@@ -80,10 +82,30 @@ test "a day can be saved on which a family's last guest leaves, and it starts ag
   expect world.family("reed").place == :tundra and world.flock("reed") == world.kin("reed")
 }
 
+test "a day can be saved on which a family starts again, and its last guest is lent to it again" {
+  var world = world_with_reed_away()
+  guest = world.flock("reed")[0]
+  for bird in world.kin("moss") { scouted(edit world, bird, old_way) }
+  keep(edit world, "moss", [:guide])
+
+  expect save(edit world, after => pass_safely(edit after))
+  expect world.family("reed").place == :tundra and world.bird(guest.id).flock == "reed"
+}
+
 test "starting again is no way to carry a flock over stretches that it doesn't know" {
   var world = world_with_reed_away()
   guest = world.flock("reed")[0]
   expect not can_save(world, after => after.edit_family("reed", it => { it.place = :tundra }))
+
+  // Keeping `guide` doesn't excuse a family's own bird, nor another family's guest.
+  var keeper = copy world
+  keep(edit keeper, "reed", [:guide])
+  if each(false, true) {
+    keeper.move_bird(guest.id, "moss")
+    keeper.move_bird(eldest(keeper, "reed").id, "reed")
+  }
+
+  expect not can_save(keeper, after => after.edit_family("reed", it => { it.place = :tundra }))
 
   // Moss has no bird away with another flock, once this one has come home.
   world.move_bird(guest.id, "moss")
