@@ -6,6 +6,7 @@ import ./customs { Custom }
 import ./fixtures { keep, save, scouted, world_with }
 import ./land { Stretch }
 import ./protocol { Command }
+import ./troubles { Trouble }
 import ./views
 import ./world { Family }
 
@@ -242,18 +243,19 @@ fn lend_recklessly(seed: Int, percent_known: Int, kept: [Custom]) {
   }
 }
 
-// As many players as there can be, each with 15 birds that all know every stretch. It's the last
-// day of autumn, and they're all stranded on the Tundra.
-fn crowded_world(edit rng: random.Rng) -> World {
+// As many players as there can be, each with 15 birds. In the last `knowing` families, they all
+// know every stretch. It's the last day of autumn, and they're all stranded on the Tundra.
+fn crowded_world(edit rng: random.Rng, knowing: Int = 500) -> World {
   var world = World.new(), skein = List<Bird>()
   world.date = calendar.Date { season: :autumn, day: 14 }
   for i in 0..500 {
     name = "{Char(u8(97 + i / 26))}{Char(u8(97 + i % 26))}"
     world.families.insert(name, Family { place: :tundra, founded: 1 })
-    for age in 0..15 { skein.push(world.add_bird(name, age, edit rng)) }
+    flock = List.filled_by(15, age => world.add_bird(name, age, edit rng))
+    if i >= 500 - knowing { skein.append(flock) }
   }
 
-  scout = world.add_bird("aa", 15, edit rng)
+  scout = world.add_bird("tf", 15, edit rng)
   skein.push(scout)
   for stretch in Stretch.all {
     world.lore.scout(stretch, scout, -20)
@@ -271,4 +273,22 @@ test "the hardest winter in a full world doesn't hold up the game" {
   expect save(edit world, draft => pass(edit draft, edit rng))
   expect world.birds.size() < 6_000
   expect Stretch.all.all(stretch => world.lore.count_knowers(stretch) == world.birds.size())
+}
+
+// This runs out of time if each stuck flock tries each bird in turn.
+test "customs in a full world don't hold up the game" {
+  set_time_limit(60s)
+  var rng = random.new(1), world = crowded_world(edit rng, knowing: 250)
+  world.date.day = 1
+  world.weather = :stormy
+  for name in world.families.all().keys() { keep(edit world, name, Custom.all) }
+
+  // The flocks that know nothing come first. Most are out of any bird's reach, at a closed place.
+  world.troubles = [Trouble { place: :moon, is_closed: true }]
+  for name in world.families.all().keys()[..200] {
+    world.edit_family(name, family => { family.place = :moon })
+  }
+
+  expect save(edit world, draft => pass(edit draft, edit rng))
+  expect world.birds.all().values().count(bird => bird.flock != bird.family) == 50
 }

@@ -1,6 +1,6 @@
-// Runs the built server with as many players as it allows, all connected and flying together. Then
-// it kills the server, and checks that the world comes back and goes on for a year. Last, as many
-// newcomers take the place of every family.
+// Runs the built server with as many players as it allows, all connected, keeping every custom and
+// flying together. Then it kills the server, and checks that the world comes back and goes on for a
+// year. Last, as many newcomers take the place of every family.
 import exec
 import net
 import settings
@@ -51,6 +51,7 @@ fn main() {
     var player = connect(port)
     name = nth_name(i)
     login = Text(player.ask("found {name}", "login {name} ").cut('\n').0)
+    for custom in ["shelter", "teach", "guide"] { _ = player.ask("custom {custom} on", "is on") }
     players.push(player)
   }
 
@@ -68,6 +69,7 @@ fn main() {
   var player = connect(port)
   _ = player.ask(login, "Welcome back")
   _ = player.ask("journal", "led your flock to Fern")
+  _ = player.ask("flock", "shelter on, teach on, guide on")
   _ = player.hear("Year 2, spring")
   _ = player.ask("families", "Lessons to others")
   _ = player.ask("trace delta bittern", "of Wild")
