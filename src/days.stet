@@ -14,6 +14,26 @@ const storm_chance = 20
 
 // The new day's loans are part of the same change, so nobody sees that day without them.
 pub fn pass(edit world: World, edit rng: random.Rng) {
+  claim laws.memories_last(old world, world)
+  claim laws.no_family_goes(old world, world)
+  claim if laws.is_sound(old world) { laws.only_scouts_discover(old world, world) }
+  claim if laws.is_valid(old world) { laws.is_valid(world) }
+  claim if laws.is_valid(old world) { laws.families_travel_by_memory(old world, world) }
+  claim if laws.is_valid(old world) {
+    any night: World {
+      laws.birds_learn_by_flying(old world, night)
+        and laws.birds_travel_by_memory(old world, night)
+        and laws.is_fair_dawn(night, world)
+    }
+  }
+
+  claim if laws.is_sound(old world) and (old world).date.day == calendar.days_in_season {
+    laws.the_living_have_flocks(world)
+  }
+
+  // No order outlasts its day, so a flock whose player has left neither follows nor idles.
+  claim laws.only_the_arrived_have_orders(world)
+
   pass_until_dawn(edit world, edit rng)
   guides.lend_all(edit world)
 }
@@ -30,7 +50,6 @@ fn pass_until_dawn(edit world: World, edit rng: random.Rng) {
     laws.the_living_have_flocks(world) and laws.only_the_lost_stay_away(world, (old world).troubles)
   }
 
-  // No order outlasts its day, so a flock whose player has left neither follows nor idles.
   claim laws.only_the_arrived_have_orders(world)
 
   flights.fly_all(edit world, edit rng)

@@ -56,6 +56,8 @@ pub fn waits_out_storm(world: World, name: FamilyName) -> Bool {
 
 // Whether a flock has birds, hasn't arrived, and knows no whole route to its goal.
 pub fn is_stuck(world: World, name: FamilyName) -> Bool {
+  claim if result { laws.place_of(world, name) != world.date.season.goal }
+
   known = world.lore.known_to(world.flock(name))
   world.has_flock(name)
     and not routes.reachable(world.family(name).place, known, world.closed())

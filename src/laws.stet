@@ -2,6 +2,7 @@
 // They read the tables themselves, so that they can't share a mistake with the game's lookups.
 import ./birds { Bird, BirdId, grown_age }
 import ./calendar { days_in_season }
+import ./customs { Custom }
 import ./land { Leg, Place, Stretch }
 import ./lore { Lore }
 import ./names { FamilyName }
@@ -295,6 +296,60 @@ pub spec fn only_the_lost_stay_away(world: World, troubles: [Trouble]) -> Bool {
   }
 }
 
+// ## Guides
+
+pub spec fn keeps(world: World, name: FamilyName, custom: Custom) -> Bool {
+  world.families.row(name) is some(family) and family.customs.has(custom)
+}
+
+// It keeps `guide`, and has no bird out on loan.
+pub spec fn may_lend_guide(world: World, name: FamilyName) -> Bool {
+  keeps(world, name, :guide) and every id: BirdId {
+    if world.birds.row(id) is some(bird) and bird.family == name { bird.flock == name }
+  }
+}
+
+pub spec fn may_guide(world: World, bird: Bird) -> Bool {
+  may_lend_guide(world, bird.family) and world.date.year - bird.hatched >= grown_age
+}
+
+// No bird hatches, dies or changes, except that guides join other flocks, by ways that they know.
+pub spec fn only_guides_move(before: World, after: World) -> Bool {
+  every id: BirdId {
+    match before.birds.row(id) {
+      some(bird) => after.birds.row(id) == bird
+        or (may_guide(before, bird)
+          and after.birds.row(id) is some(now)
+          and now == Bird { ..bird, flock: now.flock }
+          and place_of(before, bird.flock) is some(from)
+          and place_of(before, now.flock) is some(to)
+          and knows_a_way(before.lore, before.troubles, id, from, to))
+      none => after.birds.row(id) is none
+    }
+  }
+}
+
+pub spec fn flocks_keep_their_ways(before: World, after: World) -> Bool {
+  every name: FamilyName {
+    every stretch: Stretch {
+      if flock_remembers(before, name, stretch) { flock_remembers(after, name, stretch) }
+    }
+  }
+}
+
+// All that's promised of a dawn's loans. A family's record has its order, and when it last played.
+pub spec fn is_fair_dawn(before: World, after: World) -> Bool {
+  identical(after.families, before.families)
+    and identical(after.lore, before.lore)
+    and after.date == before.date
+    and after.birds_ever == before.birds_ever
+    and if is_sound(before) {
+      only_guides_move(before, after) and flocks_keep_their_ways(before, after)
+    } else {
+      true
+    }
+}
+
 // ## A whole day
 
 // What's true of every world that the game saves.
@@ -320,18 +375,31 @@ pub spec fn birds_travel_by_memory(dawn: World, dusk: World) -> Bool {
   }
 }
 
+// Any bird that flew with this family and still does is a guest, whose own family keeps `guide`.
+pub spec fn has_new_flock_but_for_guides(before: World, after: World, name: FamilyName) -> Bool {
+  every id: BirdId {
+    if before.birds.row(id)?.flock == name
+        and after.birds.row(id) is some(bird)
+        and bird.flock == name {
+      bird.family != name and keeps(after, bird.family, :guide)
+    }
+  }
+}
+
 // Each family ends the day where its flock could fly. Or else the season has turned, and it has
 // started again without that flock, where the hosts of one of its birds could fly.
 pub spec fn families_travel_by_memory(dawn: World, dusk: World) -> Bool {
   every name: FamilyName {
     if place_of(dusk, name) is some(end) {
       may_land(dawn, name, end)
-        or (dawn.date.day == days_in_season and has_new_flock(dawn, dusk, name) and any id: BirdId {
-          dawn.birds.row(id) is some(bird)
-            and bird.family == name
-            and bird.flock != name
-            and may_land(dawn, bird.flock, end)
-        })
+        or (dawn.date.day == days_in_season
+          and has_new_flock_but_for_guides(dawn, dusk, name)
+          and any id: BirdId {
+            dawn.birds.row(id) is some(bird)
+              and bird.family == name
+              and bird.flock != name
+              and may_land(dawn, bird.flock, end)
+          })
     }
   }
 }

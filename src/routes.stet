@@ -32,8 +32,20 @@ fn best_path(goal: Place, from: Place, legs: [Leg]) -> List<u32> {
 
 pub data Route { legs: List<Leg> = [], end: Place, lessons: Int = 0, risk: Int = 0 }
 
+spec fn is_route_over(route: [Leg], from: Place, known: [Stretch], closed: [Place]) -> Bool {
+  every leg in route {
+    known.has(leg.stretch) and not closed.has(leg.to) and leg.stretch.joins(leg.from, leg.to)
+  } and (route.first()?.from else from) == from
+}
+
+spec fn is_made_of(route: Route, from: Place, legs: [Leg]) -> Bool {
+  every leg in route.legs { legs.has(leg) } and (route.legs.first()?.from else from) == from
+}
+
 // The safest of the routes that get nearest to the goal in this many days.
 pub fn nearest_in(days: Int, goal: Place, from: Place, known: [Stretch], closed: [Place]) -> Route {
+  claim is_route_over(result.legs, from, known, closed)
+
   best_routes(days, goal, open_legs(known, closed), [])[Int(from)]
 }
 
@@ -46,6 +58,8 @@ pub fn most_instructive(
   closed: [Place],
   untaught: [Stretch],
 ) -> Route? {
+  claim if result is some(route) { is_route_over(route.legs, from, known, closed) }
+
   // With just one day for each row, a route that arrives has never turned back.
   route = best_routes(from.rows_from(goal), goal, open_legs(known, closed), untaught)[Int(from)]
   if route.end == goal { route } else { none }
@@ -53,6 +67,8 @@ pub fn most_instructive(
 
 // The places from which some route reaches the goal in this many days.
 pub fn starts_within(days: Int, goal: Place, known: [Stretch], closed: [Place]) -> List<Place> {
+  claim every place in result { place == goal or not known.is_empty() }
+
   legs = open_legs(known, closed)
   var starts: List<Place> = [goal]
   for _ in 0..days {
@@ -65,7 +81,12 @@ pub fn starts_within(days: Int, goal: Place, known: [Stretch], closed: [Place]) 
 }
 
 // The best route from each place, in the order of `Place.all`.
+// allow(deep-input): it goes one level deep for each day, and a season has 14
 fn best_routes(days: Int, goal: Place, legs: [Leg], untaught: [Stretch]) -> List<Route> {
+  claim terminates
+  claim result.size == Place.all.size
+  claim every place: Place { is_made_of(result[Int(place)], place, legs) }
+
   if days <= 0 { return Place.all.map(place => Route { end: place }) }
   tomorrow = best_routes(days - 1, goal, legs, untaught)
   Place.all.map(place => best_from(place, goal, legs, untaught, tomorrow))
@@ -79,8 +100,14 @@ fn best_from(
   untaught: [Stretch],
   tomorrow: [Route],
 ) -> Route {
+  proved require tomorrow.size == Place.all.size
+  proved require every next: Place { is_made_of(tomorrow[Int(next)], next, legs) }
+  claim is_made_of(result, place, legs)
+
   var best = Route { end: place }
   for leg in legs {
+    invariant is_made_of(best, place, legs)
+
     if leg.from != place { continue }
     route = tomorrow[Int(leg.to)].after(leg, untaught)
     if route.rank(goal) < best.rank(goal) { best = route }
