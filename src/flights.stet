@@ -1,7 +1,7 @@
 // A day's flying: where each flock goes, and who learns the way.
 import random
 import ./birds { BirdId }
-import ./land { Leg, Stretch }
+import ./land { Leg, Place, Stretch }
 import ./laws
 import ./luck { happens }
 import ./names { FamilyName, capitalized, listed }
@@ -21,8 +21,22 @@ pub fn own_route(world: World, name: FamilyName) -> List<Leg> {
       and laws.flock_remembers(world, name, leg.stretch)
   }
 
+  claim if laws.is_sound(world) and laws.place_of(world, name) is some(place) {
+    laws.customs_keep_time(world, name, result.first()?.to else place)
+  }
+
   (goal, from) = (world.date.season.goal, world.family(name).place)
   (known, closed) = (world.lore.known_to(world.flock(name)), world.closed())
+  spec legs = routes.open_legs(known, closed)
+  spec days = world.date.days_left()
+  spec rows = from.rows_from(goal)
+  prove if laws.is_sound(world) { are_its_legs(world, name, legs) }
+  proof time_is_by_its_legs(world, name, legs, days)
+  proof time_is_by_its_legs(world, name, legs, days - 1)
+  proof time_is_by_its_legs(world, name, legs, rows)
+  proof time_is_by_its_legs(world, name, legs, rows - 1)
+  proof routes.each_row_takes_a_day(days, goal, legs)
+  proof routes.more_days_do_no_harm(rows - 1, days - 1, goal, legs)
   if world.keeps(name, :teach)
       and routes.most_instructive(goal, from, known, closed, untaught(world, name)) is some(route) {
     route.legs
@@ -42,6 +56,10 @@ fn untaught(world: World, name: FamilyName) -> List<Stretch> {
 
 // Whether a flock that has somewhere to fly stays put today, as it would lose nothing by that.
 pub fn waits_out_storm(world: World, name: FamilyName) -> Bool {
+  claim if result and laws.is_sound(world) and laws.place_of(world, name) is some(place) {
+    laws.customs_keep_time(world, name, place)
+  }
+
   family = world.family(name)
   if world.weather is not :stormy or family.order is not none or not world.keeps(name, :shelter) {
     return false
@@ -49,9 +67,34 @@ pub fn waits_out_storm(world: World, name: FamilyName) -> Bool {
 
   (goal, days) = (world.date.season.goal, world.date.days_left())
   (known, closed) = (world.lore.known_to(world.flock(name)), world.closed())
+  spec legs = routes.open_legs(known, closed)
+  prove if laws.is_sound(world) { are_its_legs(world, name, legs) }
+  proof time_is_by_its_legs(world, name, legs, days)
+  proof time_is_by_its_legs(world, name, legs, days - 1)
   today = routes.nearest_in(days, goal, family.place, known, closed)
   tomorrow = routes.nearest_in(days - 1, goal, family.place, known, closed)
   not today.legs.is_empty() and tomorrow.end.rows_from(goal) == today.end.rows_from(goal)
+}
+
+spec fn are_its_legs(world: World, name: FamilyName, legs: [Leg]) -> Bool {
+  every leg: Leg {
+    legs.has(leg)
+      == (laws.is_open_from(world, leg.from, leg)
+        and laws.flock_remembers(world, name, leg.stretch))
+  }
+}
+
+proof fn time_is_by_its_legs(world: World, name: FamilyName, legs: [Leg], days: Int) {
+  claim if are_its_legs(world, name, legs) {
+    every from: Place {
+      laws.is_in_time(world, name, from, days)
+        == routes.can_arrive(days, world.date.season.goal, from, legs)
+    }
+  }
+
+  decreases max(days, 0)
+
+  if days > 0 { time_is_by_its_legs(world, name, legs, days - 1) }
 }
 
 // Whether a flock has birds, hasn't arrived, and knows no whole route to its goal.
@@ -77,6 +120,10 @@ fn heading(world: World, name: FamilyName) -> Leg? {
     laws.may_fly(world, name, leg.stretch, leg.to)
   }
 
+  claim if laws.is_sound(world) and laws.place_of(world, name) is some(place) {
+    laws.customs_keep_time(world, name, result?.to else place)
+  }
+
   if world.flock(name).is_empty() { return none }
   leader = try leader_of(world, name)
   match world.family(leader).order {
@@ -94,6 +141,8 @@ fn leader_of(world: World, name: FamilyName) -> FamilyName? {
     laws.place_of(world, leader) == laws.place_of(world, name)
       and (leader == name or world.families.row(name)?.order is some(:follow(_)))
   }
+
+  claim world.families.row(name)?.order is some(:follow(_)) or result == name
 
   var leader = name, followers = Set<FamilyName>()
   while world.family(leader).order is some(:follow(next)) {
@@ -113,6 +162,11 @@ pub fn fly_all(edit world: World, edit rng: random.Rng) {
   claim laws.orders_stand(old world, world)
   claim if laws.is_valid(old world) { laws.flocks_fly_by_memory(old world, world) }
   claim if laws.is_valid(old world) { laws.only_pupils_learn(old world, world) }
+  claim if laws.is_valid(old world) {
+    every name: FamilyName {
+      if laws.place_of(world, name) is some(stop) { laws.customs_keep_time(old world, name, stop) }
+    }
+  }
 
   // Every heading is settled before anyone moves.
   departures = world.families.all().keys().filter_map(name => (try heading(world, name), name))
@@ -126,7 +180,18 @@ pub fn fly_all(edit world: World, edit rng: random.Rng) {
 
   spec dawn = old world
   prove every (leg, name) in departures { heading(dawn, name) == leg }
-  for leg, group in departures.group_by(departure => departure.0) {
+  prove every name: FamilyName {
+    if laws.place_of(dawn, name) is not none and heading(dawn, name) is some(leg) {
+      departures.has((leg, name))
+    }
+  }
+
+  skeins = departures.group_by(departure => departure.0)
+  for leg, group in skeins {
+    invariant every (flown, name) in departures {
+      _rest.has(flown) or laws.place_of(world, name) == flown.to
+    }
+
     invariant every name: FamilyName {
       laws.place_of(world, name) == laws.place_of(dawn, name)
         or (heading(dawn, name) is some(flown) and laws.place_of(world, name) == flown.to)
@@ -147,8 +212,18 @@ pub fn fly_all(edit world: World, edit rng: random.Rng) {
     }
 
     names = group.map(departure => departure.1)
+    prove every departure in group { departures.has(departure) and departure.0 == leg }
     prove every name in names { heading(dawn, name) == leg }
+    prove every departure in departures { departure.0 != leg or group.has(departure) }
+    prove every departure in group { names.has(departure.1) }
+    prove every (flown, name) in departures { names.has(name) == (flown == leg) }
     fly_together(edit world, leg, names)
+  }
+
+  prove every name: FamilyName {
+    if laws.place_of(dawn, name) is some(place) {
+      laws.place_of(world, name) == (heading(dawn, name)?.to else place)
+    }
   }
 
   for (leg, name) in departures { face_danger(edit world, leg, name, edit rng) }

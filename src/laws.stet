@@ -296,7 +296,39 @@ pub spec fn only_the_lost_stay_away(world: World, troubles: [Trouble]) -> Bool {
   }
 }
 
-// ## Guides
+// ## Customs
+
+// Whether the flock knows a route from this place to its goal that takes at most this many days.
+pub spec fn is_in_time(world: World, name: FamilyName, from: Place, days: Int) -> Bool {
+  decreases max(days, 0)
+
+  from == world.date.season.goal
+    or (days > 0 and any leg: Leg {
+      is_open_from(world, from, leg)
+        and flock_remembers(world, name, leg.stretch)
+        and is_in_time(world, name, leg.to, days - 1)
+    })
+}
+
+// A flock that's left to its customs, and ends the day at `stop`, isn't made late by them. With
+// `shelter`, it's still in time if it was. With `teach` alone, it's a day nearer if it knew a route
+// that goes onward every day.
+pub spec fn customs_keep_time(dawn: World, name: FamilyName, stop: Place) -> Bool {
+  family = dawn.families.row(name) else return true
+  if family.order is not none { return true }
+  days = if family.customs.has(:shelter) {
+    days_in_season - dawn.date.day + 1
+  } else {
+    (family.place.row - dawn.date.season.goal.row).abs()
+  }
+
+  if (family.customs.has(:shelter) or family.customs.has(:teach))
+      and is_in_time(dawn, name, family.place, days) {
+    is_in_time(dawn, name, stop, days - 1)
+  } else {
+    true
+  }
+}
 
 pub spec fn keeps(world: World, name: FamilyName, custom: Custom) -> Bool {
   world.families.row(name) is some(family) and family.customs.has(custom)

@@ -42,9 +42,51 @@ spec fn is_made_of(route: Route, from: Place, legs: [Leg]) -> Bool {
   every leg in route.legs { legs.has(leg) } and (route.legs.first()?.from else from) == from
 }
 
+pub spec fn can_arrive(days: Int, goal: Place, from: Place, legs: [Leg]) -> Bool {
+  decreases max(days, 0)
+
+  from == goal
+    or (days > 0 and any leg in legs {
+      leg.from == from and can_arrive(days - 1, goal, leg.to, legs)
+    })
+}
+
+pub proof fn more_days_do_no_harm(few: Int, many: Int, goal: Place, legs: [Leg]) {
+  claim every from: Place {
+    if few <= many and can_arrive(few, goal, from, legs) { can_arrive(many, goal, from, legs) }
+  }
+
+  decreases max(few, 0)
+
+  if few > 0 { more_days_do_no_harm(few - 1, many - 1, goal, legs) }
+}
+
+pub proof fn each_row_takes_a_day(days: Int, goal: Place, legs: [Leg]) {
+  require every leg in legs { leg.stretch.joins(leg.from, leg.to) }
+  claim every from: Place {
+    if can_arrive(days, goal, from, legs) { (from.row - goal.row).abs() <= max(days, 0) }
+  }
+
+  decreases max(days, 0)
+
+  if days > 0 { each_row_takes_a_day(days - 1, goal, legs) }
+}
+
+// The route arrives just if any could in these days, and then its first leg leaves time for the
+// rest.
+pub spec fn is_timely(route: Route, days: Int, goal: Place, from: Place, legs: [Leg]) -> Bool {
+  (route.end == goal) == can_arrive(days, goal, from, legs) and match route.legs.first() {
+    some(leg) => days > 0 and (route.end != goal or can_arrive(days - 1, goal, leg.to, legs))
+    none => route.end == from
+  }
+}
+
 // The safest of the routes that get nearest to the goal in this many days.
 pub fn nearest_in(days: Int, goal: Place, from: Place, known: [Stretch], closed: [Place]) -> Route {
   claim is_route_over(result.legs, from, known, closed)
+  claim if goal.terrain is :haven {
+    is_timely(result, days, goal, from, open_legs(known, closed))
+  }
 
   best_routes(days, goal, open_legs(known, closed), [])[Int(from)]
 }
@@ -59,6 +101,13 @@ pub fn most_instructive(
   untaught: [Stretch],
 ) -> Route? {
   claim if result is some(route) { is_route_over(route.legs, from, known, closed) }
+  claim if goal.terrain is :haven {
+    match result {
+      some(route) => route.end == goal
+        and is_timely(route, from.rows_from(goal), goal, from, open_legs(known, closed))
+      none => not can_arrive(from.rows_from(goal), goal, from, open_legs(known, closed))
+    }
+  }
 
   // With just one day for each row, a route that arrives has never turned back.
   route = best_routes(from.rows_from(goal), goal, open_legs(known, closed), untaught)[Int(from)]
@@ -86,6 +135,9 @@ fn best_routes(days: Int, goal: Place, legs: [Leg], untaught: [Stretch]) -> List
   claim terminates
   claim result.size == Place.all.size
   claim every place: Place { is_made_of(result[Int(place)], place, legs) }
+  claim if goal.terrain is :haven {
+    every place: Place { is_timely(result[Int(place)], days, goal, place, legs) }
+  }
 
   if days <= 0 { return Place.all.map(place => Route { end: place }) }
   tomorrow = best_routes(days - 1, goal, legs, untaught)
@@ -103,10 +155,21 @@ fn best_from(
   proved require tomorrow.size == Place.all.size
   proved require every next: Place { is_made_of(tomorrow[Int(next)], next, legs) }
   claim is_made_of(result, place, legs)
+  claim result.end == (result.legs.first().map(leg => tomorrow[Int(leg.to)].end) else place)
+  claim if goal.terrain is :haven {
+    (result.end == goal)
+      == (place == goal
+        or any leg in legs { leg.from == place and tomorrow[Int(leg.to)].end == goal })
+  }
 
   var best = Route { end: place }
-  for leg in legs {
+  for done, leg in legs {
     invariant is_made_of(best, place, legs)
+    invariant best.end == (best.legs.first().map(it => tomorrow[Int(it.to)].end) else place)
+    invariant best.end.rows_from(goal) <= place.rows_from(goal)
+    invariant every it in legs[..done] {
+      it.from != place or best.end.rows_from(goal) <= tomorrow[Int(it.to)].end.rows_from(goal)
+    }
 
     if leg.from != place { continue }
     route = tomorrow[Int(leg.to)].after(leg, untaught)
@@ -184,6 +247,11 @@ proof fn trail_stays_within(
   }
 }
 
-fn open_legs(known: [Stretch], closed: [Place]) -> List<Leg> {
+pub fn open_legs(known: [Stretch], closed: [Place]) -> List<Leg> {
+  claim every leg: Leg {
+    result.has(leg)
+      == (known.has(leg.stretch) and leg.stretch.joins(leg.from, leg.to) and not closed.has(leg.to))
+  }
+
   land.legs_of(known).filter(leg => not closed.has(leg.to))
 }
