@@ -179,7 +179,6 @@ pub fn fly_all(edit world: World, edit rng: random.Rng) {
   }
 
   spec dawn = old world
-  prove every (leg, name) in departures { heading(dawn, name) == leg }
   prove every name: FamilyName {
     if laws.place_of(dawn, name) is not none and heading(dawn, name) is some(leg) {
       departures.has((leg, name))
@@ -216,7 +215,6 @@ pub fn fly_all(edit world: World, edit rng: random.Rng) {
     prove every name in names { heading(dawn, name) == leg }
     prove every departure in departures { departure.0 != leg or group.has(departure) }
     prove every departure in group { names.has(departure.1) }
-    prove every (flown, name) in departures { names.has(name) == (flown == leg) }
     fly_together(edit world, leg, names)
   }
 

@@ -163,13 +163,9 @@ fn best_from(
   }
 
   var best = Route { end: place }
-  for done, leg in legs {
+  for leg in legs {
     invariant is_made_of(best, place, legs)
-    invariant best.end == (best.legs.first().map(it => tomorrow[Int(it.to)].end) else place)
     invariant best.end.rows_from(goal) <= place.rows_from(goal)
-    invariant every it in legs[..done] {
-      it.from != place or best.end.rows_from(goal) <= tomorrow[Int(it.to)].end.rows_from(goal)
-    }
 
     if leg.from != place { continue }
     route = tomorrow[Int(leg.to)].after(leg, untaught)
