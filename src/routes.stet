@@ -32,55 +32,6 @@ fn best_path(goal: Place, from: Place, legs: [Leg]) -> List<u32> {
 
 pub data Route { legs: List<Leg> = [], end: Place, lessons: Int = 0, risk: Int = 0 }
 
-spec fn is_route_over(route: [Leg], from: Place, known: [Stretch], closed: [Place]) -> Bool {
-  every leg in route {
-    known.has(leg.stretch) and not closed.has(leg.to) and leg.stretch.joins(leg.from, leg.to)
-  } and (route.first()?.from else from) == from
-}
-
-spec fn is_made_of(route: Route, from: Place, legs: [Leg]) -> Bool {
-  every leg in route.legs { legs.has(leg) } and (route.legs.first()?.from else from) == from
-}
-
-pub spec fn can_arrive(days: Int, goal: Place, from: Place, legs: [Leg]) -> Bool {
-  decreases max(days, 0)
-
-  from == goal
-    or (days > 0 and any leg in legs {
-      leg.from == from and can_arrive(days - 1, goal, leg.to, legs)
-    })
-}
-
-pub proof fn more_days_do_no_harm(few: Int, many: Int, goal: Place, legs: [Leg]) {
-  claim every from: Place {
-    if few <= many and can_arrive(few, goal, from, legs) { can_arrive(many, goal, from, legs) }
-  }
-
-  decreases max(few, 0)
-
-  if few > 0 { more_days_do_no_harm(few - 1, many - 1, goal, legs) }
-}
-
-pub proof fn each_row_takes_a_day(days: Int, goal: Place, legs: [Leg]) {
-  require every leg in legs { leg.stretch.joins(leg.from, leg.to) }
-  claim every from: Place {
-    if can_arrive(days, goal, from, legs) { (from.row - goal.row).abs() <= max(days, 0) }
-  }
-
-  decreases max(days, 0)
-
-  if days > 0 { each_row_takes_a_day(days - 1, goal, legs) }
-}
-
-// The route arrives just if any could in these days, and then its first leg leaves time for the
-// rest.
-pub spec fn is_timely(route: Route, days: Int, goal: Place, from: Place, legs: [Leg]) -> Bool {
-  (route.end == goal) == can_arrive(days, goal, from, legs) and match route.legs.first() {
-    some(leg) => days > 0 and (route.end != goal or can_arrive(days - 1, goal, leg.to, legs))
-    none => route.end == from
-  }
-}
-
 // The safest of the routes that get nearest to the goal in this many days.
 pub fn nearest_in(days: Int, goal: Place, from: Place, known: [Stretch], closed: [Place]) -> Route {
   claim is_route_over(result.legs, from, known, closed)
@@ -183,6 +134,57 @@ fn Route.after(self, leg: Leg, untaught: [Stretch]) -> Route {
 // Lower is better. The routes that are compared differ in their first stop, so that settles a tie.
 fn Route.rank(self, goal: Place) -> (Int, Int, Int, Str) {
   (@end.rows_from(goal), -@lessons, @risk, @legs.first().map(leg => leg.to.name) else "")
+}
+
+// ## Terms for claims about those routes
+
+spec fn is_route_over(route: [Leg], from: Place, known: [Stretch], closed: [Place]) -> Bool {
+  every leg in route {
+    known.has(leg.stretch) and not closed.has(leg.to) and leg.stretch.joins(leg.from, leg.to)
+  } and (route.first()?.from else from) == from
+}
+
+spec fn is_made_of(route: Route, from: Place, legs: [Leg]) -> Bool {
+  every leg in route.legs { legs.has(leg) } and (route.legs.first()?.from else from) == from
+}
+
+pub spec fn can_arrive(days: Int, goal: Place, from: Place, legs: [Leg]) -> Bool {
+  decreases max(days, 0)
+
+  from == goal
+    or (days > 0 and any leg in legs {
+      leg.from == from and can_arrive(days - 1, goal, leg.to, legs)
+    })
+}
+
+pub proof fn more_days_do_no_harm(few: Int, many: Int, goal: Place, legs: [Leg]) {
+  claim every from: Place {
+    if few <= many and can_arrive(few, goal, from, legs) { can_arrive(many, goal, from, legs) }
+  }
+
+  decreases max(few, 0)
+
+  if few > 0 { more_days_do_no_harm(few - 1, many - 1, goal, legs) }
+}
+
+pub proof fn each_row_takes_a_day(days: Int, goal: Place, legs: [Leg]) {
+  require every leg in legs { leg.stretch.joins(leg.from, leg.to) }
+  claim every from: Place {
+    if can_arrive(days, goal, from, legs) { (from.row - goal.row).abs() <= max(days, 0) }
+  }
+
+  decreases max(days, 0)
+
+  if days > 0 { each_row_takes_a_day(days - 1, goal, legs) }
+}
+
+// The route arrives just if any could in these days, and then its first leg leaves time for the
+// rest.
+pub spec fn is_timely(route: Route, days: Int, goal: Place, from: Place, legs: [Leg]) -> Bool {
+  (route.end == goal) == can_arrive(days, goal, from, legs) and match route.legs.first() {
+    some(leg) => days > 0 and (route.end != goal or can_arrive(days - 1, goal, leg.to, legs))
+    none => route.end == from
+  }
 }
 
 // ## Whether there's a way at all
