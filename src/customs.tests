@@ -80,13 +80,15 @@ test "`shelter` takes a safer detour only while there are days for it" {
   expect pass_in(edit world, weather) == stop
 }
 
-test "the view of the day says when it's the days that run out, and not the way" {
+test "a player is told when it's the days that run out, and not the way" {
   var world = world_with_reed(:alder, [:shelter], old_way + [:delta_alder])
   world.date.day = 12
   expect views.look(world, "reed")
     .contains("it will fly to Delta, Bittern, Fern, and get no nearer this season.")
   world.date.day = 13
   expect views.look(world, "reed").contains("It can get no nearer in the days left")
+  expect orders.fly(edit world, "reed", none) fails :out_of_days
+  expect orders.fly(edit world, "reed", :delta) == "Your flock will fly to the Delta."
 }
 
 test "whatever the weather, `shelter` gets a flock as near as any route that fits" (seed: Int) {

@@ -19,7 +19,10 @@ pub fn fly(edit world: World, name: FamilyName, to: Place?) -> Text {
   leg = match to {
     some(place) => open_leg(world, name, place)
     none if world.has_arrived(name) => fail Refusal.has_arrived
-    none => flights.own_route(world, name).first() else fail Refusal.no_leader
+    none => flights.own_route(world, name).first() else {
+      knows_the_way = world.has_flock(name) and not flights.is_stuck(world, name)
+      fail if knows_the_way { Refusal.out_of_days } else { Refusal.no_leader }
+    }
   }
 
   if not world.flock_knows(name, leg.stretch) { fail Refusal.no_leader }

@@ -17,6 +17,7 @@ pub type Refusal =
   | closed(Place)
   | has_arrived
   | no_leader
+  | out_of_days
   | own_family
   | not_here
   | too_young
@@ -45,6 +46,7 @@ pub Refusal is Shown {
       :closed(place) => "No crane can land at {place} this season."
       :has_arrived => "This crossing is already over for that flock."
       :no_leader => "None of your flock knows the way. Follow another flock, or send a scout."
+      :out_of_days => "Your flock can get no nearer in the days left. Name a place to fly anyway."
       :own_family => "That's your own family."
       :not_here => "That flock isn't here."
       :too_young => "That bird is too young to leave the flock."
