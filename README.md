@@ -39,7 +39,8 @@ a flood of queries can delay the players' orders by seconds.
 
 A season is 14 days, and a crossing is six stretches of a day each. Your flock takes one order a
 day. On a day without one it's unattended, whether or not you're connected. It then pieces together
-the safest route that its birds know, and flies that whatever the weather.
+the safest route that its birds know, and flies that whatever the weather, unless your customs say
+otherwise.
 
 A day waits for whoever gave an order the day before or has just signed in, and ends early once the
 orders are in. But if you've played this season or last, and your flock is still crossing, no day is
@@ -52,6 +53,7 @@ cut short unless someone types an order. Once you've arrived, `rest` moves the d
 | `scout BIRD PLACE` | risk a grown bird to learn a stretch, while the flock waits |
 | `rest` | stay put, as for a storm |
 | `lend BIRD FAMILY` | send a leader to another flock until the season turns. This doesn't use up the day |
+| `custom [NAME on\|off]` | list your customs, or set one. This doesn't use up the day either |
 | `look`, `map`, `stretches` | see the ways, their dangers and who knows them |
 | `flock [FAMILY]`, `families`, `journal` | see the birds, the other players and your own recent past |
 | `chronicle [all]` | read the world's history, and what's down to one last bird |
@@ -64,33 +66,56 @@ old age between 10 and 16, so a stretch that no youngster flies is soon forgotte
 marshes dry up and passes close, with a season's warning. A flock that's stranded loses birds, and
 chicks hatch only on the Tundra.
 
+Customs are your say in what your family does while you're away. All three begin off, and `flock`
+shows anyone which are on.
+- **`shelter`** waits out a storm if starting tomorrow would still get the flock as near to its goal
+  by the season's end. When it flies, it takes the safest route that gets nearest in the days left.
+- **`teach`** takes the route with the most stretches that none of your youngsters knows, of those
+  that reach the goal by going onward every day. `shelter` still decides whether to wait.
+- **`guide`** lends one bird at a time, at dawn, to a flock that knows no whole route. The bird has
+  to know a route that fits in the days left, and nothing that your flock would lose with it.
+
+An order overrides `shelter` and `teach` for the day, and `fly` with no place takes their route,
+even in a storm. `guide` acts whether or not you're there.
+
 There's room for 500 players' families. In a full world, a newcomer replaces one that has died out,
 or else the one that has been abandoned longest, which is retired for good. Signing in starts your
-time again, and so does an order, a loan or `anew`. Just reading or staying connected doesn't.
-NOTES.md has the exact rules.
+time again, and so does an order, a loan, setting a custom or `anew`. Just reading or staying
+connected doesn't, and nor does anything that a custom does. NOTES.md has the exact rules.
 
 ## What's proved, and what isn't
 
 Proved of a whole day:
 - A flock ends the day where it began, or one stretch away at an open place. One of its members who
   was alive at dawn knew that stretch, or if it was told to follow, a bird at the same place did.
-  That the route's first stretch starts where the flock is, is checked on every call. That it does
-  fly, by the best route, or behind the flock that was named, is only tested.
+  That holds whatever its customs. Where no custom chose the route, that its first stretch starts
+  where the flock is, is checked on every call. That it does fly, by the best route, or behind the
+  flock that was named, is only tested.
+- If an unattended flock with `shelter` knew a route that fit in the days left, then it lands or
+  waits where one of the routes that it knew fits in the days after. With `teach` alone, a flock
+  that knew an onward route to its goal lands a day nearer along one. That's proved of one day's
+  flights. That those days add up to arriving is only tested, and so is which route is chosen, and
+  when it waits.
 - The test for ending a day early passes just when every awaited player has an order, and either one
   was typed, or a flock is resting by itself and no playing family is still crossing. That the clock
   obeys that test, and what an arrived player is told, are only tested.
 - No order outlasts its day, except that a flock that has finished the crossing may go on resting.
-- A bird that lives through the day is where its flock landed, or has gone home from there by open
-  stretches that it knows. A family moves in just one other way: at the season's turn it may start
-  again where a lent bird of its own is, and then none of its old flock comes along.
-- After the season's turn, every family with a living bird has a flock, and a lent bird is still
-  away only if it knew no open way home.
+- Until the next dawn's loans, a bird that lives through the day is where its flock landed, or has
+  gone home from there by open stretches that it knows. A family moves in just one other way: at the
+  season's turn it may start again where a lent bird of its own is. Then none of its old flock is
+  with it, except perhaps a guest whose family keeps `guide`, which can be lent again.
+- After the season's turn, every family with a living bird has a flock. Until the dawn's loans, a
+  lent bird is still away only if it knew no open way home.
+- At dawn, only a grown bird moves, whose family keeps `guide` and had no bird out on loan. It goes
+  by open stretches that it knows, and every flock still knows each stretch that it did. No memory
+  or order changes, nor when a family last played. That a bird is lent when it should be, that it's
+  just one, which bird and flock are chosen, and that it knows the way on are only tested.
 - A bird learns a stretch only if it was sent to scout it, or is a youngster whose flock flew it
   that day. That every such youngster behind an older leader does learn is only tested.
 
 Proved of a whole command:
-- Without the family's key, it changes nothing. With it, it leaves other families' orders and
-  places alone, and their birds too, even its own guests. Those do go where their hosts fly that
+- Without the family's key, it changes nothing. With it, it leaves other families' orders, customs
+  and places alone, and their birds too, even its own guests. Those do go where their hosts fly that
   evening. That a connection passes on the key that it signed in with is only tested, and so is
   that a wrong key has another hash.
 - It changes nobody's memory, and moves a bird only by open stretches that the bird knows. Only a
@@ -128,10 +153,11 @@ beyond the store's refusing damaged files.
 
 The rest is only tested. That includes that fair commands are accepted, the odds, the seasons, the
 length of a day, that a journal is private, that keys aren't saved or logged, the limit on foundings
-from one address, that a founder gets the key, and surviving crashes and a full disk. Two tests play
-long games, with erratic players and with reckless lenders. They put each change through the checks
-on a save, and compare each day with their own account of who knows what, and of where each bird can
-be.
+from one address, that a founder gets the key, and surviving crashes and a full disk. Four tests
+play long games, with erratic players and with reckless lenders, with customs and without. They put
+each change through the checks on a save, and compare each day with their own account of who knows
+what, and of where each bird can be. The customs' routes are compared with a search of every route,
+and `guide` with a slow version that tries `lend` on each bird.
 
 ## The code
 
@@ -140,6 +166,7 @@ All of it is in src/.
   (accounts, room for newcomers, and the checks on every save).
 - **What there is:** `world`, `land`, `birds`, `calendar` and `news`, with `tradition` for who knows
   one stretch and `lore` for all of them.
-- **What players do and see:** `commands`, `orders`, `loans`, `founding`, `views` and `chart`.
-- **What a day does:** `days`, `flights`, `routes`, `scouting`, `seasons` and `troubles`.
+- **What players do and see:** `commands`, `orders`, `loans`, `customs`, `founding`, `views` and
+  `chart`.
+- **What a day does:** `days`, `flights`, `routes`, `scouting`, `seasons`, `troubles` and `guides`.
 - **What's promised:** `laws` has the rules as terms for claims, and none of it runs.
