@@ -1,8 +1,7 @@
 # Notes
 
 ## Open questions
-- Should `teach` still choose the route when too few days are left to finish it? For now it does, as its rule doesn't mention the days left. The flock ends as near to its goal as it could, but may take a riskier way than `shelter` alone would.
-- Should an abandoned family go on lending by `guide`? For now it does, and since that's an ordinary loan, neither it nor its host can be retired while the bird is away. So a full world may refuse a newcomer for longer than it used to.
+- Should `follow FAMILY across` lead a flock over stretches that it doesn't know after its player has disconnected? The ticket makes no exception for that, but rule 1 forbids it, and the ticket doesn't name that rule. So for now it doesn't, and a newcomer has to stay connected, though they needn't type. To allow it, rule 1 would have to say "on a day without an order" in place of "while I'm away".
 
 ## Rules that must always hold
 1. While I'm away, whatever its customs, my flock flies only stretches that one of its living members knows.
@@ -17,18 +16,23 @@
 10. Retiring a family changes no other family's birds, memories or lines of teachers.
 11. If my flock knows a route that fits in the days left, neither `shelter` nor `teach` makes it late, unless it loses a bird or a guest.
 12. `guide` never takes from my flock its last knower of any stretch.
+13. Any order of mine that's accepted replaces `follow FAMILY across`.
+14. `follow FAMILY across` never outlasts the season in which I typed it.
 
 ## Other rules that a player would notice
 - Time passes with nobody connected, at about 28 minutes a year by default, though not while the server is stopped. So a family that's left for days may die out. So may the wild flock, and then newcomers have to scout everything.
 - A new world has one wild flock, whose eldest has scouted one way across. That happens once, and new families know nothing.
 - The day waits for players who gave an order the day before, or have just signed in. It's extended once for a latecomer, and is never shorter than a twentieth of `--day`.
-- A family is *playing* if its player founded it, signed in, or had an order, a loan, a custom's setting or `anew` accepted, this season or last. Reading, staying connected, refused commands and whatever a custom does don't count.
+- A family is *playing* if its player founded it, signed in, or had an order, a loan, a custom's setting or `anew` accepted, this season or last. Reading, staying connected, refused commands, a carried-over order and whatever a custom does don't count.
 - Once it waits for nobody, a day ends early if a player typed an order that day, even `rest`. It also does if some arrived flock is resting by itself, and every playing family has arrived or has an empty flock.
 - An arrived player is told that others are still crossing, and that `rest` moves the day on, if the day waits for nobody, no order has been typed, and some playing family is crossing.
 - An order can be replaced until the day ends. A guided flock that has arrived rests until the next crossing without more orders.
 - An unattended flock that knows no whole route flies as near to its goal as it can, which with `shelter` means in the days left. A stranded flock starts the next crossing from where it is, and the further short it was, the more birds it loses.
 - Flocks that fly the same stretch the same way on the same day are led by the eldest bird among them who knows it. A bird teaches only youngsters who are younger than itself.
 - Followers may form a line. If they form a ring, or the flock in front doesn't fly, they stay put. An order to follow goes by name, so if that family is retired before dusk, the flock stays put, unless a newcomer beside it takes the name and flies.
+- `follow FAMILY across` is refused whenever `follow FAMILY` would be, and also if the flock has arrived. It's that day's order just as `follow FAMILY` is, and is then *carried over* at each dawn. A carried-over order isn't a typed one, and the day doesn't wait for its player, even one who has just signed in.
+- It ends when the flock arrives, at the season's turn, or when another order or `anew` is accepted. Otherwise it ends, and the player is told, at a dawn when the flock is empty or `follow FAMILY` would be refused. Nothing else ends it, not even a restart. When it ends at a dawn, the flock rests if it has arrived, and otherwise that day waits for its player, as after any order.
+- For a carried-over order, a player is *away* if no connection is signed in to their family when the day ends. Their flock then follows only along a stretch that it knows. At any other it stays put, as do those behind it, and its journal says why.
 - A flight costs a flock one bird with a chance of 1, 3 or 8 percent, by its danger. A scout's risk is 4, 10 or 20. A storm triples both.
 - Nobody can land at a closed place, but a flock can leave one. Closed places recover, and the land always has some way across.
 - A family whose flock ends the spring on the Tundra, with a grown bird of its own in it, hatches one chick, or two if it has fewer than 10 birds.
@@ -38,10 +42,10 @@
 - Customs survive restarts and `anew`. They're all off for a new family, the wild flock and a family from an older save. Setting one isn't an order, and counts as playing even if it was already set that way.
 - `shelter` and `teach` act only on a day without an order. Their routes use stretches that the flock knows, and land at open places. The *days left* include today. Remaining ties go to the route whose places, in the order flown, come first alphabetically, with the Delta under D and the Tundra under T.
 - With `shelter`, a flock stays put on a stormy day if starting tomorrow would still get it as near to its goal by the season's end. When it flies, it takes the safest of the routes that get nearest in the days left. It's said to wait out a storm only if it had somewhere to fly.
-- A stretch is *untaught* if the flock has a youngster, and none of its youngsters knows that stretch. With `teach`, if some routes reach the goal by going onward every day, the flock takes the one with the most untaught stretches, and then the safest. Otherwise `teach` does nothing. With both customs, `teach` chooses the route if it can, and `shelter` decides whether to wait.
+- A stretch is *untaught* if the flock has a youngster, and none of its youngsters knows that stretch. With `teach`, if some routes reach the goal by going onward every day, the flock takes the one with the most untaught stretches, and then the safest, even if too few days are left to finish it. Otherwise `teach` does nothing. With both customs, `teach` chooses the route if it can, and `shelter` decides whether to wait.
 - Followers go or stay as the flock in front does, whatever their own customs. `fly` with no place takes the first stretch of the customs' route, even in a storm, and is refused if there's none. The view of the day gives that route as if the flock set out today.
 - A flock is *stuck* if it has birds, hasn't arrived, and knows no whole route to its goal. At each dawn, a family with `guide` and no bird out on loan lends one to a stuck flock. `lend` has to accept the bird, which by itself has to know a route from that flock to the goal that fits in the days left. Each stretch that it knows has to be known by a bird that stays, which may be a guest.
-- Stuck flocks, including Wild, are served in alphabetical order, one bird each. The lender is the first family alphabetically that can, and sends its eldest such bird, with ties going by name. It's an ordinary loan for every rule, and both players are told. A bird that goes home at the season's turn may be lent again at the next dawn.
+- Stuck flocks, including Wild, are served in alphabetical order, one bird each. The lender is the first family alphabetically that can, and sends its eldest such bird, with ties going by name. It's an ordinary loan for every rule, and both players are told. A bird that goes home at the season's turn may be lent again at the next dawn. An abandoned family goes on lending, though neither it nor its host can be retired during a loan.
 - A new family has five birds, and starts beside the flock that knows most, even at a closed place, or at the season's goal if none knows anything.
 - There's room for 500 players' families. One public address can try to found 20 an hour. A name stays taken until its family has gone, and a founding that's refused removes nobody.
 - A family is *abandoned* once `--keep` has passed since its player last did anything that counts as playing. That goes by the machine's clock, and includes time while the server is stopped.
