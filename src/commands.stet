@@ -19,6 +19,7 @@ pub fn run(edit world: World, family: FamilyName, command: Command, edit rng: ra
   match command {
     :fly(to) => orders.fly(edit world, family, to)
     :follow(leader) => orders.follow(edit world, family, leader)
+    :follow_across(leader) => orders.follow_across(edit world, family, leader)
     :scout(bird, to) => orders.scout(edit world, family, bird, to)
     :rest => orders.rest(edit world, family)
     :lend(bird, borrower) => loans.lend(edit world, family, bird, borrower)

@@ -9,11 +9,13 @@ import ./orders
 import ./scouting
 import ./seasons
 import ./world { World }
+import ./names { FamilyName }
 
 const storm_chance = 20
 
 // The new day's loans are part of the same change, so nobody sees that day without them.
-pub fn pass(edit world: World, edit rng: random.Rng) {
+// `present` has the families whose players are connected.
+pub fn pass(edit world: World, present: Set<FamilyName>, edit rng: random.Rng) {
   claim laws.memories_last(old world, world)
   claim laws.no_family_goes(old world, world)
   claim if laws.is_sound(old world) { laws.only_scouts_discover(old world, world) }
@@ -34,11 +36,11 @@ pub fn pass(edit world: World, edit rng: random.Rng) {
   // No order outlasts its day, so a flock whose player has left neither follows nor idles.
   claim laws.only_the_arrived_have_orders(world)
 
-  pass_until_dawn(edit world, edit rng)
+  pass_until_dawn(edit world, present, edit rng)
   guides.lend_all(edit world)
 }
 
-fn pass_until_dawn(edit world: World, edit rng: random.Rng) {
+fn pass_until_dawn(edit world: World, present: Set<FamilyName>, edit rng: random.Rng) {
   claim laws.memories_last(old world, world)
   claim laws.no_family_goes(old world, world)
   claim if laws.is_sound(old world) { laws.only_scouts_discover(old world, world) }
@@ -52,7 +54,7 @@ fn pass_until_dawn(edit world: World, edit rng: random.Rng) {
 
   claim laws.only_the_arrived_have_orders(world)
 
-  flights.fly_all(edit world, edit rng)
+  flights.fly_all(edit world, present, edit rng)
   scouting.send_all(edit world, edit rng)
   if world.date.day == calendar.days_in_season { seasons.turn(edit world, edit rng) }
   world.date = world.date.next()

@@ -164,15 +164,15 @@ fn Witness.end_day(edit self, edit world: World, edit rng: random.Rng) {
   // At the season's turn a family can start again elsewhere, which isn't a flight, and at dawn
   // birds are lent. So the witness watches the same day with the same luck, and stops it sooner.
   var dusk = copy world, dusk_luck = copy rng
-  flights.fly_all(edit dusk, edit dusk_luck)
+  flights.fly_all(edit dusk, Set(), edit dusk_luck)
   scouting.send_all(edit dusk, edit dusk_luck)
   @watch_day(world, dusk)
 
   var night = copy world, night_luck = copy rng
-  pass_until_dawn(edit night, edit night_luck)
+  pass_until_dawn(edit night, Set(), edit night_luck)
   @watch_homecomings(dusk, night)
 
-  expect save(edit world, draft => pass(edit draft, edit rng))
+  expect save(edit world, draft => pass(edit draft, Set(), edit rng))
   @watch_guides(night, world)
   @compare(world)
 }
@@ -270,7 +270,7 @@ fn crowded_world(edit rng: random.Rng, knowing: Int = 500) -> World {
 test "the hardest winter in a full world doesn't hold up the game" {
   set_time_limit(60s)
   var rng = random.new(1), world = crowded_world(edit rng)
-  expect save(edit world, draft => pass(edit draft, edit rng))
+  expect save(edit world, draft => pass(edit draft, Set(), edit rng))
   expect world.birds.size() < 6_000
   expect Stretch.all.all(stretch => world.lore.count_knowers(stretch) == world.birds.size())
 }
@@ -289,6 +289,6 @@ test "customs in a full world don't hold up the game" {
     world.edit_family(name, family => { family.place = :moon })
   }
 
-  expect save(edit world, draft => pass(edit draft, edit rng))
+  expect save(edit world, draft => pass(edit draft, Set(), edit rng))
   expect world.birds.all().values().count(bird => bird.flock != bird.family) == 50
 }

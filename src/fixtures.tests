@@ -6,6 +6,7 @@ import ./customs { Custom }
 import ./days
 import ./founding
 import ./land { Stretch }
+import ./names { FamilyName }
 import ./state { State }
 import ./world { World }
 
@@ -70,9 +71,9 @@ fn luck_where(suits: fn(Int) -> Bool, rolls: Int = 6) -> random.Rng {
   }
 }
 
-pub fn pass_safely(edit world: World) {
+pub fn pass_safely(edit world: World, present: [FamilyName] = []) {
   var rng = good_luck()
-  days.pass(edit world, edit rng)
+  days.pass(edit world, Set.of(present), edit rng)
 }
 
 // Makes an edit, and returns whether the checks on every save let it through.

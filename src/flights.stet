@@ -108,7 +108,7 @@ pub fn is_stuck(world: World, name: FamilyName) -> Bool {
 }
 
 // Where a flock flies today, if it does.
-fn heading(world: World, name: FamilyName) -> Leg? {
+fn heading(world: World, name: FamilyName, present: Set<FamilyName>) -> Leg? {
   // An unattended flock uses only stretches that one of its living members knows.
   claim if world.families.row(name) is some(family)
       and family.order is none
@@ -125,27 +125,46 @@ fn heading(world: World, name: FamilyName) -> Leg? {
   }
 
   if world.flock(name).is_empty() { return none }
-  leader = try leader_of(world, name)
-  match world.family(leader).order {
-    none => if waits_out_storm(world, leader) { none } else { own_route(world, leader).first() }
+  (leader, followers) = try line_from(world, name)
+  leg = try own_heading(world, leader)
+  is_held_back = followers.any(it => {
+    follows_unwatched(world, it, present) and not world.flock_knows(it, leg.stretch)
+  })
+
+  if is_held_back { none } else { leg }
+}
+
+// Where a flock flies today with nobody in front of it, if it does.
+fn own_heading(world: World, name: FamilyName) -> Leg? {
+  match world.family(name).order {
+    none => if waits_out_storm(world, name) { none } else { own_route(world, name).first() }
 
     // The bird who knew the way may have left the flock since the order was given.
-    some(:fly(leg)) => if world.flock_knows(leader, leg.stretch) { leg } else { none }
-    some(:follow(_) | :scout(_, _) | :rest | :roost) => none
+    some(:fly(leg)) => if world.flock_knows(name, leg.stretch) { leg } else { none }
+    some(:follow(_) | :follow_across(_) | :keep_following(_)) => none
+    some(:scout(_, _) | :rest | :roost) => none
   }
 }
 
-// The flock at the front of a line of followers, or none if they follow each other in a ring.
-fn leader_of(world: World, name: FamilyName) -> FamilyName? {
-  claim if result is some(leader) {
+// Its order was carried over, and its player is away, so it may fly only what it knows.
+fn follows_unwatched(world: World, name: FamilyName, present: Set<FamilyName>) -> Bool {
+  not present.has(name) and world.family(name).order is some(:keep_following(_))
+}
+
+// The flock at the front of a line, and its followers from this one on, or none if they follow each
+// other in a ring.
+fn line_from(world: World, name: FamilyName) -> (FamilyName, Set<FamilyName>)? {
+  claim if result is some((leader, followers)) {
     laws.place_of(world, leader) == laws.place_of(world, name)
-      and (leader == name or world.families.row(name)?.order is some(:follow(_)))
+      and (leader == name or (laws.is_following(world, name) and followers.has(name)))
   }
 
-  claim world.families.row(name)?.order is some(:follow(_)) or result == name
+  claim laws.is_following(world, name)
+    or (result is some((leader, followers)) and leader == name and followers.is_empty())
 
   var leader = name, followers = Set<FamilyName>()
-  while world.family(leader).order is some(:follow(next)) {
+  while world.family(leader).order
+      is some(:follow(next) | :follow_across(next) | :keep_following(next)) {
     if not followers.add(leader) { return none }
 
     // The flock that it follows may have gone, or lent all its birds, since the order was given.
@@ -153,10 +172,11 @@ fn leader_of(world: World, name: FamilyName) -> FamilyName? {
     leader = next
   }
 
-  leader
+  (leader, followers)
 }
 
-pub fn fly_all(edit world: World, edit rng: random.Rng) {
+// `present` has the families whose players are connected.
+pub fn fly_all(edit world: World, present: Set<FamilyName>, edit rng: random.Rng) {
   claim laws.life_goes_on(old world, world)
   claim laws.nothing_is_discovered(old world, world)
   claim laws.orders_stand(old world, world)
@@ -169,10 +189,12 @@ pub fn fly_all(edit world: World, edit rng: random.Rng) {
   }
 
   // Every heading is settled before anyone moves.
-  departures = world.families.all().keys().filter_map(name => (try heading(world, name), name))
+  departures =
+    world.families.all().keys().filter_map(name => (try heading(world, name, present), name))
   for (name, family) in world.families.all().to_list() {
-    if family.order is some(:fly(_) | :follow(_)) and departures.all(it => it.1 != name) {
-      world.tell(name, "Nobody led the way, so your flock stayed where it was.")
+    if family.order is some(:fly(_) | :follow(_) | :follow_across(_) | :keep_following(_))
+        and departures.all(it => it.1 != name) {
+      world.tell(name, "{why_it_stays(world, name, present)}, so your flock stayed where it was.")
     } else if waits_out_storm(world, name) {
       world.tell(name, "Your flock waited out the storm at {family.place}.")
     }
@@ -180,7 +202,7 @@ pub fn fly_all(edit world: World, edit rng: random.Rng) {
 
   spec dawn = old world
   prove every name: FamilyName {
-    if laws.place_of(dawn, name) is not none and heading(dawn, name) is some(leg) {
+    if laws.place_of(dawn, name) is not none and heading(dawn, name, present) is some(leg) {
       departures.has((leg, name))
     }
   }
@@ -193,7 +215,7 @@ pub fn fly_all(edit world: World, edit rng: random.Rng) {
 
     invariant every name: FamilyName {
       laws.place_of(world, name) == laws.place_of(dawn, name)
-        or (heading(dawn, name) is some(flown) and laws.place_of(world, name) == flown.to)
+        or (heading(dawn, name, present) is some(flown) and laws.place_of(world, name) == flown.to)
     }
 
     invariant if laws.is_sound(dawn) {
@@ -202,7 +224,7 @@ pub fn fly_all(edit world: World, edit rng: random.Rng) {
           if world.lore.remembers(id, stretch) and not dawn.lore.remembers(id, stretch) {
             dawn.birds.row(id) is some(bird)
               and dawn.date.year - bird.hatched < birds.grown_age
-              and heading(dawn, bird.flock) is some(flown)
+              and heading(dawn, bird.flock, present) is some(flown)
               and flown.stretch == stretch
               and laws.place_of(world, bird.flock) == flown.to
           }
@@ -212,7 +234,7 @@ pub fn fly_all(edit world: World, edit rng: random.Rng) {
 
     names = group.map(departure => departure.1)
     prove every departure in group { departures.has(departure) and departure.0 == leg }
-    prove every name in names { heading(dawn, name) == leg }
+    prove every name in names { heading(dawn, name, present) == leg }
     prove every departure in departures { departure.0 != leg or group.has(departure) }
     prove every departure in group { names.has(departure.1) }
     fly_together(edit world, leg, names)
@@ -220,11 +242,20 @@ pub fn fly_all(edit world: World, edit rng: random.Rng) {
 
   prove every name: FamilyName {
     if laws.place_of(dawn, name) is some(place) {
-      laws.place_of(world, name) == (heading(dawn, name)?.to else place)
+      laws.place_of(world, name) == (heading(dawn, name, present)?.to else place)
     }
   }
 
   for (leg, name) in departures { face_danger(edit world, leg, name, edit rng) }
+}
+
+fn why_it_stays(world: World, name: FamilyName, present: Set<FamilyName>) -> Text {
+  if follows_unwatched(world, name, present)
+      and heading(world, name, present.union(Set.of([name]))) is some(leg) {
+    "You were away, and none of your birds knew the way to {leg.to}"
+  } else {
+    "Nobody led the way"
+  }
 }
 
 // Flocks that fly the same leg on the same day make one skein, with one leader.

@@ -3,7 +3,7 @@ import ./troubles { Trouble }
 
 fn fly_safely(edit world: World) {
   var rng = good_luck()
-  fly_all(edit world, edit rng)
+  fly_all(edit world, Set(), edit rng)
 }
 
 test "an unattended flock doesn't tag along on a stretch that none of its birds knows" {
@@ -33,7 +33,7 @@ test "flocks that go the same way fly together, behind the eldest who knows it" 
 
 test "a flight can cost a bird, and staying put can't" {
   var world = world_with(["reed"]), rng = bad_luck()
-  fly_all(edit world, edit rng)
+  fly_all(edit world, Set(), edit rng)
   expect world.kin("wild").size == 4 and world.lore.count_knowers(:fern_knife) == 4
   expect world.kin("reed").size == 5
 }

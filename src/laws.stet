@@ -161,7 +161,7 @@ pub spec fn orders_fit(world: World) -> Bool {
         some(:fly(leg)) => is_open_from(world, family.place, leg)
         some(:scout(id, leg)) =>
           is_open_from(world, family.place, leg) and world.birds.row(id)?.family == name
-        some(:follow(_) | :rest | :roost) | none => true
+        some(:follow(_) | :follow_across(_) | :keep_following(_) | :rest | :roost) | none => true
       }
     }
   }

@@ -31,11 +31,23 @@ pub fn fly(edit world: World, name: FamilyName, to: Place?) -> Text {
 }
 
 pub fn follow(edit world: World, name: FamilyName, leader: FamilyName) -> Text {
+  check_leader(world, name, leader)
+  give(edit world, name, :follow(leader))
+  "Your flock will go where the {capitalized(leader)} flock goes today."
+}
+
+pub fn follow_across(edit world: World, name: FamilyName, leader: FamilyName) -> Text {
+  check_leader(world, name, leader)
+  if world.has_arrived(name) { fail Refusal.has_arrived }
+  give(edit world, name, :follow_across(leader))
+  warning = "After today, it flies a stretch that it doesn't know only while you're connected."
+  "Your flock will go where the {capitalized(leader)} flock goes, all the way across.\n{warning}"
+}
+
+fn check_leader(world: World, name: FamilyName, leader: FamilyName) {
   world.check_family(leader)
   if leader == name { fail Refusal.own_family }
   if not world.neighbors(name).has(leader) { fail Refusal.not_here }
-  give(edit world, name, :follow(leader))
-  "Your flock will go where the {capitalized(leader)} flock goes today."
 }
 
 pub fn scout(edit world: World, name: FamilyName, bird_name: Str, to: Place) -> Text {
@@ -100,7 +112,9 @@ pub fn waits_only_for_crossing(world: World) -> Bool {
 fn has_typed_order(world: World) -> Bool {
   claim result == laws.an_order_was_typed(world)
 
-  world.families.all().values().any(family => family.order is some(order) and order is not :roost)
+  world.families.all()
+    .values()
+    .any(family => family.order is some(order) and order is not :roost | :keep_following(_))
 }
 
 fn has_player_crossing(world: World) -> Bool {
@@ -115,16 +129,37 @@ fn is_crossing(world: World, name: FamilyName) -> Bool {
   world.is_playing(name) and not world.has_arrived(name) and world.has_flock(name)
 }
 
-// An order lasts one day, so that a flock never goes on following after its player has left.
-// Whoever gave one is awaited the next day, unless their flock has arrived, and has only to rest.
+// An order lasts one day, unless it's to follow across. Whoever had one is awaited the next day,
+// unless their flock goes on following, or has arrived and has only to rest.
 pub fn expire_all(edit world: World) {
   claim laws.families_stay(old world, world)
   claim laws.only_the_arrived_have_orders(world)
 
   for (name, family) in world.families.all().to_list() {
     is_awaited = family.order is not none
-    order: Order? = if is_awaited and world.has_arrived(name) { :roost } else { none }
+    order: Order? = if is_awaited and world.has_arrived(name) {
+      :roost
+    } else if family.leader_across() is some(leader) and world.date.day > 1 {
+      carry_over(edit world, name, leader)
+    } else {
+      none
+    }
+
     next = Family { ..family, order, is_awaited }
     if next != family { world.families.put(name, next) }
   }
+}
+
+// If the flock can't follow any longer, this tells its player, and returns none.
+fn carry_over(edit world: World, name: FamilyName, leader: FamilyName) -> Order? {
+  reason = if not world.has_flock(name) {
+    "it has no birds"
+  } else if not world.has_flock_at(leader, world.family(name).place) {
+    "that flock isn't here"
+  } else {
+    return :keep_following(leader)
+  }
+
+  world.tell(name, "Your flock has stopped following {capitalized(leader)}, as {reason}.")
+  none
 }

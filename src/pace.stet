@@ -44,7 +44,7 @@ fn end_day(is_early: Bool) -> Bool {
   change((state, rng, _) => {
     // Unlike `database.state()`, this has the players whose visits are still being saved.
     may_end = not is_early or orders.are_all_in(state.world)
-    if may_end { days.pass(edit state.world, edit rng) }
+    if may_end { days.pass(edit state.world, Set(), edit rng) }
     may_end
   }) catch e {
     Log.line("can't save the end of the day: {e}")

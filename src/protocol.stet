@@ -27,6 +27,7 @@ pub type Query =
 pub type Command =
   | fly(Place?)
   | follow(FamilyName)
+  | follow_across(FamilyName)
   | scout(bird: Text, Place)
   | rest
   | lend(bird: Text, FamilyName)
@@ -37,7 +38,7 @@ table Verb  | form: Str                  | purpose: Str {
   found     | "found NAME"               | "start a family, and get its key"
   login     | "login NAME KEY"           | "come back to your family"
   fly       | "fly [PLACE]"              | "today: fly a stretch that one of your flock knows"
-  follow    | "follow FAMILY"            | "today: fly behind another flock that is here"
+  follow    | "follow FAMILY [across]"   | "today, or all the way: fly behind a flock that is here"
   scout     | "scout BIRD PLACE"         | "today: risk a grown bird to learn a stretch"
   rest      | "rest"                     | "today: stay where you are"
   lend      | "lend BIRD FAMILY"         | "send another flock a leader for this crossing"
@@ -80,6 +81,7 @@ pub fn parse(line: [u8]) -> Request fails Refusal {
     (:fly, []) => :command(:fly(none))
     (:fly, [to]) => :command(:fly(place(to)))
     (:follow, [name]) => :command(:follow(family_name(name)))
+    (:follow, [name, "across"]) => :command(:follow_across(family_name(name)))
     (:scout, [bird, to]) => :command(:scout(bird, place(to)))
     (:rest, []) => :command(:rest)
     (:lend, [bird, name]) => :command(:lend(bird, family_name(name)))

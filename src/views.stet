@@ -277,7 +277,8 @@ fn describe_order(family: Family) -> Text {
   match family.order {
     none => if family.is_awaited { "deciding" } else { "unattended" }
     some(:fly(leg)) => "to {capitalized(leg.to.name)}"
-    some(:follow(leader)) => "behind {capitalized(leader)}"
+    some(:follow(leader) | :follow_across(leader) | :keep_following(leader)) =>
+      "behind {capitalized(leader)}"
     some(:scout(_, leg)) => "scouting {capitalized(leg.to.name)}"
     some(:rest | :roost) => "resting"
   }

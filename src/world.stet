@@ -13,8 +13,16 @@ import ./refusal { Refusal }
 import ./troubles { Trouble }
 
 // What a player wants their flock to do today. Nobody types `roost`, which is the rest that a
-// guided flock takes by itself once it has arrived.
-pub type Order = fly(Leg) | follow(FamilyName) | scout(BirdId, Leg) | rest | roost
+// guided flock takes by itself once it has arrived. Nor does anyone type `keep_following`, which is
+// what `follow_across` becomes when it's carried over to another day.
+pub type Order =
+  | fly(Leg)
+  | follow(FamilyName)
+  | scout(BirdId, Leg)
+  | rest
+  | roost
+  | follow_across(FamilyName)
+  | keep_following(FamilyName)
 
 // When a player founded a family, signed in, or had a command accepted.
 pub data Visit { date: Date, time: Moment }
@@ -28,6 +36,12 @@ pub data Family {
   lessons_given: Int = 0,      // by its birds, to the youngsters of other families
   last_visit: Visit? = none,   // The wild flock has none.
   customs: List<Custom> = [],  // those that are on
+}
+
+// The family that it's following across, whether that was typed today or carried over.
+pub fn Family.leader_across(self) -> FamilyName? {
+  some(:follow_across(leader) | :keep_following(leader)) = @order else return none
+  leader
 }
 
 pub data BirdIndexes { family: store.Index<Text>, flock: store.Index<Text> }
