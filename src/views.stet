@@ -26,6 +26,7 @@ fn first_few(items: [Text]) -> List<Text> {
 pub fn look(world: World, name: FamilyName) -> Text {
   date = world.date
   place = world.family(name).place
+  leader_across = world.family(name).leader_across()
   day = "day {date.day} of {calendar.days_in_season}"
   var lines: List<Text> = [
     "-- Year {date.year}, {date.season.name}, {day}: {world.weather.name} --",
@@ -40,12 +41,16 @@ pub fn look(world: World, name: FamilyName) -> Text {
     to_go = place.rows_from(date.season.goal).with_noun("stretch", "stretches")
     lines.push("Your flock is at {place}, {to_go} from {date.season.goal}.")
     lines.push(columns(land.legs_from(place).map(leg => describe_leg(world, name, leg))))
-    lines.push(describe_plan(world, name))
+    if leader_across is none { lines.push(describe_plan(world, name)) }
     neighbors = world.neighbors(name).map(other => capitalized(other))
     if not neighbors.is_empty() { lines.push("Here too: {listed(first_few(neighbors))}.") }
     if world.weather is :stormy {
       lines.push("The storm triples the risk of any flight today.")
     }
+  }
+
+  if leader_across is some(leader) {
+    lines.push("Your flock is following {capitalized(leader)} across.")
   }
 
   if world.has_arrived(name)

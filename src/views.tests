@@ -105,3 +105,15 @@ test "an arrived player is told of others who are crossing, only if nothing else
 
   expect not look(world, "reed").contains("still crossing")
 }
+
+test "the view says whom a flock is following across, in place of what it would do by itself" {
+  var world = world_with(["reed"])
+  _ = orders.follow_across(edit world, "reed", "wild")
+  for _ in 0..each(0, 2) { pass_safely(edit world, present: ["reed"]) }
+  expect look(world, "reed").ends_with("Your flock is following Wild across.")
+  expect not look(world, "reed").contains(each("to itself", "stay"))
+  expect families(world).contains("behind Wild")
+
+  _ = orders.follow(edit world, "reed", "wild")
+  expect look(world, "reed").contains("to itself") and not look(world, "reed").contains("across")
+}
