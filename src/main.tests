@@ -402,6 +402,56 @@ test "a day isn't cut short for a player whose joining is still being saved" {
   })
 }
 
+// ## Following across
+
+test "a player who watches crosses on one order, which ends only its own day early" {
+  with_short_days(() => {
+    _ = found("reed")
+    expect send("reed", "help").contains("follow FAMILY [across]")
+    typed = Clock.monotonic()
+    _ = send_until_day("reed", "follow wild across", 2)
+    expect Clock.monotonic() - typed < 400ms
+    expect_full_days(5)
+    expect send("reed", "").contains("led your flock to the Tundra")
+    expect send("reed", "families").contains("resting")
+  })
+}
+
+test "a flock follows over unknown stretches only while some connection is signed in to it" {
+  with_short_days(() => {
+    login = found("reed")
+    has_second = each(false, true)
+    if has_second { _ = send("second", login) }
+    _ = send_until_day("reed", "follow wild across", 2)
+    match each("quits", "is cut off", "changes family") {
+      "quits" => _ = send("reed", "quit")
+      "is cut off" => close("reed")
+      else => {
+        _ = send("reed", "found moss")
+        wait(4s)  // The day is extended for this latecomer.
+      }
+    }
+
+    wait(4s)
+    expect send("visitor", "flock wild").contains("at Fern")
+    expect send("visitor", "flock reed").contains(if has_second { "at Fern" } else { "at Bittern" })
+  })
+}
+
+test "following across outlasts a crash, for the players who sign in again before dusk" {
+  with_server(() => {
+    players: List<Text> = ["reed", "moss", "fen"]
+    logins = players.map(name => found(name))
+    _ = tasks.map(players, name => send_until_day(name, "follow wild across", 2))
+    power_loss()
+    start([])
+    _ = simulate(only: [], () => tasks.map_index(2, i => send("again-{i}", logins[i])))
+    wait(70s)
+    expect players.map(name => send("visitor", "flock {name}").contains("at Fern"))
+      == [true, true, false]
+  })
+}
+
 // ## Customs
 
 fn settings_in(listing: Str) -> List<Text> {

@@ -238,6 +238,17 @@ pub fn State.check_login(self, login: Login) {
   if @accounts.get(login.family)?.key_hash != hash_of(login.key) { fail Refusal.wrong_key }
 }
 
+// The families that these logins are still good for.
+pub fn State.families_of(self, logins: [Login]) -> Set<FamilyName> {
+  var families = Set<FamilyName>()
+  for login in logins {
+    @check_login(login) catch _ { continue }
+    _ = families.add(login.family)
+  }
+
+  families
+}
+
 pub fn State.sign_in(edit self, login: Login, now: Moment) {
   claim succeeds == (old self).has_key(login)
   claim if succeeds { laws.has_just_played(@world, login.family, now) }

@@ -43,6 +43,7 @@ test "a full world gives a dead family's place to a newcomer, and its old key st
   state.world.edit_family("ab", family => { family.is_awaited = false })
   state.found("reed", "new", noon, 1h, edit rng)
   expect state.run(stale, :rest, noon, edit rng) fails :wrong_key
+  expect state.families_of([stale, Login { family: "moss", key: "key" }]).keys() == ["moss"]
   expect state.answer(Login { family: "reed", key: "new" }, :journal)
     .contains("Nothing has happened")
 }

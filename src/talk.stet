@@ -6,6 +6,7 @@ import server/listener
 import server/rate
 import ./calendar { Date }
 import ./names { FamilyName, capitalized }
+import ./presence { Connected, Presence }
 import ./protocol
 import ./refusal { Refusal }
 import ./state { Login, change, database }
@@ -38,6 +39,7 @@ fn Seen.is_behind(self, world: World, family: FamilyName) -> Bool {
 type Session {
   keep: Duration,  // the server's `--keep`
   login: Login? = none,
+  presence: Presence? = none,
   seen: Seen = Seen {},
   is_over: Bool = false,
 }
@@ -86,12 +88,14 @@ fn Session.catch_up(edit self, login: Login) -> Text? {
 
 fn Session.sign_in(edit self, login: Login) {
   @login = login
+  @presence = Connected.add(login)
   @seen = Seen { entry: database.state().world.news.latest }
 }
 
 // The player's family has given way to a newcomer. Returns what to tell them.
 fn Session.sign_out(edit self, login: Login) -> Text {
   @login = none
+  @presence = none
   if database.state().world.was_retired(login.family, after: @seen.entry) {
     "You hadn't played for so long that your family left the flyway, to make room for a newcomer."
   } else {
