@@ -10,7 +10,7 @@ import ./troubles { Trouble }
 import ./views
 import ./world { Family }
 
-const players: List<Text> = ["fen", "moss", "reed"]
+const players: List<FamilyName> = ["fen", "moss", "reed"]
 
 // For each bird and stretch that it knows: that bird, its teacher, and so on back to the scout.
 type Witness { lines: Map<(BirdId, Stretch), List<BirdId>> = Map() }
@@ -31,7 +31,7 @@ fn Witness.of_new_world(world: World) -> Witness {
   witness
 }
 
-fn Witness.watch_day(edit self, dawn: World, dusk: World) {
+fn Witness.watch_day(edit self, dawn: World, dusk: World, present: Set<FamilyName>) {
   known = copy @lines
   everyone = dawn.birds.all().values()
   for (name, family) in dawn.families.all().to_list() {
@@ -45,8 +45,11 @@ fn Witness.watch_day(edit self, dawn: World, dusk: World) {
     expect not dawn.troubles.any(trouble => trouble.place == to and trouble.is_closed)
     stretch = Stretch.all.first_where(it => [(from, to), (to, from)].has((it.south, it.north)))
       else panic("a flock jumped")
-    if family.order is not some(:follow(_)) {
-      expect flock.any(bird => known.has((bird.id, stretch)))
+    is_led = family.order is some(:follow(_) | :follow_across(_))
+      or (family.order is some(:keep_following(_)) and present.has(name))
+    if not is_led { expect flock.any(bird => known.has((bird.id, stretch))) }
+    if family.order is some(:follow(leader) | :follow_across(leader) | :keep_following(leader)) {
+      expect trip(dawn, dusk, leader) == (from, to)
     }
 
     guides = everyone.filter(
@@ -160,19 +163,19 @@ fn obey(edit world: World, name: Str, command: Command, edit rng: random.Rng) {
   })
 }
 
-fn Witness.end_day(edit self, edit world: World, edit rng: random.Rng) {
+fn Witness.end_day(edit self, edit world: World, present: Set<FamilyName>, edit rng: random.Rng) {
   // At the season's turn a family can start again elsewhere, which isn't a flight, and at dawn
   // birds are lent. So the witness watches the same day with the same luck, and stops it sooner.
   var dusk = copy world, dusk_luck = copy rng
-  flights.fly_all(edit dusk, Set(), edit dusk_luck)
+  flights.fly_all(edit dusk, present, edit dusk_luck)
   scouting.send_all(edit dusk, edit dusk_luck)
-  @watch_day(world, dusk)
+  @watch_day(world, dusk, present)
 
   var night = copy world, night_luck = copy rng
-  pass_until_dawn(edit night, Set(), edit night_luck)
+  pass_until_dawn(edit night, present, edit night_luck)
   @watch_homecomings(dusk, night)
 
-  expect save(edit world, draft => pass(edit draft, Set(), edit rng))
+  expect save(edit world, draft => pass(edit draft, present, edit rng))
   @watch_guides(night, world)
   @compare(world)
 }
@@ -187,7 +190,12 @@ test "the rules hold for twenty years of changing customs, and each change can b
   play_twenty_years(each(0..4), with_customs: true)
 }
 
-fn play_twenty_years(seed: Int, with_customs: Bool) {
+test "the rules hold for twenty years of following across, as players come and go" {
+  set_time_limit(120s)
+  play_twenty_years(each(0..4), with_customs: true, with_across: true)
+}
+
+fn play_twenty_years(seed: Int, with_customs: Bool, with_across: Bool = false) {
   var world = world_with(["fen", "moss", "reed"]), rng = random.new(seed)
   var witness = Witness.of_new_world(world)
   while world.date.year <= 20 {
@@ -198,10 +206,16 @@ fn play_twenty_years(seed: Int, with_customs: Bool) {
 
     for _ in 0..rng.below(6) {
       name = players[rng.below(players.size)]
-      obey(edit world, name, whim(world, name, edit rng), edit rng)
+      command: Command = match whim(world, name, edit rng) {
+        :follow(leader) if with_across => :follow_across(leader)
+        other => other
+      }
+
+      obey(edit world, name, command, edit rng)
     }
 
-    witness.end_day(edit world, edit rng)
+    present = players.filter(_ => with_across and rng.below(2) == 0)
+    witness.end_day(edit world, Set.of(present), edit rng)
     for name in players { _ = views.look(world, name) + views.flock(world, name) }
   }
 }
@@ -239,7 +253,7 @@ fn lend_recklessly(seed: Int, percent_known: Int, kept: [Custom]) {
       }
     }
 
-    witness.end_day(edit world, edit rng)
+    witness.end_day(edit world, Set(), edit rng)
   }
 }
 
@@ -291,4 +305,17 @@ test "customs in a full world don't hold up the game" {
 
   expect save(edit world, draft => pass(edit draft, Set(), edit rng))
   expect world.birds.all().values().count(bird => bird.flock != bird.family) == 50
+}
+
+test "one line of every family, with nobody connected, doesn't hold up the game" {
+  set_time_limit(120s)
+  var rng = random.new(1), world = crowded_world(edit rng)
+  world.date.day = 2
+  line = world.families.all().keys()
+  for i in 1..line.size {
+    world.edit_family(line[i], family => { family.order = :keep_following(line[i - 1]) })
+  }
+
+  expect save(edit world, draft => pass(edit draft, Set(), edit rng))
+  expect line.all(name => world.family(name).place.row == 5)
 }

@@ -288,6 +288,7 @@ type Deed =
   | rest
   | fly
   | follow
+  | follow_across
   | lend
   | keep_customs
   | anew
@@ -304,6 +305,7 @@ type Attendance {
   awaited: Set<Text> = Set(),
   ordered: Set<Text> = Set(),
   resting: Set<Text> = Set(),
+  following_across: Set<Text> = Set(),
 }
 
 fn Attendance.act(edit self, edit state: State, name: Str, deed: Deed) {
@@ -321,6 +323,7 @@ fn Attendance.act(edit self, edit state: State, name: Str, deed: Deed) {
     :rest => _ = state.run(login, :rest, noon, edit rng)
     :fly => _ = state.run(login, :fly(none), noon, edit rng)
     :follow => _ = state.run(login, :follow("wild"), noon, edit rng)
+    :follow_across => _ = state.run(login, :follow_across("wild"), noon, edit rng)
     :lend => {
       bird = state.world.kin(name).first() else return
       _ = state.run(login, :lend(bird.name, "wild"), noon, edit rng)
@@ -336,12 +339,14 @@ fn Attendance.act(edit self, edit state: State, name: Str, deed: Deed) {
     :die_out => state.wipe_out(name)
   }
 
-  if deed is :join | :rest | :fly | :follow | :lend | :keep_customs | :anew {
+  if deed is :join | :rest | :fly | :follow | :follow_across | :lend | :keep_customs | :anew {
     @played_in[name] = @season
   }
 
   if deed is :join | :anew { @awaited.add(name) }
-  if deed is :rest | :fly | :follow { @ordered.add(name) }
+  if deed is :rest | :fly | :follow | :follow_across { @ordered.add(name) }
+  if deed is :follow_across { @following_across.add(name) }
+  if deed is :rest | :fly | :follow | :anew { @following_across.swap_remove(name) }
   if deed is :anew {
     @ordered.swap_remove(name)
     @resting.swap_remove(name)
@@ -357,13 +362,24 @@ fn State.place(edit self, name: Str, place: land.Place) {
 fn Attendance.end_day(edit self, edit world: World) {
   pass_safely(edit world)
   if world.date.day == 1 { @season += 1 }
-  @awaited = @ordered.union(@resting)
+  @awaited = @ordered.union(@resting).union(@following_across)
   @resting = Set.of(@awaited.keys().filter(name => world.has_arrived(name)))
   @ordered = Set()
+  @following_across.retain(name => {
+    world.date.day != 1
+      and not world.has_arrived(name)
+      and not world.flock(name).is_empty()
+      and could_follow_wild(copy world, name)
+  })
+}
+
+fn could_follow_wild(take world: World, name: Str) -> Bool {
+  _ = orders.follow(edit world, name, "wild") catch _ { return false }
+  true
 }
 
 fn Attendance.may_end_early(self, world: World) -> Bool {
-  if not @ordered.union(@resting).has_all(@awaited) { return false }
+  if not @ordered.union(@resting).union(@following_across).has_all(@awaited) { return false }
   if not @ordered.is_empty() { return true }
   not @resting.is_empty() and @played_in.all((name, season) => {
     season < @season - 1 or world.has_arrived(name) or world.flock(name).is_empty()
@@ -383,6 +399,9 @@ fn expect_fair_days(events: [Event]) {
     }
 
     expect orders.are_all_in(state.world) == attendance.may_end_early(state.world)
+    for (name, family) in state.world.families.all().to_list() {
+      expect (family.leader_across() is not none) == attendance.following_across.has(name)
+    }
   }
 }
 
@@ -401,4 +420,23 @@ test "whatever a player last did, it counts for this season and the next, or not
   }
 
   expect_fair_days(events)
+}
+
+test "whatever a player does while following across, on any day, it ends just when it should" {
+  var events: List<Event> = [
+    :deed(:moss, :follow_across),
+    :deed(:reed, :be_at_goal),
+    :deed(:reed, :rest),
+  ]
+  for _ in 0..each(0..7) { events.push(:dusk) }
+  events += [:deed(:moss, each(Deed.all)), :dusk, :last_dusk, :dusk]
+  expect_fair_days(events)
+}
+
+test "a carried-over order doesn't count as playing" {
+  var state = state_with_players(1), rng = random.new(1)
+  _ = state.run(Login { family: "aa", key: "key" }, :follow_across("wild"), noon, edit rng)
+  for _ in 0..6 { pass_safely(edit state.world, present: ["aa"]) }
+  expect state.world.has_arrived("aa")
+  expect state.world.family("aa").last_visit == world.Visit { date: calendar.Date {}, time: noon }
 }

@@ -64,6 +64,17 @@ fn main() {
     for edit player in players { _ = player.hear("of Wild led your flock to {stop}") }
   }
 
+  // They form one line. The second day ends as soon as the flock in front has typed an order.
+  for i in 0..max_players {
+    leader = if i == 0 { "wild" } else { nth_name(i - 1) }
+    _ = players[i].ask("follow {leader} across", "will go where")
+  }
+
+  for edit player in players { _ = player.hear("led your flock to Knife") }
+  _ = players[0].ask("follow wild across", "will go where")
+  for edit player in players { _ = player.hear("led your flock to Plover") }
+  for edit player in players { _ = player.ask("follow wild across", "will go where") }
+
   _ = exec.stop(first, :kill, 10s)
   second = start(port, "100ms")
   var player = connect(port)
