@@ -5,11 +5,11 @@ import ./flights
 import ./guides
 import ./laws
 import ./luck { happens }
+import ./names { FamilyName }
 import ./orders
 import ./scouting
 import ./seasons
 import ./world { World }
-import ./names { FamilyName }
 
 const storm_chance = 20
 
@@ -20,11 +20,11 @@ pub fn pass(edit world: World, present: Set<FamilyName>, edit rng: random.Rng) {
   claim laws.no_family_goes(old world, world)
   claim if laws.is_sound(old world) { laws.only_scouts_discover(old world, world) }
   claim if laws.is_valid(old world) { laws.is_valid(world) }
-  claim if laws.is_valid(old world) { laws.families_travel_by_memory(old world, world) }
+  claim if laws.is_valid(old world) { laws.families_travel_by_memory(old world, present, world) }
   claim if laws.is_valid(old world) {
     any night: World {
-      laws.birds_learn_by_flying(old world, night)
-        and laws.birds_travel_by_memory(old world, night)
+      laws.birds_learn_by_flying(old world, present, night)
+        and laws.birds_travel_by_memory(old world, present, night)
         and laws.is_fair_dawn(night, world)
     }
   }
@@ -33,8 +33,8 @@ pub fn pass(edit world: World, present: Set<FamilyName>, edit rng: random.Rng) {
     laws.the_living_have_flocks(world)
   }
 
-  // No order outlasts its day, so a flock whose player has left neither follows nor idles.
-  claim laws.only_the_arrived_have_orders(world)
+  // Whatever its player last typed, a flock doesn't idle, or follow beyond the season.
+  claim laws.orders_expire(old world, world)
 
   pass_until_dawn(edit world, present, edit rng)
   guides.lend_all(edit world)
@@ -45,14 +45,14 @@ fn pass_until_dawn(edit world: World, present: Set<FamilyName>, edit rng: random
   claim laws.no_family_goes(old world, world)
   claim if laws.is_sound(old world) { laws.only_scouts_discover(old world, world) }
   claim if laws.is_valid(old world) { laws.is_valid(world) }
-  claim if laws.is_valid(old world) { laws.birds_learn_by_flying(old world, world) }
-  claim if laws.is_valid(old world) { laws.birds_travel_by_memory(old world, world) }
-  claim if laws.is_valid(old world) { laws.families_travel_by_memory(old world, world) }
+  claim if laws.is_valid(old world) { laws.birds_learn_by_flying(old world, present, world) }
+  claim if laws.is_valid(old world) { laws.birds_travel_by_memory(old world, present, world) }
+  claim if laws.is_valid(old world) { laws.families_travel_by_memory(old world, present, world) }
   claim if laws.is_sound(old world) and (old world).date.day == calendar.days_in_season {
     laws.the_living_have_flocks(world) and laws.only_the_lost_stay_away(world, (old world).troubles)
   }
 
-  claim laws.only_the_arrived_have_orders(world)
+  claim laws.orders_expire(old world, world)
 
   flights.fly_all(edit world, present, edit rng)
   scouting.send_all(edit world, edit rng)

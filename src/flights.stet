@@ -117,7 +117,7 @@ fn heading(world: World, name: FamilyName, present: Set<FamilyName>) -> Leg? {
   }
 
   claim if laws.is_valid(world) and result is some(leg) {
-    laws.may_fly(world, name, leg.stretch, leg.to)
+    laws.may_fly(world, present, name, leg.stretch, leg.to)
   }
 
   claim if laws.is_sound(world) and laws.place_of(world, name) is some(place) {
@@ -180,8 +180,8 @@ pub fn fly_all(edit world: World, present: Set<FamilyName>, edit rng: random.Rng
   claim laws.life_goes_on(old world, world)
   claim laws.nothing_is_discovered(old world, world)
   claim laws.orders_stand(old world, world)
-  claim if laws.is_valid(old world) { laws.flocks_fly_by_memory(old world, world) }
-  claim if laws.is_valid(old world) { laws.only_pupils_learn(old world, world) }
+  claim if laws.is_valid(old world) { laws.flocks_fly_by_memory(old world, present, world) }
+  claim if laws.is_valid(old world) { laws.only_pupils_learn(old world, present, world) }
   claim if laws.is_valid(old world) {
     every name: FamilyName {
       if laws.place_of(world, name) is some(stop) { laws.customs_keep_time(old world, name, stop) }

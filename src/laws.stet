@@ -167,39 +167,55 @@ pub spec fn orders_fit(world: World) -> Bool {
   }
 }
 
-// A flock flies only what one of its living members knows. If its player has it follow another, it
-// will do for a member of any flock at the same place to know it.
-pub spec fn may_fly(dawn: World, name: FamilyName, stretch: Stretch, to: Place) -> Bool {
+// Its player told it to follow today, or told it to follow across and is still connected.
+pub spec fn is_led(dawn: World, present: Set<FamilyName>, name: FamilyName) -> Bool {
+  match dawn.families.row(name)?.order {
+    some(:follow(_) | :follow_across(_)) => true
+    some(:keep_following(_)) => present.has(name)
+    else => false
+  }
+}
+
+// A flock flies only what one of its living members knows. If it's led, it will do for a member of
+// any flock at the same place to know it.
+pub spec fn may_fly(
+  dawn: World,
+  present: Set<FamilyName>,
+  name: FamilyName,
+  stretch: Stretch,
+  to: Place,
+) -> Bool {
   dawn.families.row(name) is some(family)
     and stretch.joins(family.place, to)
     and is_open(dawn.troubles, to)
     and any leader: FamilyName {
-      (leader == name or family.order is some(:follow(_)))
+      (leader == name or is_led(dawn, present, name))
         and place_of(dawn, leader) == family.place
         and flock_remembers(dawn, leader, stretch)
     }
 }
 
 // Whether a flock may be at this place once the day's flights have landed.
-pub spec fn may_land(dawn: World, name: FamilyName, stop: Place) -> Bool {
-  place_of(dawn, name) == stop or any stretch: Stretch { may_fly(dawn, name, stretch, stop) }
+pub spec fn may_land(dawn: World, present: Set<FamilyName>, name: FamilyName, stop: Place) -> Bool {
+  place_of(dawn, name) == stop
+    or any stretch: Stretch { may_fly(dawn, present, name, stretch, stop) }
 }
 
-pub spec fn flocks_fly_by_memory(dawn: World, landed: World) -> Bool {
+pub spec fn flocks_fly_by_memory(dawn: World, present: Set<FamilyName>, landed: World) -> Bool {
   every name: FamilyName {
-    if place_of(landed, name) is some(stop) { may_land(dawn, name, stop) }
+    if place_of(landed, name) is some(stop) { may_land(dawn, present, name, stop) }
   }
 }
 
 // Whoever learned a stretch is a youngster, whose flock has just flown it.
-pub spec fn only_pupils_learn(dawn: World, landed: World) -> Bool {
+pub spec fn only_pupils_learn(dawn: World, present: Set<FamilyName>, landed: World) -> Bool {
   every id: BirdId {
     every stretch: Stretch {
       if landed.lore.remembers(id, stretch) and not dawn.lore.remembers(id, stretch) {
         dawn.birds.row(id) is some(bird)
           and dawn.date.year - bird.hatched < grown_age
           and place_of(landed, bird.flock) is some(stop)
-          and may_fly(dawn, bird.flock, stretch, stop)
+          and may_fly(dawn, present, bird.flock, stretch, stop)
       }
     }
   }
@@ -387,21 +403,25 @@ pub spec fn is_fair_dawn(before: World, after: World) -> Bool {
 // What's true of every world that the game saves.
 pub spec fn is_valid(world: World) -> Bool { is_sound(world) and orders_fit(world) }
 
-// The only order that stands is to roost, for a flock that has finished this crossing.
-pub spec fn only_the_arrived_have_orders(world: World) -> Bool {
-  every name: FamilyName {
-    if world.families.row(name) is some(family) and family.order is some(order) {
-      order is :roost and family.place == world.date.season.goal
-    }
-  }
+// A flock that has finished this crossing may roost, and one that hasn't may go on following
+// across, except into a new season. No other order outlasts its day.
+pub spec fn order_expires(before: World, after: World, name: FamilyName) -> Bool {
+  family = after.families.row(name) else return true
+  order = family.order else return true
+  if family.place == after.date.season.goal { return order is :roost }
+  order is :keep_following(leader) and leader_across(before, name) == leader and after.date.day != 1
+}
+
+pub spec fn orders_expire(before: World, after: World) -> Bool {
+  every name: FamilyName { order_expires(before, after, name) }
 }
 
 // Each bird ends the day where its flock could fly, or has gone home from there.
-pub spec fn birds_travel_by_memory(dawn: World, dusk: World) -> Bool {
+pub spec fn birds_travel_by_memory(dawn: World, present: Set<FamilyName>, dusk: World) -> Bool {
   every id: BirdId {
     if dawn.birds.row(id) is some(bird) and place_of(dawn, bird.flock) is not none {
       any stop: Place {
-        may_land(dawn, bird.flock, stop) and stays_or_goes_home(dawn, dusk, bird, stop)
+        may_land(dawn, present, bird.flock, stop) and stays_or_goes_home(dawn, dusk, bird, stop)
       }
     }
   }
@@ -420,24 +440,24 @@ pub spec fn has_new_flock_but_for_guides(before: World, after: World, name: Fami
 
 // Each family ends the day where its flock could fly. Or else the season has turned, and it has
 // started again without that flock, where the hosts of one of its birds could fly.
-pub spec fn families_travel_by_memory(dawn: World, dusk: World) -> Bool {
+pub spec fn families_travel_by_memory(dawn: World, present: Set<FamilyName>, dusk: World) -> Bool {
   every name: FamilyName {
     if place_of(dusk, name) is some(end) {
-      may_land(dawn, name, end)
+      may_land(dawn, present, name, end)
         or (dawn.date.day == days_in_season
           and has_new_flock_but_for_guides(dawn, dusk, name)
           and any id: BirdId {
             dawn.birds.row(id) is some(bird)
               and bird.family == name
               and bird.flock != name
-              and may_land(dawn, bird.flock, end)
+              and may_land(dawn, present, bird.flock, end)
           })
     }
   }
 }
 
 // A bird learns a stretch only by scouting it, or as a youngster whose flock flew it that day.
-pub spec fn birds_learn_by_flying(dawn: World, dusk: World) -> Bool {
+pub spec fn birds_learn_by_flying(dawn: World, present: Set<FamilyName>, dusk: World) -> Bool {
   every id: BirdId {
     every stretch: Stretch {
       if dusk.lore.remembers(id, stretch) and not dawn.lore.remembers(id, stretch) {
@@ -445,7 +465,7 @@ pub spec fn birds_learn_by_flying(dawn: World, dusk: World) -> Bool {
           or (dawn.birds.row(id) is some(bird)
             and dawn.date.year - bird.hatched < grown_age
             and any stop: Place {
-              may_fly(dawn, bird.flock, stretch, stop)
+              may_fly(dawn, present, bird.flock, stretch, stop)
                 and stays_or_goes_home(dawn, dusk, bird, stop)
             })
       }
@@ -479,7 +499,7 @@ pub spec fn is_player_crossing(world: World, name: FamilyName) -> Bool {
 
 pub spec fn an_order_was_typed(world: World) -> Bool {
   any name: FamilyName {
-    world.families.row(name)?.order is some(order) and order is not :roost
+    world.families.row(name)?.order is some(order) and order is not :roost | :keep_following(_)
   }
 }
 
@@ -499,7 +519,14 @@ pub spec fn day_may_end_early(world: World) -> Bool {
 // ## Who follows
 
 pub spec fn is_following(world: World, name: FamilyName) -> Bool {
-  world.families.row(name)?.order is some(:follow(_))
+  world.families.row(name)?.order is some(:follow(_) | :follow_across(_) | :keep_following(_))
+}
+
+pub spec fn leader_across(world: World, name: FamilyName) -> FamilyName? {
+  match world.families.row(name)?.order {
+    some(:follow_across(leader) | :keep_following(leader)) => leader
+    else => none
+  }
 }
 
 pub spec fn nobody_starts_following(before: World, after: World) -> Bool {

@@ -57,11 +57,13 @@ pub fn send_all_home(edit world: World) {
   claim if laws.is_sound(old world) { laws.birds_stay_or_go_home(old world, world) }
   claim if laws.is_sound(old world) { laws.families_stay_or_start_again(old world, world) }
   claim laws.no_family_goes(old world, world)
+  claim laws.orders_stand(old world, world)
   claim laws.the_living_have_flocks(world)
   claim if laws.is_sound(old world) { laws.only_the_lost_stay_away(world, world.troubles) }
 
   var leaving = birds_away(world)
   loop {
+    invariant laws.orders_stand(old world, world)
     invariant if laws.is_sound(old world) { laws.birds_only_go_home(old world, world) }
     invariant if laws.is_sound(old world) { laws.birds_stay_or_go_home(old world, world) }
     invariant if laws.is_sound(old world) { laws.families_stay_or_start_again(old world, world) }
@@ -72,6 +74,7 @@ pub fn send_all_home(edit world: World) {
     }
 
     for bird in leaving {
+      invariant laws.orders_stand(old world, world)
       invariant if laws.is_sound(old world) { laws.birds_only_go_home(old world, world) }
       invariant if laws.is_sound(old world) { laws.birds_stay_or_go_home(old world, world) }
       invariant if laws.is_sound(old world) { laws.families_stay_or_start_again(old world, world) }

@@ -133,9 +133,19 @@ fn is_crossing(world: World, name: FamilyName) -> Bool {
 // unless their flock goes on following, or has arrived and has only to rest.
 pub fn expire_all(edit world: World) {
   claim laws.families_stay(old world, world)
-  claim laws.only_the_arrived_have_orders(world)
+  claim laws.orders_expire(old world, world)
 
-  for (name, family) in world.families.all().to_list() {
+  families = world.families.all().to_list()
+  for done, (name, family) in families {
+    invariant laws.families_stay(old world, world)
+    invariant every other: FamilyName {
+      world.families.row(other) == (old world).families.row(other)
+        or laws.order_expires(old world, world, other)
+    }
+
+    invariant every (other, _) in families[..done] { laws.order_expires(old world, world, other) }
+
+    prove (old world).families.row(name) == family
     is_awaited = family.order is not none
     order: Order? = if is_awaited and world.has_arrived(name) {
       :roost
@@ -147,11 +157,14 @@ pub fn expire_all(edit world: World) {
 
     next = Family { ..family, order, is_awaited }
     if next != family { world.families.put(name, next) }
+    prove laws.order_expires(old world, world, name)
   }
 }
 
 // If the flock can't follow any longer, this tells its player, and returns none.
 fn carry_over(edit world: World, name: FamilyName, leader: FamilyName) -> Order? {
+  claim result is none or result == :keep_following(leader)
+
   reason = if not world.has_flock(name) {
     "it has no birds"
   } else if not world.has_flock_at(leader, world.family(name).place) {

@@ -17,6 +17,7 @@ const small_family = 10      // A family with fewer birds than this raises two c
 pub fn turn(edit world: World, edit rng: random.Rng) {
   claim laws.memories_last(old world, world)
   claim laws.no_family_goes(old world, world)
+  claim laws.orders_stand(old world, world)
   claim laws.nobody_learns(old world, world)
   claim if laws.is_sound(old world) { laws.birds_stay_or_go_home(old world, world) }
   claim if laws.is_sound(old world) { laws.families_stay_or_start_again(old world, world) }

@@ -40,6 +40,10 @@ pub State is saved_state.Stored {
 
     // These are proved of every day, command and founding, and of any change that's added later.
     if not tx.skips_proof {
+      prove if laws.families_stay(before.world, after.world) {
+        laws.families_travel_by_memory(before.world, Set(), after.world)
+      }
+
       proved require if laws.is_valid(before.world) { laws.is_valid(after.world) }
       proved require if laws.is_valid(before.world) {
         laws.the_living_remember(before.world, after.world)
@@ -68,7 +72,7 @@ fn unattended_knew_the_way(before: World, after: World) -> Bool {
   claim if laws.is_sound(before)
       and laws.is_sound(after)
       and laws.memories_last(before, after)
-      and laws.families_travel_by_memory(before, after) {
+      and any present: Set<FamilyName> { laws.families_travel_by_memory(before, present, after) } {
     result
   }
 
@@ -117,6 +121,8 @@ pub fn change<T: Copy + Owned, E: Copy + Owned>(
 // An older save has no visits, so its families count from when it's first opened. Nor does it say
 // whether an arrived flock's rest was typed, and it's safer to suppose that it wasn't.
 pub fn State.adopt_older_save(edit self, now: Moment) {
+  claim laws.families_stay(old @world, @world)
+
   for name in @accounts.all().keys() {
     family = @world.family(name)
     if family.last_visit is not none { continue }
@@ -271,7 +277,8 @@ pub fn State.run(
   claim if succeeds { laws.has_just_played(@world, login.family, now) }
   claim identical(@accounts, old @accounts)
   claim laws.is_fair_play(old @world, @world, login.family)
-  claim command is :follow(_) or laws.nobody_starts_following(old @world, @world)
+  claim command is :follow(_) | :follow_across(_)
+    or laws.nobody_starts_following(old @world, @world)
 
   @check_login(login)
   confirmation = commands.run(edit @world, login.family, command, edit rng)
