@@ -15,6 +15,8 @@ import ./world { World }
 pub fn run(edit world: World, family: FamilyName, command: Command, edit rng: random.Rng) -> Text {
   claim laws.is_fair_play(old world, world, family)
   claim command is :follow(_) | :follow_across(_) or laws.nobody_starts_following(old world, world)
+  claim if succeeds { laws.replaces_following(old world, world, family, command) }
+  claim if fails { laws.orders_stand(old world, world) }
 
   match command {
     :fly(to) => orders.fly(edit world, family, to)

@@ -53,6 +53,7 @@ fn pass_until_dawn(edit world: World, present: Set<FamilyName>, edit rng: random
   }
 
   claim laws.orders_expire(old world, world)
+  claim every name: FamilyName { laws.following_goes_on(old world, world, name) }
 
   flights.fly_all(edit world, present, edit rng)
   scouting.send_all(edit world, edit rng)

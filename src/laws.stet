@@ -6,6 +6,7 @@ import ./customs { Custom }
 import ./land { Leg, Place, Stretch }
 import ./lore { Lore }
 import ./names { FamilyName }
+import ./protocol { Command }
 import ./troubles { Trouble, is_open }
 import ./world { World }
 
@@ -529,6 +530,22 @@ pub spec fn leader_across(world: World, name: FamilyName) -> FamilyName? {
   }
 }
 
+pub spec fn has_flock_at(world: World, name: FamilyName, place: Place) -> Bool {
+  place_of(world, name) == place and any id: BirdId { world.birds.row(id)?.flock == name }
+}
+
+// A flock that was following across still is, unless it has arrived, the season has turned, it's
+// empty, or the flock in front isn't beside it.
+pub spec fn following_goes_on(before: World, after: World, name: FamilyName) -> Bool {
+  leader = leader_across(before, name) else return true
+  family = after.families.row(name) else return false
+  (family.order == :keep_following(leader))
+    == (family.place != after.date.season.goal
+      and after.date.day != 1
+      and has_flock_at(after, name, family.place)
+      and has_flock_at(after, leader, family.place))
+}
+
 pub spec fn nobody_starts_following(before: World, after: World) -> Bool {
   every name: FamilyName {
     if is_following(after, name) { is_following(before, name) }
@@ -536,6 +553,20 @@ pub spec fn nobody_starts_following(before: World, after: World) -> Bool {
 }
 
 // ## A whole command
+
+// An order or `anew` that's accepted replaces following across. Other commands leave orders alone.
+pub spec fn replaces_following(
+  before: World,
+  after: World,
+  name: FamilyName,
+  command: Command,
+) -> Bool {
+  match command {
+    :follow_across(leader) => after.families.row(name)?.order == :follow_across(leader)
+    :fly(_) | :follow(_) | :scout(_, _) | :rest | :anew => leader_across(after, name) is none
+    :lend(_, _) | :custom(_, _) => orders_stand(before, after)
+  }
+}
 
 // Every other family's birds are as they were, and where they were, even those that fly with this
 // one. No bird is added to another family.

@@ -134,16 +134,21 @@ fn is_crossing(world: World, name: FamilyName) -> Bool {
 pub fn expire_all(edit world: World) {
   claim laws.families_stay(old world, world)
   claim laws.orders_expire(old world, world)
+  claim every name: FamilyName { laws.following_goes_on(old world, world, name) }
 
   families = world.families.all().to_list()
   for done, (name, family) in families {
     invariant laws.families_stay(old world, world)
     invariant every other: FamilyName {
       world.families.row(other) == (old world).families.row(other)
-        or laws.order_expires(old world, world, other)
+        or (laws.order_expires(old world, world, other)
+          and laws.following_goes_on(old world, world, other))
     }
 
-    invariant every (other, _) in families[..done] { laws.order_expires(old world, world, other) }
+    invariant every (other, _) in families[..done] {
+      laws.order_expires(old world, world, other)
+        and laws.following_goes_on(old world, world, other)
+    }
 
     prove (old world).families.row(name) == family
     is_awaited = family.order is not none
@@ -158,12 +163,17 @@ pub fn expire_all(edit world: World) {
     next = Family { ..family, order, is_awaited }
     if next != family { world.families.put(name, next) }
     prove laws.order_expires(old world, world, name)
+    prove laws.following_goes_on(old world, world, name)
   }
 }
 
 // If the flock can't follow any longer, this tells its player, and returns none.
 fn carry_over(edit world: World, name: FamilyName, leader: FamilyName) -> Order? {
   claim result is none or result == :keep_following(leader)
+  claim if laws.place_of(world, name) is some(place) {
+    (result is not none)
+      == (laws.has_flock_at(world, name, place) and laws.has_flock_at(world, leader, place))
+  }
 
   reason = if not world.has_flock(name) {
     "it has no birds"

@@ -260,6 +260,7 @@ pub fn State.sign_in(edit self, login: Login, now: Moment) {
   claim if succeeds { laws.has_just_played(@world, login.family, now) }
   claim laws.is_fair_play(old @world, @world, login.family)
   claim laws.nobody_starts_following(old @world, @world)
+  claim laws.orders_stand(old @world, @world)
 
   @check_login(login)
   orders.await_player(edit @world, login.family)
@@ -279,6 +280,11 @@ pub fn State.run(
   claim laws.is_fair_play(old @world, @world, login.family)
   claim command is :follow(_) | :follow_across(_)
     or laws.nobody_starts_following(old @world, @world)
+  claim if succeeds {
+    laws.replaces_following(old @world, @world, login.family, command)
+  }
+
+  claim if fails { laws.orders_stand(old @world, @world) }
 
   @check_login(login)
   confirmation = commands.run(edit @world, login.family, command, edit rng)
