@@ -101,6 +101,8 @@ fn has_started_again(before: World, after: World, name: FamilyName) -> Bool {
 }
 
 fn the_dead_forgot(before: World, after: World) -> Bool {
+  claim if laws.is_sound(after) { result }
+
   after.birds.all_old_rows(before.birds, bird => {
     after.birds.has(bird.id) or after.lore.known_to([bird]).is_empty()
   })
