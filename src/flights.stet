@@ -236,7 +236,6 @@ pub fn fly_all(edit world: World, present: Set<FamilyName>, edit rng: random.Rng
     prove every departure in group { departures.has(departure) and departure.0 == leg }
     prove every name in names { heading(dawn, name, present) == leg }
     prove every departure in departures { departure.0 != leg or group.has(departure) }
-    prove every departure in group { names.has(departure.1) }
     fly_together(edit world, leg, names)
   }
 

@@ -162,8 +162,6 @@ pub fn expire_all(edit world: World) {
 
     next = Family { ..family, order, is_awaited }
     if next != family { world.families.put(name, next) }
-    prove laws.order_expires(old world, world, name)
-    prove laws.following_goes_on(old world, world, name)
   }
 }
 

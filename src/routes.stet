@@ -115,6 +115,7 @@ fn best_from(
 
   var best = Route { end: place }
   for leg in legs {
+    // The best so far is a real route, and no worse than staying put.
     invariant is_made_of(best, place, legs)
     invariant best.end.rows_from(goal) <= place.rows_from(goal)
 
