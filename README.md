@@ -50,6 +50,7 @@ cut short unless someone types an order. Once you've arrived, `rest` moves the d
 |-|-|
 | `fly [PLACE]` | fly a stretch that one of your flock knows |
 | `follow FAMILY` | fly behind another flock at the same place |
+| `follow FAMILY across` | do that every day, until you arrive or the season turns |
 | `scout BIRD PLACE` | risk a grown bird to learn a stretch, while the flock waits |
 | `rest` | stay put, as for a storm |
 | `lend BIRD FAMILY` | send a leader to another flock until the season turns. This doesn't use up the day |
@@ -60,6 +61,13 @@ cut short unless someone types an order. Once you've arrived, `rest` moves the d
 | `trace PLACE PLACE [BIRD]` | follow a stretch back through its teachers to its scout |
 | `anew` | start again after your family has died out |
 | `help`, `quit` | |
+
+`follow FAMILY across` is today's order, and is then carried over at each dawn. It overrides
+`shelter` and `teach`, and the day doesn't wait for you. Any other order replaces it, and so does
+`anew`. It also ends, and you're told, at a dawn when your flock is empty or that one isn't beside
+it. **Stay connected to be led over stretches that your flock doesn't know,** though you needn't
+type. If you're not connected when a later day ends, it follows only along a stretch that it knows,
+and otherwise stays put.
 
 Only youngsters, who are under 3, learn by following, and a grown bird has to scout. Birds die of
 old age between 10 and 16, so a stretch that no youngster flies is soon forgotten. You may need it:
@@ -81,25 +89,32 @@ even in a storm. `guide` acts whether or not you're there.
 There's room for 500 players' families. In a full world, a newcomer replaces one that has died out,
 or else the one that has been abandoned longest, which is retired for good. Signing in starts your
 time again, and so does an order, a loan, setting a custom or `anew`. Just reading or staying
-connected doesn't, and nor does anything that a custom does. NOTES.md has the exact rules.
+connected doesn't, and nor does a carried-over order, or anything that a custom does. NOTES.md has
+the exact rules.
 
 ## What's proved, and what isn't
 
 Proved of a whole day:
 - A flock ends the day where it began, or one stretch away at an open place. One of its members who
-  was alive at dawn knew that stretch, or if it was told to follow, a bird at the same place did.
-  That holds whatever its customs. Where no custom chose the route, that its first stretch starts
-  where the flock is, is checked on every call. That it does fly, by the best route, or behind the
-  flock that was named, is only tested.
+  was alive at dawn knew that stretch. A bird of another flock at the same place will do only if it
+  was told to follow that day, or is following across and its player is connected. That holds
+  whatever its customs. Where no custom chose the route, that its first stretch starts where the
+  flock is, is checked on every call. That it does fly, by the best route, or behind the flock that
+  was named, is only tested, and so is keeping track of who is connected.
 - If an unattended flock with `shelter` knew a route that fit in the days left, then it lands or
   waits where one of the routes that it knew fits in the days after. With `teach` alone, a flock
   that knew an onward route to its goal lands a day nearer along one. That's proved of one day's
   flights. That those days add up to arriving is only tested, and so is which route is chosen, and
   when it waits.
 - The test for ending a day early passes just when every awaited player has an order, and either one
-  was typed, or a flock is resting by itself and no playing family is still crossing. That the clock
-  obeys that test, and what an arrived player is told, are only tested.
-- No order outlasts its day, except that a flock that has finished the crossing may go on resting.
+  was typed, or a flock is resting by itself and no playing family is still crossing. A carried-over
+  order isn't a typed one. That the clock obeys that test, and what an arrived player is told, are
+  only tested.
+- No order outlasts its day, except that a flock that has finished the crossing may go on resting,
+  and one that was following across may go on behind the same family. That order is carried over
+  just when the new day isn't a season's first, the flock hasn't arrived, and both flocks have birds
+  and are at the same place, before the dawn's loans. That the player is told when it ends, and that
+  it doesn't count as playing, are only tested.
 - Until the next dawn's loans, a bird that lives through the day is where its flock landed, or has
   gone home from there by open stretches that it knows. A family moves in just one other way: at the
   season's turn it may start again where a lent bird of its own is. Then none of its old flock is
@@ -120,6 +135,9 @@ Proved of a whole command:
   that a wrong key has another hash.
 - It changes nobody's memory, and moves a bird only by open stretches that the bird knows. Only a
   family's own bird can be sent scouting, and only `follow` makes a flock follow.
+- Any order or `anew` that's accepted replaces `follow FAMILY across`. A loan, a custom's setting, a
+  sign-in or a refused command changes no order. When `follow FAMILY across` is refused is only
+  tested.
 - Founding a family changes no other, except that in a full world it may remove one, along with its
   birds and its key. That one has no guest or bird on loan, and has either died out or not been
   played for the whole of `--keep`. Every other bird keeps its place, its memories and its lines of
@@ -153,17 +171,18 @@ beyond the store's refusing damaged files.
 
 The rest is only tested. That includes that fair commands are accepted, the odds, the seasons, the
 length of a day, that a journal is private, that keys aren't saved or logged, the limit on foundings
-from one address, that a founder gets the key, and surviving crashes and a full disk. Four tests
-play long games, with erratic players and with reckless lenders, with customs and without. They put
-each change through the checks on a save, and compare each day with their own account of who knows
-what, and of where each bird can be. The customs' routes are compared with a search of every route,
-and `guide` with a slow version that tries `lend` on each bird.
+from one address, that a founder gets the key, and surviving crashes and a full disk. Five tests
+play long games, with erratic players and with reckless lenders, with customs and without, and with
+players who follow across as they come and go. They put each change through the checks on a save,
+and compare each day with their own account of who knows what, and of where each bird can be. The
+customs' routes are compared with a search of every route, and `guide` with a slow version that
+tries `lend` on each bird.
 
 ## The code
 
 All of it is in src/.
-- **The server:** `main`, `talk` (one connection), `protocol`, `pace` (the clock), and `state`
-  (accounts, room for newcomers, and the checks on every save).
+- **The server:** `main`, `talk` (one connection), `protocol`, `presence` (who is connected),
+  `pace` (the clock), and `state` (accounts, room for newcomers, and the checks on every save).
 - **What there is:** `world`, `land`, `birds`, `calendar` and `news`, with `tradition` for who knows
   one stretch and `lore` for all of them.
 - **What players do and see:** `commands`, `orders`, `loans`, `customs`, `founding`, `views` and
