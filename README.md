@@ -94,89 +94,92 @@ the exact rules.
 
 ## What's proved, and what isn't
 
+Here a *command* is an order, a loan, setting a custom or `anew`. A flock *knows* a stretch if one
+of its living birds does, which may be a guest.
+
 Proved of a whole day:
-- A flock ends the day where it began, or one stretch away at an open place. One of its members who
-  was alive at dawn knew that stretch. A bird of another flock at the same place will do only if it
-  was told to follow that day, or is following across and its player is connected. That holds
-  whatever its customs. Where no custom chose the route, that its first stretch starts where the
-  flock is, is checked on every call. That it does fly, by the best route, or behind the flock that
+- A flock ends the day where it began, or one stretch away at an open place. Whatever its customs,
+  it flies only a stretch that it knows, unless it's being led. Then it's enough that another flock
+  at the same place knows the stretch. A flock is led only if its player told it to follow that day,
+  or is connected while it follows across. That a route which no custom chose starts where the flock
+  is, is checked on every call. That a flock does fly, by the best route or behind the flock that
   was named, is only tested, and so is keeping track of who is connected.
-- If an unattended flock with `shelter` knew a route that fit in the days left, then it lands or
-  waits where one of the routes that it knew fits in the days after. With `teach` alone, a flock
-  that knew an onward route to its goal lands a day nearer along one. That's proved of one day's
-  flights. That those days add up to arriving is only tested, and so is which route is chosen, and
-  when it waits.
-- The test for ending a day early passes just when every awaited player has an order, and either one
-  was typed, or a flock is resting by itself and no playing family is still crossing. A carried-over
-  order isn't a typed one. That the clock obeys that test, and what an arrived player is told, are
-  only tested.
-- No order outlasts its day, except that a flock that has finished the crossing may go on resting,
-  and one that was following across may go on behind the same family. That order is carried over
-  just when the new day isn't a season's first, the flock hasn't arrived, and both flocks have birds
-  and are at the same place, before the dawn's loans. That the player is told when it ends, and that
-  it doesn't count as playing, are only tested.
-- Until the next dawn's loans, a bird that lives through the day is where its flock landed, or has
-  gone home from there by open stretches that it knows. A family moves in just one other way: at the
-  season's turn it may start again where a lent bird of its own is. Then none of its old flock is
-  with it, except perhaps a guest whose family keeps `guide`, which can be lent again.
-- After the season's turn, every family with a living bird has a flock. Until the dawn's loans, a
-  lent bird is still away only if it knew no open way home.
-- At dawn, only a grown bird moves, whose family keeps `guide` and had no bird out on loan. It goes
-  by open stretches that it knows, and every flock still knows each stretch that it did. No memory
-  or order changes, nor when a family last played. That a bird is lent when it should be, that it's
-  just one, which bird and flock are chosen, and that it knows the way on are only tested.
+- A day left to `shelter` doesn't make a flock late. If it knew a route that fit in the days left,
+  it lands or waits where one of those it knew still fits. With `teach` alone, a flock that knew a
+  route going onward every day to its goal lands a day nearer along one. That such days add up to
+  arriving is only tested, and so are which route is chosen and when the flock waits.
+- A day may end early just when every player that it waits for has an order, and one of two things
+  is so. Either someone typed an order that day, and a carried-over one doesn't count. Or an arrived
+  flock is resting by itself, and no playing family is still crossing. Whom the day waits for is
+  only tested, and so is that the clock obeys this rule.
+- An order lasts one day, except that an arrived flock may go on resting, and following across is
+  carried over behind the same family. It's carried over just when the season hasn't turned, the
+  flock hasn't arrived, and both flocks have birds and are at the same place.
+- A bird that lives through the day is where its flock landed, or has gone home from there by open
+  stretches that it knows. The next dawn's loans may then move it.
+- A family moves without flying only at the season's turn, when it may start again where a lent bird
+  of its own is. None of its old flock comes along, though `guide` may lend it a guest again.
+- After the season's turn, every family with a living bird has a flock. An earlier loan goes on only
+  if the bird knew no open way home.
+- `guide` lends only a grown bird, whose family keeps that custom and had no bird out on loan. The
+  bird goes by open stretches that it knows, and every flock still knows each stretch that it did.
+  No memory or order changes, nor when a family last played. That a bird is lent when it should be,
+  that it's just one, which bird and flock are chosen, and that it knows the way on are only tested.
 - A bird learns a stretch only if it was sent to scout it, or is a youngster whose flock flew it
   that day. That every such youngster behind an older leader does learn is only tested.
 
-Proved of a whole command:
-- Without the family's key, it changes nothing. With it, it leaves other families' orders, customs
-  and places alone, and their birds too, even its own guests. Those do go where their hosts fly that
-  evening. That a connection passes on the key that it signed in with is only tested, and so is
-  that a wrong key has another hash.
-- It changes nobody's memory, and moves a bird only by open stretches that the bird knows. Only a
-  family's own bird can be sent scouting, and only `follow` makes a flock follow.
+Proved of a whole command, founding or sign-in:
+- Without the family's key, a command changes nothing. With it, it leaves other families' orders,
+  customs, places and birds alone, even birds that are its guests. But guests go where their hosts
+  fly, and a bird that you lend can change where an unattended flock flies. That a connection passes
+  on the key that it signed in with is only tested, and so is that a wrong key has another hash.
+- A command changes nobody's memory, and moves a bird only by open stretches that the bird knows.
+  Only a family's own bird can be sent scouting, and only `follow` makes a flock follow.
 - Any order or `anew` that's accepted replaces `follow FAMILY across`. A loan, a custom's setting, a
-  sign-in or a refused command changes no order. When `follow FAMILY across` is refused is only
-  tested.
+  sign-in or a refused command changes no order.
 - Founding a family changes no other, except that in a full world it may remove one, along with its
-  birds and its key. That one has no guest or bird on loan, and has either died out or not been
-  played for the whole of `--keep`. Every other bird keeps its place, its memories and its lines of
-  teachers. A founding that's refused changes nothing. That room is made when it can be, which
-  family is chosen, the loss of its journal and what its player is told are only tested.
-- A founding, sign-in or command that's accepted records when the family was played. That the server
-  passes on the right time and `--keep` is only tested, and so is opening an older save.
+  birds and its key. That one has no guest or bird on loan. It has either died out, or is recorded
+  as last played at least `--keep` ago. Every other bird keeps its place, its memories and its lines
+  of teachers. A founding that's refused changes nothing. That room is made when it can be, which
+  family is chosen, and the loss of its journal are only tested.
+- A founding, sign-in or command that's accepted records when the family was played. That passing
+  days leave this record alone, even with a carried-over order, is only tested. So are that the
+  server passes on the right time and `--keep`, and opening an older save.
 - No reply to a query, a command or a sign-in depends on a key that it wasn't given. That leaves out
   `found`, and how long a reply takes.
 
 Proved of every change that's saved, including any that's added later:
 - A living bird never forgets a stretch, and a dead one knows nothing.
-- After the world's first change, a stretch that nobody knows is learned only by a bird who was sent
-  to scout it.
+- Once the world has begun, a stretch that nobody knows is learned only by a bird who was sent to
+  scout it.
 - No family is removed unless the world is full.
-- The change passes the two checks that run on every save, which are that an unattended flock flies
-  only what it knows, and that the dead know nothing. So they can't reject a day and stop time.
+- It passes the two checks that run on every save, so they can't reject a day and stop time. One is
+  that a flock with no order flies only what it knows, and the other is that the dead know nothing.
 
 Proved of what's remembered:
 - Every bird that knows a stretch has an unbroken line of ever older teachers, ending at a scout,
   and no lesson in it is ever rewritten. Only scouting makes a bird the start of a line, so a pupil
-  can't pass for a scout. A pupil's teacher knew the way, and was in the same skein. Gathering the
-  skein, choosing its eldest knower, and printing the line are only tested.
+  can't pass for a scout. A pupil's teacher knew the way, and was among the birds flying with it.
+  Which birds fly together, and that the eldest knower leads, are only tested.
 - The chronicle's list of last birds has exactly the stretches that one bird knows, each with that
-  bird. Printing it, and the chronicle's dated entries, are only tested.
+  bird.
 
 These proofs are about calls that return, so it's only tested that a day never panics. They take the
 store's word for how its tables work. Most start from a valid world (`laws.is_valid`). A new world
-is proved to be one, and so is each that follows, but a world that's read from disk isn't checked,
-beyond the store's refusing damaged files.
+is proved to be one, and so is each that follows, but a world that's read from disk isn't checked.
+The store refuses most damage, but if its file is cut short after a crash, it opens an earlier
+world.
 
-The rest is only tested. That includes that fair commands are accepted, the odds, the seasons, the
-length of a day, that a journal is private, that keys aren't saved or logged, the limit on foundings
-from one address, that a founder gets the key, and surviving crashes and a full disk. Five tests
-play long games, with erratic players and with reckless lenders, with customs and without, and with
-players who follow across as they come and go. They put each change through the checks on a save,
-and compare each day with their own account of who knows what, and of where each bird can be. The
-customs' routes are compared with a search of every route, and `guide` with a slow version that
-tries `lend` on each bird.
+The rest is only tested. That includes reading what players type, all that they're shown and told,
+which commands are accepted, the odds, the seasons, the length of a day, that a journal is private,
+that keys aren't saved or logged, the limit on foundings from one address, that a founder gets the
+key, and surviving crashes and a full disk.
+
+Five tests play long games, with erratic players and with reckless lenders, with customs and
+without, and with players who follow across as they come and go. They put each change through the
+checks on a save, and compare each day with their own account of who knows what, and of where each
+bird can be. The customs' routes are compared with a search of every route, and `guide` with a slow
+version that tries `lend` on each bird.
 
 ## The code
 
