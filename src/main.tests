@@ -3,9 +3,11 @@ import fake_net
 import net
 import tasks
 import server/scenarios {
-  checkpoint, close, count_writes_containing, kill, move_clock, power_loss, run_command,
+  checkpoint, close, count_writes_containing, kill, main_host, move_clock, power_loss, run_command,
   send_sigterm, set_disk_fault, start, stored_rows, wait, write_bytes, write_bytes_until,
 }
+import ./calendar { Date }
+import ./world { World }
 
 with scenarios
 
@@ -399,6 +401,73 @@ test "a day isn't cut short for a player whose joining is still being saved" {
     wait(3s)
     heard = send("moss", "")
     expect heard.contains("day 7 of 14") and not heard.contains("day 8 of 14")
+  })
+}
+
+// ## A disk with no room
+
+fn with_days_of(length: Str, scenario: fn()) {
+  scenarios.run(main, settings: ["--listen", "127.0.0.1:8090", "--day", length], scenario)
+}
+
+// Stops the server, edits its save, and starts it again.
+fn restart_with(make_edit: pure fn(edit World) uses nothing) {
+  send_sigterm()
+  main_host().run_function(() => {
+    with saved_state.Store = database.open_in("data") {
+      change((state, _, _) => make_edit(edit state.world))
+    }
+  })
+
+  start([])
+}
+
+// Unlike with `set_disk_fault(:full)`, the server can still use any space that it frees.
+fn leave_room(bytes: Int) {
+  main_host().edit_disk(disk => { disk.free_bytes = bytes })
+}
+
+const plenty = 1_000_000_000
+
+fn set_guide_until_refused(connection: Str) {
+  var is_on = true
+  while not send(connection, "custom guide {if is_on { "on" } else { "off" }}")
+      .contains("couldn't be saved") {
+    is_on = not is_on
+  }
+}
+
+fn saved_birds() -> List<Text> { stored_rows("world.birds").map(row => row.value) }
+
+test "with no room for orders, no day passes, however often it's tried" {
+  with_days_of("200ms", () => {
+    for name in ["reed", "moss"] { _ = found(name) }
+    _ = send("reed", "follow wild across")
+    leave_room(0)
+    set_guide_until_refused("reed")
+    wait(1m)
+    expect send("moss", "follow wild").contains("couldn't be saved")
+    expect send("reed", "look").starts_with("-- Year 1, spring, day 1 of 14")
+    expect saved_birds().size == 15
+
+    leave_room(plenty)
+    _ = send_until_day("reed", "", 2)
+  })
+}
+
+// Wild's eldest is 16, so it's sure to die this winter.
+const deadly_eve = Date { year: 7, season: :autumn, day: 14 }
+
+test "with no room for orders, the season doesn't turn, though a bird is sure to die then" {
+  with_days_of("200ms", () => {
+    login = found("reed")
+    restart_with(world => { world.date = deadly_eve })
+    _ = send("again", login)
+    leave_room(0)
+    set_guide_until_refused("again")
+    wait(1m)
+    expect send("again", "look").starts_with("-- Year 7, autumn, day 14 of 14")
+    expect send("again", "flock wild").contains("age 16")
   })
 }
 
