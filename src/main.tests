@@ -471,6 +471,43 @@ test "with no room for orders, the season doesn't turn, though a bird is sure to
   })
 }
 
+// Gives an order, and looks as soon as it's answered. Returns what it saw, if the order was
+// refused.
+fn look_if_refused(connection: Str) -> Text? {
+  reply = write_bytes_until(connection, "rest\nlook\nhelp\n", 10s, it => it.contains("NAME KEY"))
+  heard = reply.bytes().utf8_lossy()
+  Text(try heard.cut_text("couldn't be saved").1)
+}
+
+// The disk has room for a few small changes at most. Reed's order is the last that the day waits
+// for, and Moss's comes again before, while or after the end of the day is saved.
+test "once an order is refused for lack of room, no day passes and no bird dies" {
+  set_time_limit(120s)
+  with_short_days(() => {
+    (reed, moss) = (found("reed"), found("moss"))
+    restart_with(world => { world.date = deadly_eve })
+    _ = send("second", "{moss}\nrest")
+    _ = send("first", reed)
+    birds = saved_birds()
+    set_disk_fault(:slow(100ms), optional: true)
+    leave_room(60 * each(0..8))
+    delay = 50ms * each(0..8)
+    (first, second) = tasks.all(
+      () => look_if_refused("first"),
+      () => {
+        wait(delay)
+        look_if_refused("second")
+      },
+    )
+
+    wait(10s)
+    if [first, second].any(it => it is some(seen) and seen.contains("Year 7, autumn, day 14")) {
+      expect saved_birds() == birds
+      expect send("first", "look").starts_with("-- Year 7, autumn, day 14")
+    }
+  })
+}
+
 // ## Following across
 
 test "a player who watches crosses on one order, which ends only its own day early" {
@@ -604,8 +641,20 @@ test "a full world makes room after 30 days, even if the server was stopped for 
     power_loss()
     move_clock(1h)
     start([])
+    restart_with(world => {
+      for _ in 0..40 { world.tell("ab", "old news") }
+    })
+
     expect send("again", logins[0]).contains("Welcome back")
     expect send("later", "found ab").contains("already has that name")
+
+    // A retired family's birds count as dead, so nobody is retired while orders are refused.
+    leave_room(0)
+    set_guide_until_refused("again")
+    expect send("later", "found late").contains("couldn't be saved")
+    expect retired_families("later").is_empty()
+    leave_room(plenty)
+
     expect send("later", "found late").contains("You guide")
     expect send("too-late", logins[1]).contains("don't match")
     expect send("new-ab", "found ab").contains("You guide")
