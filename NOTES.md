@@ -18,6 +18,7 @@
 12. `guide` never takes from my flock its last knower of any stretch.
 13. Any order of mine that's accepted replaces `follow FAMILY across`.
 14. `follow FAMILY across` never outlasts the season in which I typed it.
+15. While the disk is too full to take my order, no day passes and no bird dies.
 
 ## Other rules that a player would notice
 - Time passes with nobody connected, at about 28 minutes a year by default, though not while the server is stopped. So a family that's left for days may die out. So may the wild flock, and then newcomers have to scout everything.
@@ -54,6 +55,6 @@
 - A retired family's birds count as dead. The chronicle says that it left the flyway, and what that leaves forgotten or down to one bird. Its key stops working, its journal goes, and its name is free. A player who is still connected to it is told why, and is signed out.
 - A key is sent before its family is saved, so that the founder has it even if the server stops or crashes before it can confirm. It's no use unless the founding then succeeds.
 - A wrong key closes the connection, and so does a line over 256 bytes. Until a player has signed in, so does a line that isn't a command, or 10 minutes of silence.
-- While the disk is full, time stands still, and nobody can sign in or give an order.
+- While the disk is full, time stands still, and nobody can sign in, give an order or be retired. A day that can't be saved begins again, so days go on by themselves once there's room.
 - Anyone can read the map, the chronicle, flocks and traces without signing in. Only its own player can read a family's journal.
 - The chronicle keeps its latest 1,000 entries, and a journal its latest 40. A line of teachers is kept whole for as long as a living bird traces back through it.

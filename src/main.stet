@@ -3,6 +3,7 @@
 // What the Cranes Remember: a migration world that players reach with a line-by-line client.
 import cli
 import net
+import semaphore
 import system
 import tasks
 import server/listener
@@ -11,7 +12,7 @@ import ./founding
 import ./lore
 import ./pace
 import ./scouting
-import ./state { change, database }
+import ./state { Turns, change, database }
 import ./talk
 import ./world
 
@@ -47,7 +48,7 @@ fn main() {
   system.private_file_modes()
   options = cli.read<Options>("cranes")
   folder: Path = options.data?.path() else "data"
-  with saved_state.Store = database.open_in(folder) {
+  with saved_state.Store = database.open_in(folder), Turns = semaphore.Semaphore.new(1) {
     change((state, rng, _) => founding.begin_world(edit state.world, edit rng))
     change((state, _, now) => state.adopt_older_save(now))
     database.upkeep().run(() => serve(options))

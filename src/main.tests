@@ -414,7 +414,7 @@ fn with_days_of(length: Str, scenario: fn()) {
 fn restart_with(make_edit: pure fn(edit World) uses nothing) {
   send_sigterm()
   main_host().run_function(() => {
-    with saved_state.Store = database.open_in("data") {
+    with saved_state.Store = database.open_in("data"), Turns = semaphore.Semaphore.new(1) {
       change((state, _, _) => make_edit(edit state.world))
     }
   })

@@ -3,7 +3,7 @@ import tasks
 import ./days
 import ./orders
 import ./presence { Connected }
-import ./state { change, database }
+import ./state { database, with_spare_room }
 
 // A day can end after any of these parts, so players can hurry the world on by this much at most.
 const parts_of_day = 20
@@ -42,15 +42,17 @@ fn wait_for_orders(day_length: Duration) -> Outcome {
 
 // Returns false if the day can't end early after all. If it can't be saved, the day begins again.
 fn end_day(is_early: Bool) -> Bool {
-  logins = Connected.logins()
-  change((state, rng, _) => {
-    // Unlike `database.state()`, this has the players whose visits are still being saved.
-    may_end = not is_early or orders.are_all_in(state.world)
-    if may_end {
-      days.pass(edit state.world, state.families_of(logins), edit rng)
-    }
+  with_spare_room(room => {
+    logins = Connected.logins()
+    room.change((state, rng, _) => {
+      // This has the players whose visits were still being saved.
+      may_end = not is_early or orders.are_all_in(state.world)
+      if may_end {
+        days.pass(edit state.world, state.families_of(logins), edit rng)
+      }
 
-    may_end
+      may_end
+    })
   }) catch e {
     Log.line("can't save the end of the day: {e}")
     true

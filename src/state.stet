@@ -1,7 +1,10 @@
 // All that's saved, and the rules that every change to it has to follow.
 import codec
+import error
 import random
+import semaphore
 import sha256
+import tasks
 import server/rules
 import server/saved_state
 import server/store
@@ -108,11 +111,43 @@ fn the_dead_forgot(before: World, after: World) -> Bool {
   })
 }
 
+pub type Change<T: Any, E> = pure fn(edit State, edit random.Rng, Moment) -> T fails E uses nothing
+
 // Makes one change, with fresh luck and the time, and returns once it's on disk. A refusal saves
-// nothing.
-pub fn change<T: Copy + Owned, E: Copy + Owned>(
-  apply: pure fn(edit State, edit random.Rng, Moment) -> T fails E uses nothing,
-) -> T {
+// nothing. If it may pass a day or cost a bird, make it inside `with_spare_room` instead.
+pub fn change<T: Copy + Owned, E: Copy + Owned>(apply: Change<T, E>) -> T {
+  take_turn(() => {})  // It only waits in line, so that many changes can share one sync.
+  commit(apply)
+}
+
+// Shows that the disk has just had room for an order, and that none has been tried since.
+pub check SpareRoom {}
+
+pub fn SpareRoom.change<T: Copy + Owned, E: Copy + Owned>(self, apply: Change<T, E>) -> T {
+  commit(apply)
+}
+
+// On a full disk the store refuses orders, but it keeps a reserve for changes that remove rows, as
+// a death does. So this first rewrites a family's row, as an order would, and fails if it can't.
+// Other changes wait until `work` returns, since one of them could be the first to find the disk
+// full.
+pub fn with_spare_room<T: Any, E>(work: fn(SpareRoom) -> T fails E | error.Error) -> T {
+  take_turn(() => {
+    commit((state, _, _) => state.world.edit_family(founding.wild, _ => {}))
+    work(SpareRoom {})
+  })
+}
+
+// The line that changes wait in. Provide it with one permit.
+pub shared port Turns = semaphore.Semaphore
+
+fn take_turn<T: Any, E>(work: fn() -> T fails E | error.Error) -> T {
+  semaphore.with_permit(Turns, work) catch tasks.CancelReason(_) {
+    fail error.stopped("it was still waiting for its turn")
+  }
+}
+
+fn commit<T: Copy + Owned, E: Copy + Owned>(apply: Change<T, E>) -> T {
   seed = Random.bytes(8).load_le64(0)
   database.change(rules.no_caller(), (state, tx) => {
     var rng = random.new(seed)
@@ -196,6 +231,8 @@ fn State.make_room(edit self, name: FamilyName, now: Moment, keep: Duration) {
   }
 }
 
+pub fn State.is_full(self) -> Bool { @accounts.size() >= max_players }
+
 // A newcomer's place, and the family that has to give it up.
 pub type Room = free | extinct(FamilyName) | abandoned(FamilyName)
 
@@ -210,7 +247,7 @@ pub fn State.room_for(self, name: FamilyName, now: Moment, keep: Duration) -> Ro
   }
 
   if @world.families.has(name) { fail Refusal.name_taken }
-  if @accounts.size() < max_players { return :free }
+  if not @is_full() { return :free }
 
   players = @accounts.all().keys()  // The wild flock has no account.
   extinct = players.first_where(it => {
