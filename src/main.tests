@@ -7,6 +7,7 @@ import server/scenarios {
   send_sigterm, set_disk_fault, start, stored_rows, wait, write_bytes, write_bytes_until,
 }
 import ./calendar { Date }
+import ./fixtures { eldest, old_way, scouted }
 import ./world { World }
 
 with scenarios
@@ -555,6 +556,82 @@ test "following across outlasts a crash, for the players who sign in again befor
     wait(70s)
     expect players.map(name => send("visitor", "flock {name}").contains("at Fern"))
       == [true, true, false]
+  })
+}
+
+// ## Lost connections
+
+// Expects the day to end this long after `dawn`, give or take a little.
+fn expect_dusk(dawn: MonotonicTime, after: Duration) {
+  today = saved_date()
+  wait(dawn + after - 300ms - Clock.monotonic())
+  expect saved_date() == today
+  wait(600ms)
+  expect saved_date() != today
+}
+
+// Reed follows Wild across, and these others follow it for a day. It returns Reed's `login` line,
+// just after dawn on day 2.
+fn set_out_with(others: [Str]) -> Text {
+  login = found("reed")
+  for name in others { _ = found(name) }
+  for name in others { _ = send(name, "follow wild") }
+  _ = send_until_day("reed", "follow wild across", 2)
+  login
+}
+
+test "a day waits for a player who is following across to get back, even from a restart" {
+  with_server(() => {
+    login = set_out_with(["moss"])
+    is_restarted = each(false, true)
+    if not is_restarted { close("reed") }
+    _ = send("moss", "follow wild")
+    if is_restarted { start([]) }
+    wait(20s)
+    heard = send("again", login)
+    expect heard.contains("day 2 of 14") and heard.contains("day 3 of 14")
+    expect send("again", "flock").contains("at Fern")
+    expect send("again", "look").contains("following Wild")
+  })
+}
+
+test "a day waits just --day for a player who has quit, whose flock follows only where it knows" {
+  with_server(() => {
+    (reed, moss) = (found("reed"), found("moss"))
+    knows_the_way = each(false, true)
+    restart_with(world => {
+      if knows_the_way { scouted(edit world, eldest(world, "reed"), old_way) }
+    })
+
+    _ = send("second", "{moss}\nfollow wild")
+    _ = send_until_day("first", "{reed}\nfollow wild across", 2)
+    dawn = Clock.monotonic()
+    _ = send("first", "quit")
+    _ = send("second", "follow wild")
+    expect_dusk(dawn, after: 60s)
+    expect send("second", "flock reed")
+      .contains(if knows_the_way { "at Fern" } else { "at Bittern" })
+    _ = send("second", "follow wild")
+    wait(3s)
+    expect send("second", "").contains("day 4 of 14")
+    expect send("again", "{reed}\njournal").contains("You were away") == not knows_the_way
+  })
+}
+
+test "a link that drops just before dusk has the whole of --day to come back" {
+  with_server(() => {
+    login = set_out_with([])
+    dawn = Clock.monotonic()
+    wait(55s)
+    close("reed")
+    if each(false, true) {
+      wait(15s)
+      heard = send("again", login)
+      expect heard.contains("day 2 of 14") and heard.contains("led your flock to Fern")
+    } else {
+      expect_dusk(dawn, after: 115s)
+      expect send("visitor", "flock reed").contains("at Bittern")
+    }
   })
 }
 
