@@ -1,7 +1,7 @@
 # Notes
 
 ## Open questions
-- Should `follow FAMILY across` lead a flock over stretches that it doesn't know after its player has disconnected? The ticket makes no exception for that, but rule 1 forbids it, and the ticket doesn't name that rule. So for now it doesn't, and a newcomer has to stay connected, though they needn't type. To allow it, rule 1 would have to say "on a day without an order" in place of "while I'm away".
+None.
 
 ## Rules that must always hold
 1. While I'm away, whatever its customs, my flock flies only stretches that one of its living members knows.
@@ -19,20 +19,22 @@
 13. Any order of mine that's accepted replaces `follow FAMILY across`.
 14. `follow FAMILY across` never outlasts the season in which I typed it.
 15. While the disk is too full to take my order, no day passes and no bird dies.
+16. Unless a day can't be saved, waiting for players never makes it last more than twice `--day`.
 
 ## Other rules that a player would notice
 - Time passes with nobody connected, at about 28 minutes a year by default, though not while the server is stopped. So a family that's left for days may die out. So may the wild flock, and then newcomers have to scout everything.
 - A new world has one wild flock, whose eldest has scouted one way across. That happens once, and new families know nothing.
 - The day waits for players who gave an order the day before, or have just signed in. It's extended once for a latecomer, and is never shorter than a twentieth of `--day`.
 - A family is *playing* if its player founded it, signed in, or had an order, a loan, a custom's setting or `anew` accepted, this season or last. Reading, staying connected, refused commands, a carried-over order and whatever a custom does don't count.
-- Once it waits for nobody, a day ends early if a player typed an order that day, even `rest`. It also does if some arrived flock is resting by itself, and every playing family has arrived or has an empty flock.
-- An arrived player is told that others are still crossing, and that `rest` moves the day on, if the day waits for nobody, no order has been typed, and some playing family is crossing.
+- Once it waits for no order and no lost connection, a day ends early if a player typed an order that day, even `rest`. It also does if some arrived flock is resting by itself, and every playing family has arrived or has an empty flock.
+- An arrived player is told that others are still crossing, and that `rest` moves the day on, if the day waits for nobody's order, no order has been typed, and some playing family is crossing.
 - An order can be replaced until the day ends. A guided flock that has arrived rests until the next crossing without more orders.
 - An unattended flock that knows no whole route flies as near to its goal as it can, which with `shelter` means in the days left. A stranded flock starts the next crossing from where it is, and the further short it was, the more birds it loses.
 - Flocks that fly the same stretch the same way on the same day are led by the eldest bird among them who knows it. A bird teaches only youngsters who are younger than itself.
 - Followers may form a line. If they form a ring, or the flock in front doesn't fly, they stay put. An order to follow goes by name, so if that family is retired before dusk, the flock stays put, unless a newcomer beside it takes the name and flies.
-- `follow FAMILY across` is refused whenever `follow FAMILY` would be, and also if the flock has arrived. It's that day's order just as `follow FAMILY` is, and is then *carried over* at each dawn. A carried-over order isn't a typed one, and the day doesn't wait for its player, even one who has just signed in.
+- `follow FAMILY across` is refused whenever `follow FAMILY` would be, and also if the flock has arrived. It's that day's order just as `follow FAMILY` is, and is then *carried over* at each dawn. A carried-over order isn't a typed one, and the day doesn't wait for its player to type, even one who has just signed in.
 - It ends when the flock arrives, at the season's turn, or when another order or `anew` is accepted. Otherwise it ends, and the player is told, at a dawn when the flock is empty or `follow FAMILY` would be refused. Nothing else ends it, not even a restart. When it ends at a dawn, the flock rests if it has arrived, and otherwise that day waits for its player, as after any order.
+- A day doesn't end while a player whose order is carried over has been without a connection for less than `--day`, however they left. A start of the server counts as everyone's having just left. Once they're back, or that time is up, the day ends when it otherwise would, or at once if that moment has passed. Being waited for isn't playing, and nobody is told of it.
 - For a carried-over order, a player is *away* if no connection is signed in to their family when the day ends. Their flock then follows only along a stretch that it knows. At any other it stays put, as do those behind it, and its journal says why.
 - A flight costs a flock one bird with a chance of 1, 3 or 8 percent, by its danger. A scout's risk is 4, 10 or 20. A storm triples both.
 - Nobody can land at a closed place, but a flock can leave one. Closed places recover, and the land always has some way across.

@@ -63,11 +63,12 @@ cut short unless someone types an order. Once you've arrived, `rest` moves the d
 | `help`, `quit` | |
 
 `follow FAMILY across` is today's order, and is then carried over at each dawn. It overrides
-`shelter` and `teach`, and the day doesn't wait for you. Any other order replaces it, and so does
-`anew`. It also ends, and you're told, at a dawn when your flock is empty or that one isn't beside
-it. **Stay connected to be led over stretches that your flock doesn't know,** though you needn't
-type. If you're not connected when a later day ends, it follows only along a stretch that it knows,
-and otherwise stays put.
+`shelter` and `teach`, and the day doesn't wait for you to type. Any other order replaces it, and so
+does `anew`. It also ends, and you're told, at a dawn when your flock is empty or that one isn't
+beside it. **Stay connected to be led over stretches that your flock doesn't know.** If you leave,
+your link drops or the server restarts, a later day waits up to `--day` for you to get back. If
+you're still not connected when it ends, your flock follows only along a stretch that it knows, and
+otherwise stays put.
 
 Only youngsters, who are under 3, learn by following, and a grown bird has to scout. Birds die of
 old age between 10 and 16, so a stretch that no youngster flies is soon forgotten. You may need it:
@@ -111,7 +112,7 @@ Proved of a whole day:
 - A day may end early just when every player that it waits for has an order, and one of two things
   is so. Either someone typed an order that day, and a carried-over one doesn't count. Or an arrived
   flock is resting by itself, and no playing family is still crossing. Whom the day waits for is
-  only tested, and so is that the clock obeys this rule.
+  only tested. So are that the clock obeys this rule, and that it first waits for lost connections.
 - An order lasts one day, except that an arrived flock may go on resting, and following across is
   carried over behind the same family. It's carried over just when the season hasn't turned, the
   flock hasn't arrived, and both flocks have birds and are at the same place.

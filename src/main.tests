@@ -539,7 +539,7 @@ test "a flock follows over unknown stretches only while some connection is signe
       }
     }
 
-    wait(4s)
+    wait(4200ms)  // Reed has 4 s to get back, from when it left.
     expect send("visitor", "flock wild").contains("at Fern")
     expect send("visitor", "flock reed").contains(if has_second { "at Fern" } else { "at Bittern" })
   })
@@ -613,7 +613,7 @@ test "a day waits just --day for a player who has quit, whose flock follows only
       .contains(if knows_the_way { "at Fern" } else { "at Bittern" })
     _ = send("second", "follow wild")
     wait(3s)
-    expect send("second", "").contains("day 4 of 14")
+    expect send("second", "").contains("day 4 of 14") == knows_the_way  // Otherwise it's awaited.
     expect send("again", "{reed}\njournal").contains("You were away") == not knows_the_way
   })
 }

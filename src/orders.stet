@@ -90,6 +90,11 @@ pub fn still_deciding(world: World) -> List<FamilyName> {
     .filter(name => world.family(name).is_awaited and world.family(name).order is none)
 }
 
+// The families whose orders are carried over.
+pub fn carried_over(world: World) -> List<FamilyName> {
+  world.families.all().keys().filter(name => world.family(name).order is some(:keep_following(_)))
+}
+
 // Whether the day may end early.
 pub fn are_all_in(world: World) -> Bool {
   claim result == laws.day_may_end_early(world)

@@ -1,54 +1,102 @@
 // Decides when each day ends. No time passes in the world while the server is stopped.
 import tasks
 import ./days
+import ./names { FamilyName }
 import ./orders
-import ./presence { Connected }
-import ./state { database, with_spare_room }
+import ./presence { Connected, RollCall }
+import ./state { State, database, with_spare_room }
+import ./world { World }
 
 // A day can end after any of these parts, so players can hurry the world on by this much at most.
 const parts_of_day = 20
 
-type Outcome = day_ended | time_ran_out | stopping
+type Day {
+  length: Duration,  // the server's `--day`
+  server_start: MonotonicTime,
+  dawn: MonotonicTime,
+  deciding_at_dawn: List<FamilyName>,
+  is_extended: Bool = false,
+}
 
-pub fn run_days(day_length: Duration) {
+pub fn run_days(length: Duration) {
+  server_start = Clock.monotonic()
   loop {
-    match wait_for_dusk(day_length) {
-      :day_ended => {}
-      :time_ran_out => _ = end_day(is_early: false)
-      :stopping => return
+    dawn = Clock.monotonic()
+    Connected.forget_departures(before: dawn - length)
+    deciding_at_dawn = orders.still_deciding(database.state().world)
+    if not run_day(Day { length, server_start, dawn, deciding_at_dawn }) { return }
+  }
+}
+
+// Returns false if the server is stopping.
+fn run_day(take day: Day) -> Bool {
+  var part = 0
+  loop {
+    part += 1
+    if tasks.sleep(time_until(day.end_of(part))) is not :woke { return false }
+
+    // Someone who signs in just before dusk needs time too, so a day can be extended once.
+    if part == parts_of_day { day.is_extended = day.has_latecomer(database.state().world) }
+    if day.is_due(database.state().world, Clock.monotonic())
+        and day.wait_for_lost_players(until: day.end_of(part + 1))
+        and day.end() {
+      return true
     }
   }
 }
 
-fn wait_for_dusk(day_length: Duration) -> Outcome {
-  since_dawn = orders.still_deciding(database.state().world)
-  outcome = wait_for_orders(day_length)
-  if outcome is not :time_ran_out { return outcome }
+fn time_until(time: MonotonicTime) -> Duration { max(time - Clock.monotonic(), 0s) }
 
-  // Someone who signs in just before dusk needs time too, so a day can be extended once.
-  has_latecomer =
-    orders.still_deciding(database.state().world).any(name => not since_dawn.has(name))
-  if has_latecomer { wait_for_orders(day_length) } else { outcome }
+fn Day.end_of(self, part: Int) -> MonotonicTime { @dawn + @length * part / parts_of_day }
+
+// The day waits for nobody beyond this.
+fn Day.latest_dusk(self) -> MonotonicTime { @dawn + @length * 2 }
+
+fn Day.has_latecomer(self, world: World) -> Bool {
+  orders.still_deciding(world).any(name => not @deciding_at_dawn.has(name))
 }
 
-fn wait_for_orders(day_length: Duration) -> Outcome {
-  for _ in 0..parts_of_day {
-    if tasks.sleep(day_length / parts_of_day) is not :woke { return :stopping }
-    if orders.are_all_in(database.state().world) and end_day(is_early: true) { return :day_ended }
+// Whether it would end now, if nobody had lost their connection.
+fn Day.is_due(self, world: World, now: MonotonicTime) -> Bool {
+  orders.are_all_in(world)
+    or (now >= @dawn + @length and not @is_extended and not @has_latecomer(world))
+    or now >= @latest_dusk()
+}
+
+// A player whose order is carried over has the length of a day to get back, from when they left.
+fn Day.earliest_dusk(self, state: State, roll: RollCall) -> MonotonicTime {
+  present = state.families_of(roll.logins)
+  lost = Set.of(orders.carried_over(state.world)).difference(present)
+  if lost.is_empty() { return @dawn }
+
+  var last_left = @server_start
+  for login, left in roll.departures {
+    if not lost.has(login.family) { continue }
+    state.check_login(login) catch _ { continue }
+    last_left = max(last_left, left)
   }
 
-  :time_ran_out
+  min(last_left + @length, @latest_dusk())
 }
 
-// Returns false if the day can't end early after all. If it can't be saved, the day begins again.
-fn end_day(is_early: Bool) -> Bool {
+// Returns true as soon as they're all back or out of time, or false if that isn't by `until`.
+fn Day.wait_for_lost_players(self, until: MonotonicTime) -> Bool {
+  time_up = @earliest_dusk(database.state(), Connected.roll_call())
+  presence.arrivals.wait_until(time_until(min(time_up, until)), () => {
+    roll = Connected.roll_call()
+    roll.now >= @earliest_dusk(database.state(), roll)
+  })
+}
+
+// Returns false if the day can't end after all. If it can't be saved, the day begins again.
+fn Day.end(self) -> Bool {
   with_spare_room(room => {
-    logins = Connected.logins()
+    roll = Connected.roll_call()
     room.change((state, rng, _) => {
-      // This has the players whose visits were still being saved.
-      may_end = not is_early or orders.are_all_in(state.world)
+      // Players may have come or gone while it waited for its turn.
+      may_end = @is_due(state.world, roll.now) and roll.now >= @earliest_dusk(state, roll)
       if may_end {
-        days.pass(edit state.world, state.families_of(logins), edit rng)
+        days.pass(edit state.world, state.families_of(roll.logins), edit rng)
       }
 
       may_end
