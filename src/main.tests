@@ -564,9 +564,9 @@ test "following across outlasts a crash, for the players who sign in again befor
 // Expects the day to end this long after `dawn`, give or take a little.
 fn expect_dusk(dawn: MonotonicTime, after: Duration) {
   today = saved_date()
-  wait(dawn + after - 300ms - Clock.monotonic())
+  wait(dawn + after - 200ms - Clock.monotonic())
   expect saved_date() == today
-  wait(600ms)
+  wait(400ms)
   expect saved_date() != today
 }
 
@@ -632,6 +632,77 @@ test "a link that drops just before dusk has the whole of --day to come back" {
       expect_dusk(dawn, after: 115s)
       expect send("visitor", "flock reed").contains("at Bittern")
     }
+  })
+}
+
+// ## Latecomers
+
+// Reed follows Wild for a day, and quits at the next dawn. It signs in again 3.6 s after that dawn,
+// whose time is returned.
+fn come_back_late() -> MonotonicTime {
+  login = found("reed")
+  _ = send_until_day("reed", "follow wild", 2)
+  dawn = Clock.monotonic() - 100ms
+  _ = send("reed", "quit")
+  wait(dawn + 3600ms - Clock.monotonic())
+  expect send("again", login).contains("day 2 of 14")
+  dawn
+}
+
+test "a player who signs in late has time for an order, though the day was already waiting" {
+  with_short_days(() => {
+    dawn = come_back_late()
+    wait(dawn + 6s - Clock.monotonic())
+    expect send_until_day("again", "follow wild", 3).contains("led your flock to Fern")
+  })
+}
+
+test "a day is extended only once, however late the next player comes" {
+  with_short_days(() => {
+    dawn = come_back_late()
+    if each(false, true) {
+      wait(dawn + 7600ms - Clock.monotonic())
+      _ = found("moss")
+    }
+
+    expect_dusk(dawn, after: 8s)
+  })
+}
+
+test "staying connected extends nothing, and nor does setting a custom" {
+  with_short_days(() => {
+    _ = found("reed")
+    _ = send_until_day("reed", "follow wild", 2)
+    dawn = Clock.monotonic()
+    if each(false, true) { _ = send("reed", "custom teach on") }
+    expect_dusk(dawn, after: 4s)
+  })
+}
+
+test "a sign-in that's still being saved when the time runs out extends the day" {
+  with_short_days(() => {
+    login = found("reed")
+    _ = send_until_day("reed", "follow wild", 2)
+    wait(3700ms)
+    set_disk_fault(:slow(500ms))
+    _ = send("again", login)
+    set_disk_fault(:ok)
+    wait(2s)
+    expect send("again", "look").starts_with("-- Year 1, spring, day 2 of 14")
+  })
+}
+
+test "a latecomer who then starts anew is still waited for" {
+  with_short_days(() => {
+    login = found("reed")
+    _ = send_until_day("reed", "follow wild", 2)
+    restart_with(world => {
+      for bird in world.kin("reed") { world.lose_bird(bird, "died") }
+    })
+
+    dawn = Clock.monotonic()
+    expect send("again", "{login}\nanew").contains("New birds")
+    expect_dusk(dawn, after: 8s)
   })
 }
 
