@@ -708,8 +708,8 @@ test "a latecomer who then starts anew is still waited for" {
 
 // ## When a day ends, whoever comes and goes
 
-// Reed and Fen are following Wild across. Moss gave an order yesterday.
-type Player = reed | fen | moss
+// Reed and Fen are following Wild across. Moss gave an order yesterday, and Rush didn't.
+type Player = reed | fen | moss | rush
 type Seat = Int where 0 <= it < 3  // a connection, or the next one that's opened in its place
 type Pause = Int where 0 <= it <= 6
 type Move = sign_in(Seat, Player) | quit(Seat) | drop(Seat) | rest(Seat) | restart
@@ -725,6 +725,9 @@ type Watcher {
   left: Map<Player, MonotonicTime> = Map(),
   following: List<Player> = [:reed, :fen],
   deciding: List<Player> = [:moss],
+  ordered: List<Player> = [],
+  signed_in: List<Player> = [],
+  is_extended: Bool? = none,  // It's settled when the time first runs out.
 }
 
 fn Watcher.is_connected(self, player: Player) -> Bool { @seats.any(seat => seat?.1 == player) }
@@ -740,6 +743,8 @@ fn Watcher.act(edit self, move: Move) {
       connection = @seats[seat]?.0 else "connection {@connections_ever}"
       @vacate(seat)
       @seats[seat] = (connection, player)
+      @signed_in.push(player)
+      if not (@following + @ordered).has(player) { @deciding.push_unique(player) }
       _ = send(connection, @logins[Int(player)])
     }
     :quit(seat) | :drop(seat) => {
@@ -751,6 +756,7 @@ fn Watcher.act(edit self, move: Move) {
       (connection, player) = copy @seats[seat] else return
       @following.retain(it => it != player)
       @deciding.retain(it => it != player)
+      @ordered.push(player)
       _ = send(connection, "rest")
     }
     :restart => {
@@ -758,16 +764,22 @@ fn Watcher.act(edit self, move: Move) {
       start([])
       @dawn = Clock.monotonic()
       @seats = [none, none, none]
+      @signed_in = []
+      @is_extended = none
       for player in Player.all { @left[player] = @dawn }
     }
   }
 }
 
-fn Watcher.is_over(self) -> Bool {
+fn Watcher.is_over(edit self) -> Bool {
   now = Clock.monotonic()
+  is_time_up = now - @dawn >= day_length
+  has_latecomer = @signed_in.any(it => @deciding.has(it))
+  if is_time_up and @is_extended is none { @is_extended = has_latecomer }
   if now - @dawn >= day_length * 2 { return true }
   if @following.any(it => not @is_connected(it) and now - @left[it] < day_length) { return false }
-  @deciding.is_empty() or now - @dawn >= day_length
+  (@deciding.is_empty() and not @ordered.is_empty())
+    or (is_time_up and @is_extended == false and not has_latecomer)
 }
 
 // Lets some 3 s pass, which ends well clear of any time at which the day could. Returns false if
@@ -785,7 +797,10 @@ fn expect_dusk_on_time(moves: [(Pause, Move)]) {
     var watcher = Watcher { logins: Player.all.map(player => found(player.name)) }
     _ = send("moss", "follow wild")
     _ = send("fen", "follow wild across")
-    _ = send_until_day("reed", "follow wild across", 2)
+    _ = send("reed", "follow wild across")
+    close("rush")
+    wait(day_length * 2 - 5s)  // Day 1 is extended for Rush.
+    _ = send_until_day("reed", "", 2)
     watcher.dawn = Clock.monotonic()
     today = saved_date()
     var beats: Deque<Move?> = Deque()
@@ -820,6 +835,12 @@ test "players who keep losing their links can't make a day last over twice --day
     (0, :sign_in(0, :reed)),
     (3, :drop(0)),
   ])
+}
+
+test "someone who signs in while a day waits for a lost connection has time for an order" {
+  latecomer = each(Player.moss, Player.rush)
+  order: List<(Pause, Move)> = if each(false, true) { [(1, :rest(2))] } else { [] }
+  expect_dusk_on_time([(5, :drop(0)), (1, :sign_in(2, latecomer)), (0, :sign_in(0, :reed))] + order)
 }
 
 // ## Customs
