@@ -24,7 +24,10 @@ None.
 ## Other rules that a player would notice
 - Time passes with nobody connected, at about 28 minutes a year by default, though not while the server is stopped. So a family that's left for days may die out. So may the wild flock, and then newcomers have to scout everything.
 - A new world has one wild flock, whose eldest has scouted one way across. That happens once, and new families know nothing.
-- The day waits for players who gave an order the day before, or have just signed in. It's extended once for a latecomer, and is never shorter than a twentieth of `--day`.
+- The day waits for players who gave an order the day before, or have just signed in. It's never shorter than a twentieth of `--day`.
+- A *latecomer* is anyone who signed in or founded a family during the day, and has no order when its time runs out, whether or not it was already waiting for them. So is someone who typed `anew`, unless the day had been waiting for them since dawn. The day is then extended, once, until the orders are in or it has lasted twice `--day`.
+- Someone who signs in after `--day` has run out, while the day waits for a lost connection, is a latecomer too. The day then waits for their order, within the same limit.
+- A day's time starts again when the server does, and only later sign-ins make a latecomer.
 - A family is *playing* if its player founded it, signed in, or had an order, a loan, a custom's setting or `anew` accepted, this season or last. Reading, staying connected, refused commands, a carried-over order and whatever a custom does don't count.
 - Once it waits for no order and no lost connection, a day ends early if a player typed an order that day, even `rest`. It also does if some arrived flock is resting by itself, and every playing family has arrived or has an empty flock.
 - An arrived player is told that others are still crossing, and that `rest` moves the day on, if the day waits for nobody's order, no order has been typed, and some playing family is crossing.

@@ -46,6 +46,10 @@ A day waits for whoever gave an order the day before or has just signed in, and 
 orders are in. But if you've played this season or last, and your flock is still crossing, no day is
 cut short unless someone types an order. Once you've arrived, `rest` moves the day on.
 
+If you sign in during a day, and have no order when its time runs out, it's extended. That happens
+only once, and **waiting for latecomers and lost connections together never takes a day past twice
+`--day`,** so you can still come too late. A day's time starts again when the server does.
+
 | Type | To |
 |-|-|
 | `fly [PLACE]` | fly a stretch that one of your flock knows |

@@ -58,7 +58,9 @@ pub fn found(edit world: World, name: FamilyName, edit rng: random.Rng) {
   // anew.
   place = if world.flock(name).is_empty() { landing_place(world) } else { world.family(name).place }
   customs = world.families.get(name)?.customs else []
-  world.families.put(name, Family { place, founded: world.date.year, is_awaited: true, customs })
+  sign_ins = world.families.get(name)?.sign_ins else 0
+  family = Family { place, founded: world.date.year, is_awaited: true, customs, sign_ins }
+  world.families.put(name, family)
   for age in founders_ages { _ = world.add_bird(name, age, edit rng) }
   world.record("The {capitalized(name)} family joined the flyway.")
 }

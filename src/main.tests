@@ -685,7 +685,7 @@ test "a sign-in that's still being saved when the time runs out extends the day"
     _ = send_until_day("reed", "follow wild", 2)
     wait(3700ms)
     set_disk_fault(:slow(500ms))
-    _ = send("again", login)
+    _ = send_until_day("again", login, 2)
     set_disk_fault(:ok)
     wait(2s)
     expect send("again", "look").starts_with("-- Year 1, spring, day 2 of 14")

@@ -78,8 +78,12 @@ fn open_leg(world: World, name: FamilyName, to: Place) -> Leg {
 
 // ## Waiting for players
 
+// Its player has just signed in.
 pub fn await_player(edit world: World, name: FamilyName) {
-  world.edit_family(name, family => { family.is_awaited = true })
+  world.edit_family(name, family => {
+    family.is_awaited = true
+    family.sign_ins += 1
+  })
 }
 
 pub fn still_deciding(world: World) -> List<FamilyName> {

@@ -14,7 +14,7 @@ type Day {
   length: Duration,  // the server's `--day`
   server_start: MonotonicTime,
   dawn: MonotonicTime,
-  deciding_at_dawn: List<FamilyName>,
+  deciding_at_dawn: Map<FamilyName, Int>,
   is_extended: Bool = false,
 }
 
@@ -23,7 +23,7 @@ pub fn run_days(length: Duration) {
   loop {
     dawn = Clock.monotonic()
     Connected.forget_departures(before: dawn - length)
-    deciding_at_dawn = orders.still_deciding(database.state().world)
+    deciding_at_dawn = sign_ins_of_the_deciding(database.state().world)
     if not run_day(Day { length, server_start, dawn, deciding_at_dawn }) { return }
   }
 }
@@ -52,8 +52,13 @@ fn Day.end_of(self, part: Int) -> MonotonicTime { @dawn + @length * part / parts
 // The day waits for nobody beyond this.
 fn Day.latest_dusk(self) -> MonotonicTime { @dawn + @length * 2 }
 
+fn sign_ins_of_the_deciding(world: World) -> Map<FamilyName, Int> {
+  Map.of(orders.still_deciding(world), name => (name, world.family(name).sign_ins))
+}
+
+// Someone has no order, and has signed in or started a family since dawn.
 fn Day.has_latecomer(self, world: World) -> Bool {
-  orders.still_deciding(world).any(name => not @deciding_at_dawn.has(name))
+  sign_ins_of_the_deciding(world).any((name, count) => @deciding_at_dawn.get(name) != count)
 }
 
 // Whether it would end now, if nobody had lost their connection.

@@ -36,6 +36,7 @@ pub data Family {
   lessons_given: Int = 0,      // by its birds, to the youngsters of other families
   last_visit: Visit? = none,   // The wild flock has none.
   customs: List<Custom> = [],  // those that are on
+  sign_ins: Int = 0,           // how often its player has signed in, which is to spot a latecomer
 }
 
 // The family that it's following across, whether that was typed today or carried over.
