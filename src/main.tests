@@ -8,6 +8,7 @@ import server/scenarios {
 }
 import ./calendar { Date }
 import ./fixtures { eldest, old_way, scouted }
+import ./names { capitalized }
 import ./world { World }
 
 with scenarios
@@ -841,6 +842,35 @@ test "someone who signs in while a day waits for a lost connection has time for 
   latecomer = each(Player.moss, Player.rush)
   order: List<(Pause, Move)> = if each(false, true) { [(1, :rest(2))] } else { [] }
   expect_dusk_on_time([(5, :drop(0)), (1, :sign_in(2, latecomer)), (0, :sign_in(0, :reed))] + order)
+}
+
+// ## The journal
+
+// Founds a family that lends its three grown birds to Reed, and returns how a journal names them.
+fn lend_three(family: Str) -> List<Text> {
+  _ = found(family)
+  listing = send(family, "flock").lines().filter(line => line.contains(" age "))
+  listing[..3].map(line => {
+    bird = line.words().first() else panic("a bird has no name")
+    expect send(family, "lend {bird} reed").contains("until the season turns")
+    "{bird} of {capitalized(family)}"
+  })
+}
+
+test "strangers' loans don't push a flight out of a journal, even after a restart" {
+  with_server(() => {
+    login = found("reed")
+    _ = send_until_day("reed", "follow wild", 2)
+    _ = send("reed", "quit")
+    guests = List.filled_by(14, nth_name).flat_map(family => lend_three(family))
+    if each(false, true) { start([]) }
+    _ = send("again", login)
+    journal = send("again", "journal").lines().filter(line => not line.is_blank())
+    expect journal.size == 41 and journal[0].contains("led your flock to Bittern")
+    for i, guest in guests[2..] {
+      expect journal[i + 1].ends_with("{guest} has been lent to your flock for this crossing.")
+    }
+  })
 }
 
 // ## Customs
