@@ -20,6 +20,7 @@ None.
 14. `follow FAMILY across` never outlasts the season in which I typed it.
 15. While the disk is too full to take my order, no day passes and no bird dies.
 16. Unless a day can't be saved, waiting for players never makes it last more than twice `--day`.
+17. No number of guests pushes news of my own birds out of my journal.
 
 ## Other rules that a player would notice
 - Time passes with nobody connected, at about 28 minutes a year by default, though not while the server is stopped. So a family that's left for days may die out. So may the wild flock, and then newcomers have to scout everything.
@@ -62,4 +63,5 @@ None.
 - A wrong key closes the connection, and so does a line over 256 bytes. Until a player has signed in, so does a line that isn't a command, or 10 minutes of silence.
 - While the disk is full, time stands still, and nobody can sign in, give an order or be retired. A day that can't be saved begins again, so days go on by themselves once there's room.
 - Anyone can read the map, the chronicle, flocks and traces without signing in. Only its own player can read a family's journal.
-- The chronicle keeps its latest 1,000 entries, and a journal its latest 40. A line of teachers is kept whole for as long as a living bird traces back through it.
+- A journal keeps its latest 40 notices that another family's bird has joined the flock, gone home from it or died in it, and its latest 40 other entries. It shows them together, in the order that they happened. Entries from an older save all count as other entries.
+- The chronicle keeps its latest 1,000 entries. A line of teachers is kept whole for as long as a living bird traces back through it.

@@ -24,7 +24,7 @@ pub fn lend(edit world: World, owner: FamilyName, bird_name: Str, borrower: Fami
 
 pub fn hand_over(edit world: World, bird: Bird, borrower: FamilyName) {
   world.move_bird(bird.id, borrower)
-  world.tell(borrower, "{bird} has been lent to your flock for this crossing.")
+  world.tell_of_guest(borrower, "{bird} has been lent to your flock for this crossing.")
 }
 
 fn can_join(world: World, bird: Bird, flock: FamilyName) -> Bool {
@@ -122,7 +122,7 @@ fn go_home(edit world: World, bird: Bird) {
 
   if can_join(world, bird, bird.family) {
     world.move_bird(bird.id, bird.family)
-    world.tell(bird.flock, "{bird} has gone home.")
+    world.tell_of_guest(bird.flock, "{bird} has gone home.")
     world.tell(bird.family, "{bird} has come home.")
   }
 }

@@ -128,7 +128,11 @@ test "what's in a journal makes no difference to what anyone else reads" (query:
   var state = State { world: world_with([]) }, rng = random.new(1)
   for family in ["reed", "reeds", "re"] { state.found(family, "key", noon, 1h, edit rng) }
   var told = copy state
-  for _ in 0..45 { told.world.tell("reed", "a private matter") }
+  for _ in 0..45 {
+    told.world.tell("reed", "a private matter")
+    told.world.tell_of_guest("reed", "a private visit")
+  }
+
   expect told.answer(Login { family: "reed", key: "key" }, :journal).contains("a private matter")
 
   viewer: FamilyName? = each(none, some("reeds"), some("re"))
@@ -186,6 +190,7 @@ fn State.admit(edit self, name: Str, now: Moment) -> List<FamilyName> {
 test "a newcomer to a full world retires the family that has been abandoned longest" {
   var state = state_with_players(500)
   state.world.tell("ab", "a private matter")
+  state.world.tell_of_guest("ab", "a private visit")
   expect state.admit("late", noon + 30m) fails :world_full
 
   later = noon + 2h

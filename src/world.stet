@@ -148,6 +148,11 @@ pub fn World.tell(edit self, name: FamilyName, text: Str) {
   @news.write(:journal(name), @date, text)
 }
 
+// Tells a family that another's bird has joined its flock, gone home from it or died in it.
+pub fn World.tell_of_guest(edit self, host: FamilyName, text: Str) {
+  @news.write_of_guest(host, @date, text)
+}
+
 // ## Birds
 
 // The birds that fly with a family, including any that were lent to it.
@@ -223,7 +228,7 @@ pub fn World.lose_bird(edit self, bird: Bird, how: Str) {
 
   known = @remove_bird(bird)
   @tell(bird.family, "{bird} {how}.")
-  if bird.flock != bird.family { @tell(bird.flock, "{bird} {how}.") }
+  if bird.flock != bird.family { @tell_of_guest(bird.flock, "{bird} {how}.") }
   @record_losses(known, "{bird}")
   if @has_died_out(bird.family) {
     @record("The {capitalized(bird.family)} family has died out.")
