@@ -510,6 +510,24 @@ test "once an order is refused for lack of room, no day passes and no bird dies"
   })
 }
 
+test "no day passes with too little room for a long order, though none has been refused" {
+  with_server(() => {
+    (follower, leader) = ("a".repeat(16), "b".repeat(16))
+    login = found(follower)
+    _ = found(leader)
+    for custom in ["shelter", "teach", "guide"] { _ = send(follower, "custom {custom} on") }
+    restart_with(world => { world.date = deadly_eve })
+    _ = send("again", login)
+    birds = saved_birds()
+    leave_room(plenty)
+    expect send("again", "follow {leader}").contains("will go where")
+    order_size = plenty - main_host().edit_disk(disk => disk.free_bytes)
+    leave_room(order_size - 1)
+    wait(3m)
+    expect saved_birds() == birds
+  })
+}
+
 // ## Following across
 
 test "a player who watches crosses on one order, which ends only its own day early" {
