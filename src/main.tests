@@ -481,7 +481,7 @@ fn look_if_refused(connection: Str) -> Text? {
   Text(try heard.cut_text("couldn't be saved").1)
 }
 
-// The disk has room for a few small changes at most. Reed's order is the last that the day waits
+// The disk has room for a few changes at most. Reed's order is the last that the day waits
 // for, and Moss's comes again before, while or after the end of the day is saved.
 test "once an order is refused for lack of room, no day passes and no bird dies" {
   set_time_limit(120s)
@@ -492,7 +492,7 @@ test "once an order is refused for lack of room, no day passes and no bird dies"
     _ = send("first", reed)
     birds = saved_birds()
     set_disk_fault(:slow(100ms), optional: true)
-    leave_room(60 * each(0..8))
+    leave_room(60 * each(0..18))
     delay = 50ms * each(0..8)
     (first, second) = tasks.all(
       () => look_if_refused("first"),

@@ -20,12 +20,15 @@ import ./refusal { Refusal }
 import ./world { World }
 
 const max_players = 500
+const ballast_size = 500  // in bytes, which is over twice what any order writes
 
 data Account { key_hash: Text }
 
 pub type State {
   accounts: store.Table<FamilyName, Account> = store.Table(),
   pub world: World = World.new(),
+  // Its one row is written just to check for room.
+  ballast: store.Table<Int, Text> = store.Table(),
 }
 
 pub State is store.Tables
@@ -128,12 +131,11 @@ pub fn SpareRoom.change<T: Copy + Owned, E: Copy + Owned>(self, apply: Change<T,
 }
 
 // On a full disk the store refuses orders, but it keeps a reserve for changes that remove rows, as
-// a death does. So this first rewrites a family's row, as an order would, and fails if it can't.
-// Other changes wait until `work` returns, since one of them could be the first to find the disk
-// full.
+// a death does. So this first writes more than an order would, and fails if it can't. Other changes
+// wait until `work` returns, since one of them could be the first to find the disk full.
 pub fn with_spare_room<T: Any, E>(work: fn(SpareRoom) -> T fails E | error.Error) -> T {
   take_turn(() => {
-    commit((state, _, _) => state.world.edit_family(founding.wild, _ => {}))
+    commit((state, _, _) => state.ballast.put(0, ".".repeat(ballast_size)))
     work(SpareRoom {})
   })
 }
