@@ -1,6 +1,7 @@
 // Runs the built server with as many players as it allows, all connected, keeping every custom and
-// flying together. Then it kills the server, and checks that the world comes back and goes on for a
-// year. Last, as many newcomers take the place of every family.
+// flying together, even when nearly all lose their links. Then it kills the server, and checks that
+// the world comes back and goes on for a year. Last, as many newcomers take the place of every
+// family.
 import exec
 import net
 import settings
@@ -46,11 +47,11 @@ fn nth_name(n: Int) -> Text { "{Char(u8(97 + n / 26))}{Char(u8(97 + n % 26))}" }
 fn main() {
   port = settings.port("PORT") else panic("PORT isn't set")
   first = start(port, "40s")
-  var players = List<Client>(), login = ""
+  var players = List<Client>(), logins = List<Text>()
   for i in 0..max_players {
     var player = connect(port)
     name = nth_name(i)
-    login = Text(player.ask("found {name}", "login {name} ").cut('\n').0)
+    logins.push(player.ask("found {name}", "login {name} ").cut('\n').0)
     for custom in ["shelter", "teach", "guide"] { _ = player.ask("custom {custom} on", "is on") }
     players.push(player)
   }
@@ -64,19 +65,30 @@ fn main() {
     for edit player in players { _ = player.hear("of Wild led your flock to {stop}") }
   }
 
-  // They form one line. The second day ends as soon as the flock in front has typed an order.
+  // They form one line.
   for i in 0..max_players {
     leader = if i == 0 { "wild" } else { nth_name(i - 1) }
     _ = players[i].ask("follow {leader} across", "will go where")
   }
 
   for edit player in players { _ = player.hear("led your flock to Knife") }
+
+  // The next day would end within 2 s of an order, but waits until the others have signed in again.
+  players.truncate(1)
   _ = players[0].ask("follow wild across", "will go where")
+  _ = tasks.sleep(3s)
+  for line in logins[1..] {
+    var player = connect(port)
+    _ = player.ask(line, "Welcome back")
+    players.push(player)
+  }
+
   for edit player in players { _ = player.hear("led your flock to Plover") }
   for edit player in players { _ = player.ask("follow wild across", "will go where") }
 
   _ = exec.stop(first, :kill, 10s)
   second = start(port, "100ms")
+  login = logins[max_players - 1]
   var player = connect(port)
   _ = player.ask(login, "Welcome back")
   _ = player.ask("journal", "led your flock to Fern")
