@@ -176,21 +176,23 @@ The store refuses most damage, but if its file is cut short after a crash, it op
 world.
 
 The rest is only tested. That includes reading what players type, all that they're shown and told,
-which commands are accepted, the odds, the seasons, the length of a day, that a journal is private,
-that keys aren't saved or logged, the limit on foundings from one address, that a founder gets the
-key, and surviving crashes and a full disk.
+which commands are accepted, the odds, the seasons, the length of a day, what a journal keeps and
+that it's private, that keys aren't saved or logged, the limit on foundings from one address, that a
+founder gets the key, surviving crashes, and that time stands still on a full disk.
 
 Five tests play long games, with erratic players and with reckless lenders, with customs and
 without, and with players who follow across as they come and go. They put each change through the
 checks on a save, and compare each day with their own account of who knows what, and of where each
 bird can be. The customs' routes are compared with a search of every route, and `guide` with a slow
-version that tries `lend` on each bird.
+version that tries `lend` on each bird. When a day ends is compared with an account of who came and
+went, and a journal with a diary of all that it was told.
 
 ## The code
 
 All of it is in src/.
-- **The server:** `main`, `talk` (one connection), `protocol`, `presence` (who is connected),
-  `pace` (the clock), and `state` (accounts, room for newcomers, and the checks on every save).
+- **The server:** `main`, `talk` (one connection), `protocol`, `presence` (who is connected, and
+  when the others left), `pace` (the clock), and `state` (accounts, room for newcomers, room on the
+  disk, and the checks on every save).
 - **What there is:** `world`, `land`, `birds`, `calendar` and `news`, with `tradition` for who knows
   one stretch and `lore` for all of them.
 - **What players do and see:** `commands`, `orders`, `loans`, `customs`, `founding`, `views` and

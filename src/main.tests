@@ -314,9 +314,11 @@ test "the day waits for a player who has just signed in" {
 
 // ## Days that nobody asked to end
 
-fn with_short_days(scenario: fn()) {
-  scenarios.run(main, settings: ["--listen", "127.0.0.1:8090", "--day", "4s"], scenario)
+fn with_days_of(length: Str, scenario: fn()) {
+  scenarios.run(main, settings: ["--listen", "127.0.0.1:8090", "--day", length], scenario)
 }
+
+fn with_short_days(scenario: fn()) { with_days_of("4s", scenario) }
 
 // Sends a line, and returns what arrives up to the view of this day.
 fn send_until_day(connection: Str, line: Str, day: Int) -> Text {
@@ -407,10 +409,6 @@ test "a day isn't cut short for a player whose joining is still being saved" {
 }
 
 // ## A disk with no room
-
-fn with_days_of(length: Str, scenario: fn()) {
-  scenarios.run(main, settings: ["--listen", "127.0.0.1:8090", "--day", length], scenario)
-}
 
 // Stops the server, edits its save, and starts it again.
 fn restart_with(make_edit: pure fn(edit World) uses nothing) {
