@@ -1,5 +1,6 @@
 // Erratic players live through generations, while a witness holds each day to the rules in
 // NOTES.md. It keeps its own account of who knows what, from nothing but where each bird went.
+import /test/support/crowd { nth_name }
 import ./birds { Bird, BirdId }
 import ./commands
 import ./customs { Custom }
@@ -263,7 +264,7 @@ fn crowded_world(edit rng: random.Rng, knowing: Int = 500) -> World {
   var world = World.new(), skein = List<Bird>()
   world.date = calendar.Date { season: :autumn, day: 14 }
   for i in 0..500 {
-    name = "{Char(u8(97 + i / 26))}{Char(u8(97 + i % 26))}"
+    name = nth_name(i)
     world.families.insert(name, Family { place: :tundra, founded: 1 })
     flock = List.filled_by(15, age => world.add_bird(name, age, edit rng))
     if i >= 500 - knowing { skein.append(flock) }

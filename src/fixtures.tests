@@ -22,6 +22,11 @@ pub fn eldest(world: World, family: Str) -> Bird {
   world.kin(family).min_by(bird => bird.hatched) else panic("the family has died out")
 }
 
+// Kills all of a family's own birds, wherever they are.
+pub fn wipe_out(edit world: World, family: Str) {
+  for bird in world.kin(family) { world.lose_bird(bird, "died") }
+}
+
 // Has a bird know these stretches, as if it had scouted them.
 pub fn scouted(edit world: World, bird: Bird, stretches: [Stretch]) {
   for stretch in stretches { world.lore.scout(stretch, bird, world.date.year) }

@@ -1,5 +1,6 @@
 import random
-import ./fixtures { eldest, pass_safely, scouted, was_told, world_with }
+import /test/support/crowd { nth_name }
+import ./fixtures { eldest, pass_safely, scouted, was_told, wipe_out, world_with }
 import ./orders
 import ./world { Family }
 
@@ -90,7 +91,7 @@ test "a bird can't be lent to its own flock, an empty one, or one that has arriv
   var (world, leader) = world_with_leader()
   expect lend(edit world, "reed", leader.name, "reed") fails :own_family
   expect lend(edit world, "reed", leader.name, "fen") fails :no_such_family
-  for bird in world.flock("moss") { world.lose_bird(bird, "died") }
+  wipe_out(edit world, "moss")
   expect lend(edit world, "reed", leader.name, "moss") fails :empty_flock
   world.date.season = :autumn
   expect lend(edit world, "reed", leader.name, "wild") fails :has_arrived
@@ -116,8 +117,7 @@ fn Diary.act(edit self, edit world: World, happening: Happening) {
   guests = world.flock("reed").filter(bird => bird.family != "reed")
   match happening {
     :guests_join(count) => for _ in 0..count {
-      family =
-        "kin{Char(u8(97 + world.birds_ever % 26))}{Char(u8(97 + world.birds_ever / 26 % 26))}"
+      family = nth_name(world.birds_ever)
       world.families.put(family, Family { place: :delta, founded: 1 })
       bird = world.add_bird(family, 5, edit rng)
       hand_over(edit world, bird, "reed")

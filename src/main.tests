@@ -6,8 +6,9 @@ import server/scenarios {
   checkpoint, close, count_writes_containing, kill, main_host, move_clock, power_loss, run_command,
   send_sigterm, set_disk_fault, start, stored_rows, wait, write_bytes, write_bytes_until,
 }
+import /test/support/crowd { nth_name }
 import ./calendar { Date }
-import ./fixtures { eldest, old_way, scouted }
+import ./fixtures { eldest, old_way, scouted, wipe_out }
 import ./names { capitalized }
 import ./world { World }
 
@@ -245,8 +246,6 @@ fn found_from(address: Str, family: Str) -> Text {
   while socket.next() is some(bytes) { heard.add(bytes.utf8_lossy()) }
   heard
 }
-
-fn nth_name(n: Int) -> Text { "kin{Char(u8(97 + n))}" }
 
 test "a public address can try to found 20 families an hour" {
   with_server(() => {
@@ -713,10 +712,7 @@ test "a latecomer who then starts anew is still waited for" {
   with_short_days(() => {
     login = found("reed")
     _ = send_until_day("reed", "follow wild", 2)
-    restart_with(world => {
-      for bird in world.kin("reed") { world.lose_bird(bird, "died") }
-    })
-
+    restart_with(world => wipe_out(edit world, "reed"))
     dawn = Clock.monotonic()
     expect send("again", "{login}\nanew").contains("New birds")
     expect_dusk(dawn, after: 8s)
@@ -952,10 +948,7 @@ test "--keep has to be more than zero" {
 
 // Founds Aa, Ab, Ac and so on, and returns their `login` lines.
 fn fill_world() -> List<Text> {
-  List.filled_by(500, i => {
-    name = "{Char(u8(97 + i / 26))}{Char(u8(97 + i % 26))}"
-    login_line(send("crowd", "found {name}"))
-  })
+  List.filled_by(500, i => login_line(send("crowd", "found {nth_name(i)}")))
 }
 
 // It's one long story, since filling a world is slow. No day ends in it, so no bird dies.

@@ -1,6 +1,8 @@
 import random
 import ./commands
-import ./fixtures { eldest, jackal_way, keep, old_way, pass_safely, scouted, was_told, world_with }
+import ./fixtures {
+  eldest, jackal_way, keep, old_way, pass_safely, scouted, was_told, wipe_out, world_with,
+}
 import ./loans
 import ./protocol
 import ./troubles { Trouble }
@@ -193,7 +195,7 @@ test "following across ends with the season, even short of the goal" {
 test "`anew` ends following across" {
   var world = reed_behind("wild")
   _ = watch(edit world, 1)
-  for bird in world.kin("reed") { world.lose_bird(bird, "died") }
+  wipe_out(edit world, "reed")
   enter(edit world, "reed", "anew")
   expect watch(edit world, 1) == (:bittern, none)
 }

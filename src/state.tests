@@ -1,14 +1,11 @@
+import /test/support/crowd { nth_name }
 import ./customs
 import ./fixtures {
-  can_save, eldest, keep, old_way, pass_safely, save, scouted, was_told, world_with,
+  can_save, eldest, keep, old_way, pass_safely, save, scouted, was_told, wipe_out, world_with,
 }
 import ./loans
 
 const noon = Moment.epoch() + 12h
-
-fn State.wipe_out(edit self, family: Str) {
-  for bird in @world.kin(family) { @world.lose_bird(bird, "died") }
-}
 
 test "a family can start anew only once it has died out, and then knows nothing" {
   var state = State { world: world_with([]) }, rng = random.new(1)
@@ -17,7 +14,7 @@ test "a family can start anew only once it has died out, and then knows nothing"
   state.world.lore.scout(:delta_alder, state.world.kin("reed")[0], 1)
   expect state.run(login, :anew, noon, edit rng) fails :still_alive
 
-  for family in ["reed", "wild"] { state.wipe_out(family) }
+  for family in ["reed", "wild"] { wipe_out(edit state.world, family) }
   expect state.answer(login, :look).contains("`anew`")
   _ = state.run(login, :anew, noon, edit rng)
   expect state.answer(login, :flock(none)).count("knows nothing") == 5
@@ -28,14 +25,14 @@ test "a full world gives a dead family's place to a newcomer, and its old key st
   var state = State { world: world_with([]) }, rng = random.new(1)
   state.found("reed", "old", noon, 1h, edit rng)
   for i in 1..max_players {
-    name = "{Char(u8(97 + i / 26))}{Char(u8(97 + i % 26))}"
+    name = nth_name(i)
     state.accounts.insert(name, Account { key_hash: "" })
     state.world.families.insert(name, world.Family { place: :delta, founded: 1, is_awaited: true })
   }
 
   state.world.edit_family("reed", family => { family.is_awaited = false })
   expect state.found("moss", "key", noon, 1h, edit rng) fails :world_full
-  state.wipe_out("reed")
+  wipe_out(edit state.world, "reed")
   state.found("moss", "key", noon, 1h, edit rng)
   stale = Login { family: "reed", key: "old" }
   expect state.answer(stale, :look) fails :wrong_key
@@ -111,7 +108,7 @@ test "starting again is no way to carry a flock over stretches that it doesn't k
   // Moss has no bird away with another flock, once this one has come home.
   world.move_bird(guest.id, "moss")
   expect not can_save(world, after => {
-    for bird in after.flock("moss") { after.lose_bird(bird, "died") }
+    wipe_out(edit after, "moss")
     after.edit_family("moss", it => { it.place = :tundra })
   })
 
@@ -169,7 +166,7 @@ test "an older save's families count from when it's first opened, and its rests 
 fn state_with_players(count: Int) -> State {
   var state = State { world: world_with([]) }, rng = random.new(1)
   for i in 0..count {
-    name = "{Char(u8(97 + i / 26))}{Char(u8(97 + i % 26))}"
+    name = nth_name(i)
     state.accounts.insert(name, Account { key_hash: hash_of("key") })
     state.world.families.insert(name, world.Family { place: :delta, founded: 1 })
     for age in [8, 1] { _ = state.world.add_bird(name, age, edit rng) }
@@ -228,7 +225,7 @@ test "a family with a guest, or a bird out on loan, is passed over" {
 test "a family that has died out goes before any that's abandoned" {
   var state = state_with_players(500)
   state.world.note_visit("mm", noon + 2h)
-  state.wipe_out("mm")
+  wipe_out(edit state.world, "mm")
   expect state.admit("late", noon + 2h) == ["mm"]
   expect not was_told(state.world, "late", "left the flyway")
 }
@@ -242,7 +239,7 @@ test "an accepted command keeps a family's place, and reading or a refused comma
   var state = state_with_players(500), rng = random.new(1)
   later = noon + 2h
   _ = state.run(Login { family: "aa", key: "key" }, :rest, later, edit rng)
-  state.wipe_out("ab")
+  wipe_out(edit state.world, "ab")
   _ = state.run(Login { family: "ab", key: "key" }, :anew, later, edit rng)
 
   idler = Login { family: "ac", key: "key" }
@@ -264,7 +261,7 @@ test "customs survive `anew`, but don't pass to a newcomer who takes a retired f
   var state = state_with_players(500), rng = random.new(1)
   login = Login { family: "aa", key: "key" }
   _ = state.run(login, :custom(:teach, true), noon, edit rng)
-  state.wipe_out("aa")
+  wipe_out(edit state.world, "aa")
   _ = state.run(login, :anew, noon, edit rng)
   expect state.world.family("aa").customs == [:teach]
 
@@ -341,7 +338,7 @@ fn Attendance.act(edit self, edit state: State, name: Str, deed: Deed) {
     :anew => _ = state.run(login, :anew, noon, edit rng)
     :be_at_goal => state.place(name, state.world.date.season.goal)
     :be_with_wild => state.place(name, state.world.family("wild").place)
-    :die_out => state.wipe_out(name)
+    :die_out => wipe_out(edit state.world, name)
   }
 
   if deed is :join | :rest | :fly | :follow | :follow_across | :lend | :keep_customs | :anew {

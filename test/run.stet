@@ -6,6 +6,7 @@ import exec
 import net
 import settings
 import tasks
+import ./support/crowd { nth_name }
 
 const max_players = 500
 
@@ -41,8 +42,6 @@ fn start(port: net.Port, day: Str, keep: Str = "30d") -> exec.Child {
 }
 
 fn connect(port: net.Port) -> Client { Client { socket: net.connect("127.0.0.1", port) } }
-
-fn nth_name(n: Int) -> Text { "{Char(u8(97 + n / 26))}{Char(u8(97 + n % 26))}" }
 
 fn main() {
   port = settings.port("PORT") else panic("PORT isn't set")
