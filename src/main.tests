@@ -14,8 +14,13 @@ import ./world { World }
 
 with scenarios
 
-fn with_server(scenario: fn()) {
-  scenarios.run(main, settings: ["--listen", "127.0.0.1:8090"], scenario)
+const port = 8090
+const listen_flag: List<Str> = ["--listen", "127.0.0.1:{port}"]
+
+// Runs a scene on a new world. With no `day`, the server uses its own default for `--day`.
+fn with_server(day: Str? = none, scene: fn()) {
+  day_flag: List<Str> = if day is some(length) { ["--day", length] } else { [] }
+  scenarios.run(main, settings: listen_flag + day_flag, scene)
 }
 
 // Sends a line on the named connection, which stays open, and returns what arrives.
@@ -241,7 +246,7 @@ test "days stand still while the disk is full, and then go on" {
 // A scene's own connections are all local, so this dials the server itself.
 fn found_from(address: Str, family: Str) -> Text {
   fake_net.at(address)
-  var socket = net.connect("127.0.0.1", 8090), heard = ""
+  var socket = net.connect("127.0.0.1", port), heard = ""
   socket.add("found {family}\nquit\n".bytes)
   while socket.next() is some(bytes) { heard.add(bytes.utf8_lossy()) }
   heard
@@ -313,12 +318,6 @@ test "the day waits for a player who has just signed in" {
 
 // ## Days that nobody asked to end
 
-fn with_days_of(length: Str, scenario: fn()) {
-  scenarios.run(main, settings: ["--listen", "127.0.0.1:8090", "--day", length], scenario)
-}
-
-fn with_short_days(scenario: fn()) { with_days_of("4s", scenario) }
-
 // Sends a line, and returns what arrives up to the view of this day.
 fn send_until_day(connection: Str, line: Str, day: Int) -> Text {
   reply = write_bytes_until(connection, "{line}\n", 10s, it => it.contains("day {day} of 14"))
@@ -339,38 +338,42 @@ fn cross_ahead_of(others: [Str]) {
 // It's read from the disk, since signing in to look would make the day wait.
 fn saved_date() -> Text { stored_rows("world.date")[0].value }
 
-// Call this less than 200 ms after a dawn.
-fn expect_full_days(count: Int) {
-  for _ in 0..count {
-    today = saved_date()
-    wait(3800ms)
-    expect saved_date() == today
-    wait(200ms)
-    expect saved_date() != today
-  }
+// When the reply that has just been read arrived, since reading goes on for 100 ms after that.
+// Following `send_until_day`, it's that day's dawn.
+fn last_heard() -> MonotonicTime { Clock.monotonic() - 100ms }
+
+// Expects today to end this long after `since`, to within 100 ms.
+fn expect_dusk(since: MonotonicTime, after: Duration) {
+  today = saved_date()
+  wait(since + after - 100ms - Clock.monotonic())
+  expect saved_date() == today
+  wait(200ms)
+  expect saved_date() != today
 }
 
 test "a player who misses a day still has the rest of the season, though another has arrived" {
-  with_short_days(() => {
+  with_server(day: "4s", () => {
     cross_ahead_of(["moss"])
+    dawn = last_heard()
     close("reed")
     if each(false, true) { close("moss") }
-    expect_full_days(8)
+    for days in 1..=8 { expect_dusk(dawn, after: 4s * days) }
   })
 }
 
 test "a restart doesn't forget that a player is still crossing" {
-  with_short_days(() => {
+  with_server(day: "4s", () => {
     cross_ahead_of(["moss"])
     _ = send("reed", "quit")
     _ = send_until_day("moss", "", 9)
     start([])
-    expect_full_days(6)
+    dawn = Clock.monotonic()
+    for days in 1..=6 { expect_dusk(dawn, after: 4s * days) }
   })
 }
 
 test "an arrived player is told that `rest` moves the day on, and it moves on just that day" {
-  with_short_days(() => {
+  with_server(day: "4s", () => {
     cross_ahead_of(["moss"])
     expect not send("reed", "look").contains("still crossing")  // Day 7 waits for Moss anyway.
     expect send_until_day("reed", "", 8)
@@ -379,12 +382,12 @@ test "an arrived player is told that `rest` moves the day on, and it moves on ju
     typed = Clock.monotonic()
     _ = send_until_day("reed", "rest", 9)
     expect Clock.monotonic() - typed < 400ms
-    expect_full_days(1)
+    expect_dusk(last_heard(), after: 4s)
   })
 }
 
 test "a lone player who has arrived is hurried through the season, with nothing typed" {
-  with_short_days(() => {
+  with_server(day: "4s", () => {
     cross_ahead_of([])
     for _ in 7..=14 {
       today = saved_date()
@@ -397,7 +400,7 @@ test "a lone player who has arrived is hurried through the season, with nothing 
 }
 
 test "a day isn't cut short for a player whose joining is still being saved" {
-  with_short_days(() => {
+  with_server(day: "4s", () => {
     cross_ahead_of([])
     set_disk_fault(:slow(500ms))
     _ = found("moss")
@@ -439,7 +442,7 @@ fn set_guide_until_refused(connection: Str) {
 fn saved_birds() -> List<Text> { stored_rows("world.birds").map(row => row.value) }
 
 test "with no room for orders, no day passes, however often it's tried" {
-  with_days_of("200ms", () => {
+  with_server(day: "200ms", () => {
     for name in ["reed", "moss"] { _ = found(name) }
     _ = send("reed", "follow wild across")
     leave_room(0)
@@ -458,7 +461,7 @@ test "with no room for orders, no day passes, however often it's tried" {
 const deadly_eve = Date { year: 7, season: :autumn, day: 14 }
 
 test "with no room for orders, the season doesn't turn, though a bird is sure to die then" {
-  with_days_of("200ms", () => {
+  with_server(day: "200ms", () => {
     login = found("reed")
     restart_with(world => { world.date = deadly_eve })
     _ = send("again", login)
@@ -482,7 +485,7 @@ fn look_if_refused(connection: Str) -> Text? {
 // for, and Moss's comes again before, while or after the end of the day is saved.
 test "once an order is refused for lack of room, no day passes and no bird dies" {
   set_time_limit(120s)
-  with_short_days(() => {
+  with_server(day: "4s", () => {
     (reed, moss) = (found("reed"), found("moss"))
     restart_with(world => { world.date = deadly_eve })
     _ = send("second", "{moss}\nrest")
@@ -528,20 +531,21 @@ test "no day passes with too little room for a long order, though none has been 
 // ## Following across
 
 test "a player who watches crosses on one order, which ends only its own day early" {
-  with_short_days(() => {
+  with_server(day: "4s", () => {
     _ = found("reed")
     expect send("reed", "help").contains("follow FAMILY [across]")
     typed = Clock.monotonic()
     _ = send_until_day("reed", "follow wild across", 2)
     expect Clock.monotonic() - typed < 400ms
-    expect_full_days(5)
+    dawn = last_heard()
+    for days in 1..=5 { expect_dusk(dawn, after: 4s * days) }
     expect send("reed", "").contains("led your flock to the Tundra")
     expect send("reed", "families").contains("resting")
   })
 }
 
 test "a flock follows over unknown stretches only while some connection is signed in to it" {
-  with_short_days(() => {
+  with_server(day: "4s", () => {
     login = found("reed")
     has_second = each(false, true)
     if has_second { _ = send("second", login) }
@@ -576,15 +580,6 @@ test "following across outlasts a crash, for the players who sign in again befor
 }
 
 // ## Lost connections
-
-// Expects the day to end this long after `dawn`, give or take a little.
-fn expect_dusk(dawn: MonotonicTime, after: Duration) {
-  today = saved_date()
-  wait(dawn + after - 200ms - Clock.monotonic())
-  expect saved_date() == today
-  wait(400ms)
-  expect saved_date() != today
-}
 
 // Reed follows Wild across, and these others follow it for a day. It returns Reed's `login` line,
 // just after dawn on day 2.
@@ -621,10 +616,10 @@ test "a day waits just --day for a player who has quit, whose flock follows only
 
     _ = send("second", "{moss}\nfollow wild")
     _ = send_until_day("first", "{reed}\nfollow wild across", 2)
-    dawn = Clock.monotonic()
+    left = Clock.monotonic()
     _ = send("first", "quit")
     _ = send("second", "follow wild")
-    expect_dusk(dawn, after: 60s)
+    expect_dusk(left, after: 60s)
     expect send("second", "flock reed")
       .contains(if knows_the_way { "at Fern" } else { "at Bittern" })
     _ = send("second", "follow wild")
@@ -658,7 +653,7 @@ test "a link that drops just before dusk has the whole of --day to come back" {
 fn come_back_late() -> MonotonicTime {
   login = found("reed")
   _ = send_until_day("reed", "follow wild", 2)
-  dawn = Clock.monotonic() - 100ms
+  dawn = last_heard()
   _ = send("reed", "quit")
   wait(dawn + 3600ms - Clock.monotonic())
   expect send("again", login).contains("day 2 of 14")
@@ -666,7 +661,7 @@ fn come_back_late() -> MonotonicTime {
 }
 
 test "a player who signs in late has time for an order, though the day was already waiting" {
-  with_short_days(() => {
+  with_server(day: "4s", () => {
     dawn = come_back_late()
     wait(dawn + 6s - Clock.monotonic())
     expect send_until_day("again", "follow wild", 3).contains("led your flock to Fern")
@@ -674,7 +669,7 @@ test "a player who signs in late has time for an order, though the day was alrea
 }
 
 test "a day is extended only once, however late the next player comes" {
-  with_short_days(() => {
+  with_server(day: "4s", () => {
     dawn = come_back_late()
     if each(false, true) {
       wait(dawn + 7600ms - Clock.monotonic())
@@ -686,17 +681,17 @@ test "a day is extended only once, however late the next player comes" {
 }
 
 test "staying connected extends nothing, and nor does setting a custom" {
-  with_short_days(() => {
+  with_server(day: "4s", () => {
     _ = found("reed")
     _ = send_until_day("reed", "follow wild", 2)
-    dawn = Clock.monotonic()
+    dawn = last_heard()
     if each(false, true) { _ = send("reed", "custom teach on") }
     expect_dusk(dawn, after: 4s)
   })
 }
 
 test "a sign-in that's still being saved when the time runs out extends the day" {
-  with_short_days(() => {
+  with_server(day: "4s", () => {
     login = found("reed")
     _ = send_until_day("reed", "follow wild", 2)
     wait(3700ms)
@@ -709,7 +704,7 @@ test "a sign-in that's still being saved when the time runs out extends the day"
 }
 
 test "a latecomer who then starts anew is still waited for" {
-  with_short_days(() => {
+  with_server(day: "4s", () => {
     login = found("reed")
     _ = send_until_day("reed", "follow wild", 2)
     restart_with(world => wipe_out(edit world, "reed"))
@@ -806,7 +801,7 @@ fn Watcher.watch(edit self, today: Str) -> Bool {
 }
 
 fn expect_dusk_on_time(moves: [(Pause, Move)]) {
-  with_days_of("{day_length}", () => {
+  with_server(day: "{day_length}", () => {
     var watcher = Watcher { logins: Player.all.map(player => found(player.name)) }
     _ = send("moss", "follow wild")
     _ = send("fen", "follow wild across")
@@ -941,7 +936,7 @@ test "customs that are set at once from several connections all take effect" {
 
 test "--keep has to be more than zero" {
   scenarios.run(main, autostart: false, () => {
-    result = run_command("--listen 127.0.0.1:8090 --keep 0s")
+    result = run_command("{listen_flag.join(" ")} --keep 0s")
     expect result.exit_code == 2 and result.stderr.contains("--keep: has to be more than 0s")
   })
 }
@@ -954,7 +949,7 @@ fn fill_world() -> List<Text> {
 // It's one long story, since filling a world is slow. No day ends in it, so no bird dies.
 test "a full world makes room after 30 days, even if the server was stopped for them" {
   set_time_limit(300s)
-  scenarios.run(main, settings: ["--listen", "127.0.0.1:8090", "--day", "24h"], () => {
+  with_server(day: "24h", () => {
     logins = fill_world()
     send_sigterm()
     move_clock(719h)
