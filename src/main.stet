@@ -44,7 +44,7 @@ fn serve(options: Options) {
   if not has_listened { tasks.quit(1) }
 }
 
-fn main() {
+pub fn main() {
   system.private_file_modes()
   options = cli.read<Options>("cranes")
   folder: Path = options.data?.path() else "data"
