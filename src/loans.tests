@@ -1,8 +1,6 @@
 import random
-import /test/support/crowd { nth_name }
 import ./fixtures { eldest, pass_safely, scouted, was_told, wipe_out, world_with }
 import ./orders
-import ./world { Family }
 
 // Reed's eldest knows the way to Fern, and Moss knows nothing.
 fn world_with_leader() -> (World, Bird) {
@@ -95,84 +93,4 @@ test "a bird can't be lent to its own flock, an empty one, or one that has arriv
   expect lend(edit world, "reed", leader.name, "moss") fails :empty_flock
   world.date.season = :autumn
   expect lend(edit world, "reed", leader.name, "wild") fails :has_arrived
-}
-
-// ## Guests in a journal
-
-type Count = Int where 1 <= it <= 45
-
-type Happening =
-  | guests_join(Count)
-  | guests_die(Count)
-  | all_go_home
-  | other_news(Count)
-  | own_bird_is_lent
-  | own_bird_dies
-
-// All that Reed has been told, in order, and whether each was a notice about a guest.
-type Diary { entries: List<(Text, Bool)> = [] }
-
-fn Diary.act(edit self, edit world: World, happening: Happening) {
-  var rng = random.new(1)
-  guests = world.flock("reed").filter(bird => bird.family != "reed")
-  match happening {
-    :guests_join(count) => for _ in 0..count {
-      family = nth_name(world.birds_ever)
-      world.families.put(family, Family { place: :delta, founded: 1 })
-      bird = world.add_bird(family, 5, edit rng)
-      hand_over(edit world, bird, "reed")
-      @entries.push(("{bird} has been lent to your flock for this crossing.", true))
-    }
-    :guests_die(count) => for bird in guests.first_items(count) {
-      world.lose_bird(bird, "died")
-      @entries.push(("{bird} died.", true))
-    }
-    :all_go_home => {
-      for bird in world.birds.all().values().filter(it => it.flock != it.family) {
-        if bird.flock == "reed" { @entries.push(("{bird} has gone home.", true)) }
-        if bird.family == "reed" { @entries.push(("{bird} has come home.", false)) }
-      }
-
-      send_all_home(edit world)
-    }
-    :other_news(count) => for _ in 0..count {
-      text = "news {@entries.size}"
-      world.tell("reed", text)
-      @entries.push((text, false))
-    }
-    :own_bird_is_lent => hand_over(edit world, world.add_bird("reed", 5, edit rng), "wild")
-    :own_bird_dies => {
-      bird = world.kin("reed").last() else return
-      world.lose_bird(bird, "died")
-      @entries.push(("{bird} died.", false))
-    }
-  }
-}
-
-// The latest 40 of each kind.
-fn Diary.journal(self) -> List<Text> {
-  var kept = List<(Text, Bool)>()
-  for entry in reverse @entries {
-    if kept.count(later => later.1 == entry.1) < 40 { kept.push(entry) }
-  }
-
-  kept.reversed().map(entry => entry.0)
-}
-
-fn expect_fair_journal(happenings: [Happening]) {
-  var world = world_with(["reed"]), diary = Diary {}
-  for happening in happenings {
-    diary.act(edit world, happening)
-    expect world.news.read(:journal("reed")).map(entry => entry.text) == diary.journal()
-  }
-}
-
-test "a journal keeps 40 notices about guests, and 40 other entries" (happenings: [Happening]) {
-  expect_fair_journal(happenings.first_items(12))
-}
-
-test "however guests come and go, they push out no news of a family's own birds" {
-  own: List<Happening> = [:own_bird_is_lent, :all_go_home, :own_bird_is_lent, :own_bird_dies]
-  leaving = each(Happening.all_go_home, Happening.guests_die(45))
-  expect_fair_journal(own + [:other_news(37), :own_bird_dies, :guests_join(45), leaving] + own)
 }

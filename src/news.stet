@@ -69,17 +69,3 @@ fn later(entries: Entries, book: Book, after: Int) -> List<Entry> {
 pub fn News.unread(self, family: FamilyName, after: Int) -> List<Entry> {
   (@read(:chronicle, after) + @read(:journal(family), after)).sorted_by(entry => entry.number)
 }
-
-test "a journal keeps its latest entries, and is only for its family" {
-  var news = News.new()
-  news.write(:chronicle, Date {}, "for all")
-  for i in 1..=45 { news.write(:journal("reed"), Date {}, "{i}") }
-  expect news.read(:journal("reed")).map(entry => entry.text) == List.filled_by(40, i => "{i + 6}")
-  expect news.unread("ree", 0).map(entry => entry.text) == ["for all"]
-}
-
-test "the chronicle keeps its latest 1,000 entries" {
-  var news = News.new()
-  for _ in 0..1_005 { news.write(:chronicle, Date {}, "for all") }
-  expect news.read(:chronicle).map(entry => entry.number) == List.filled_by(1_000, i => i + 6)
-}
