@@ -2,11 +2,13 @@
 import random
 import server/saved_state
 import ./birds { Bird }
+import ./commands
 import ./customs { Custom }
 import ./days
 import ./founding
 import ./land { Stretch }
 import ./names { FamilyName }
+import ./protocol
 import ./state { State }
 import ./world { World }
 
@@ -52,6 +54,13 @@ pub const jackal_way: List<Stretch> = [
 
 pub fn keep(edit world: World, family: Str, kept: [Custom]) {
   for custom in kept { _ = customs.set(edit world, family, custom, true) }
+}
+
+// Carries out a command, as this family's player would type it.
+pub fn enter(edit world: World, family: Str, line: Str) {
+  :command(command) = protocol.parse(line) else panic("that isn't a command")
+  var rng = random.new(1)
+  _ = commands.run(edit world, family, command, edit rng)
 }
 
 pub fn was_told(world: World, family: Str, words: Str) -> Bool {

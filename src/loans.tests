@@ -1,6 +1,7 @@
 import random
-import ./fixtures { eldest, pass_safely, scouted, was_told, wipe_out, world_with }
+import ./fixtures { eldest, enter, pass_safely, scouted, was_told, wipe_out, world_with }
 import ./orders
+import ./views
 
 // Reed's eldest knows the way to Fern, and Moss knows nothing.
 fn world_with_leader() -> (World, Bird) {
@@ -42,6 +43,20 @@ test "an order comes to nothing if the bird that it needs is then lent out" {
   _ = lend(edit world, "reed", leader.name, "moss")
   pass_safely(edit world)
   expect world.family("reed").place == :delta and world.lore.count_knowers(:delta_cattail) == 0
+}
+
+test "a scout that's lent out is shown as lent in both flocks, and its player is told why none went" {
+  var world = world_with(["reed", "moss"])
+  bird = capitalized(eldest(world, "reed").name)
+  enter(edit world, "reed", "scout {bird} alder")
+  enter(edit world, "reed", "lend {bird} moss")
+  for family in ["reed", "moss"] {
+    rows = views.flock(world, family).lines()
+    expect rows.any(row => row.starts_with("  {bird} ") and row.contains("age 8, lent to Moss"))
+  }
+
+  pass_safely(edit world)
+  expect was_told(world, "reed", "Your scout had left the flock, so nobody went.")
 }
 
 test "a bird travels between flocks only by a way that it knows" {

@@ -4,9 +4,10 @@ import ./scenes/helpers { listen_flag }
 
 with scenarios
 
-test "--keep has to be more than zero" {
+test "--day and --keep have to be more than zero" {
   scenarios.run(main, autostart: false, () => {
-    result = run_command("{listen_flag.join(" ")} --keep 0s")
-    expect result.exit_code == 2 and result.stderr.contains("--keep: has to be more than 0s")
+    flag = each("--day", "--keep")
+    result = run_command("{listen_flag.join(" ")} {flag} 0s")
+    expect result.exit_code == 2 and result.stderr.contains("{flag}: has to be more than 0s")
   })
 }

@@ -1,10 +1,7 @@
-import random
-import ./commands
 import ./fixtures {
-  eldest, jackal_way, keep, old_way, pass_safely, scouted, was_told, wipe_out, world_with,
+  eldest, enter, jackal_way, keep, old_way, pass_safely, scouted, was_told, wipe_out, world_with,
 }
 import ./loans
-import ./protocol
 import ./troubles { Trouble }
 
 test "following teaches the youngsters, and lasts one day" {
@@ -100,12 +97,6 @@ test "a flock that has arrived needs no orders until the next crossing" {
 }
 
 // ## Following across
-
-fn enter(edit world: World, family: Str, line: Str) {
-  :command(command) = protocol.parse(line) else panic("that isn't a command")
-  var rng = random.new(1)
-  _ = commands.run(edit world, family, command, edit rng)
-}
 
 // Reed has just typed its order, on day 1. Moss knows Wild's way.
 fn reed_behind(leader: Str) -> World {

@@ -68,3 +68,33 @@ test "a stranded bird's risk is 3 percent for each stretch that its flock is sho
   endure(edit world, "wild", edit rng)
   expect world.birds.has(first.id) == (roll == risk)
 }
+
+// The chronicle's first three entries about a place, each with the season that it was written in.
+fn first_news_of(place: land.Place) -> List<(Int, Text)> {
+  var world = world_with([]), rng = random.new(1), news = List<(Int, Text)>(), season = 0
+  while news.size < 3 {
+    season += 1
+    latest = world.news.latest
+    change_land(edit world, edit rng)
+    for entry in world.news.read(:chronicle, latest) {
+      if entry.text.starts_with("{place}") { news.push((season, entry.text)) }
+    }
+  }
+
+  news
+}
+
+test "the chronicle warns of a closure, records it a season later, and then records the recovery" {
+  (place, title, failing, failed) = each(
+    (land.Place.knife, "Knife Pass", "icing over", "closed"),
+    (land.Place.fern, "Fern Marsh", "drying up", "dry"),
+  )
+
+  news = first_news_of(place)
+  expect news.map(entry => entry.1) == [
+    "{title} is {failing}. It will last one more crossing.",
+    "{title} is {failed}.",
+    "{title} is no longer {failed}.",
+  ]
+  expect news[1].0 == news[0].0 + 1
+}

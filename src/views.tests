@@ -1,4 +1,7 @@
-import ./fixtures { eldest, pass_safely, scouted, world_with }
+import /test/support/crowd { nth_name }
+import ./commands
+import ./fixtures { eldest, enter, pass_safely, scouted, world_with }
+import ./protocol
 
 test "stretches that meet are shown as one chain" {
   expect chains([:delta_alder, :delta_bittern, :alder_fern, :moon_quill])
@@ -116,4 +119,36 @@ test "the view says whom a flock is following across, in place of what it would 
 
   _ = orders.follow(edit world, "reed", "wild")
   expect look(world, "reed").contains("to itself") and not look(world, "reed").contains("across")
+}
+
+fn row_of_reed(world: World) -> Text {
+  families(world).lines().first_where(row => row.starts_with("Reed")) else panic("Reed has no row")
+}
+
+test "a scouting flight shows in the list of families, and then in the view of the next day" {
+  var world = world_with(["reed"])
+  scout = capitalized(eldest(world, "reed").name)
+  enter(edit world, "reed", "scout {scout} alder")
+  expect row_of_reed(world).ends_with("scouting Alder")
+
+  pass_safely(edit world)
+  view = look(world, "reed")
+  expect view.contains("of your flock, only {scout} knows it")
+  expect view.contains("Left to itself it will fly to Alder, and be stuck there.")
+  enter(edit world, "reed", "fly")
+  expect row_of_reed(world).ends_with("to Alder")
+}
+
+test "a view names eight neighbors, and the chronicle has 15 entries unless it's asked for all" {
+  crowd = List.filled_by(20, nth_name)
+  world = world_with(crowd.map(name => name[..]))
+  expect look(world, "aa")
+    .contains("Here too: Ab, Ac, Ad, Ae, Af, Ag, Ah, Ai and 12 more of the families.")
+
+  (line, expected) = each(("chronicle", crowd[5..]), ("chronicle all", crowd[..]))
+  :query(query) = protocol.parse(line) else panic("that isn't a query")
+  foundings = commands.answer(world, "aa", query)
+    .lines()
+    .filter_map(entry => entry.strip_suffix(" family joined the flyway.")?.words().last())
+  expect foundings.join(" ").lower_ascii() == expected.join(" ")
 }

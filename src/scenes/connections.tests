@@ -1,5 +1,5 @@
 // What a connection may do, and when it's closed.
-import server/scenarios { wait, write_bytes }
+import server/scenarios { send_sigterm, wait, write_bytes }
 import ./helpers { found, send, with_server }
 
 with scenarios
@@ -30,5 +30,22 @@ test "ten minutes of silence close a stranger's connection, but not a player's" 
     wait(2m)
     expect write_bytes("stranger", "", 1s).contains("quiet for a long time")
     expect send("reed", "rest").contains("Your flock will rest")
+  })
+}
+
+test "a line can have 256 bytes, and a longer one closes the connection" {
+  with_server(() => {
+    _ = found("reed")
+    expect send("reed", "rest".pad_end(256)) == "Your flock will rest at the Delta.\n\n"
+    reply = write_bytes("reed", "{"rest".pad_end(257)}\n", 1s)
+    expect reply.bytes().utf8_lossy() == "That line is too long. Goodbye.\n\n" and reply.is_closed()
+  })
+}
+
+test "a player is told when the server stops" {
+  with_server(() => {
+    _ = found("reed")
+    send_sigterm()
+    expect send("reed", "") == "The server is stopping. The cranes will wait.\n\n"
   })
 }

@@ -184,3 +184,16 @@ test "a latecomer who then starts anew is still waited for" {
     expect_dusk(dawn, after: 8s)
   })
 }
+
+test "`anew` extends a day, unless that day has been waiting for its player since dawn" {
+  with_server(day: "4s", () => {
+    login = found("reed")
+    restart_with(world => wipe_out(edit world, "reed"))
+    has_rested = each(false, true)
+    _ = send("again", login)
+    _ = send_until_day("again", if has_rested { "rest" } else { "" }, 2)
+    dawn = last_heard()
+    expect send("again", "anew").contains("New birds")
+    expect_dusk(dawn, after: if has_rested { 4s } else { 8s })
+  })
+}
