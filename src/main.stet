@@ -3,7 +3,6 @@
 // What the Cranes Remember: a migration world that players reach with a line-by-line client.
 import cli
 import net
-import semaphore
 import system
 import tasks
 import server/listener
@@ -11,8 +10,9 @@ import server/saved_state
 import ./founding
 import ./lore
 import ./pace
+import ./saving { change }
 import ./scouting
-import ./state { Turns, change, database }
+import ./state { database }
 import ./talk
 import ./world
 
@@ -48,7 +48,7 @@ pub fn main() {
   system.private_file_modes()
   options = cli.read<Options>("cranes")
   folder: Path = options.data?.path() else "data"
-  with saved_state.Store = database.open_in(folder), Turns = semaphore.Semaphore.new(1) {
+  with saved_state.Store = database.open_in(folder) {
     change((state, rng, _) => founding.begin_world(edit state.world, edit rng))
     change((state, _, now) => state.adopt_older_save(now))
     database.upkeep().run(() => serve(options))

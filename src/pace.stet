@@ -4,7 +4,8 @@ import ./days
 import ./names { FamilyName }
 import ./orders
 import ./presence { Connected, RollCall }
-import ./state { State, database, with_spare_room }
+import ./saving
+import ./state { State, database }
 import ./world { World }
 
 // A day can end after any of these parts, so players can hurry the world on by this much at most.
@@ -95,9 +96,9 @@ fn Day.wait_for_lost_players(self, until: MonotonicTime) -> Bool {
 
 // Returns false if the day can't end after all. If it can't be saved, the day begins again.
 fn Day.end(self) -> Bool {
-  with_spare_room(room => {
+  saving.with_disk_space(space => {
     roll = Connected.roll_call()
-    room.change((state, rng, _) => {
+    space.change((state, rng, _) => {
       // Players may have come or gone while it waited for its turn.
       may_end = @is_due(state.world, roll.now) and roll.now >= @earliest_dusk(state, roll)
       if may_end {

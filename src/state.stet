@@ -1,11 +1,7 @@
 // All that's saved, and the rules that every change to it has to follow.
 import codec
-import error
 import random
-import semaphore
 import sha256
-import tasks
-import server/rules
 import server/saved_state
 import server/store
 import ./calendar
@@ -20,15 +16,15 @@ import ./refusal { Refusal }
 import ./world { World }
 
 const max_players = 500
-const ballast_size = 500  // in bytes, which is over twice what any order writes
 
 data Account { key_hash: Text }
 
 pub type State {
   accounts: store.Table<FamilyName, Account> = store.Table(),
   pub world: World = World.new(),
-  // Its one row is written just to check for room.
-  ballast: store.Table<Int, Text> = store.Table(),
+
+  // Its one row is written just to check for disk space.
+  pub ballast: store.Table<Int, Text> = store.Table(),
 }
 
 pub State is store.Tables
@@ -111,49 +107,6 @@ fn the_dead_forgot(before: World, after: World) -> Bool {
 
   after.birds.all_old_rows(before.birds, bird => {
     after.birds.has(bird.id) or after.lore.known_to([bird]).is_empty()
-  })
-}
-
-pub type Change<T: Any, E> = pure fn(edit State, edit random.Rng, Moment) -> T fails E uses nothing
-
-// Makes one change, with fresh luck and the time, and returns once it's on disk. A refusal saves
-// nothing. If it may pass a day or cost a bird, make it inside `with_spare_room` instead.
-pub fn change<T: Copy + Owned, E: Copy + Owned>(apply: Change<T, E>) -> T {
-  take_turn(() => {})  // It only waits in line, so that many changes can share one sync.
-  commit(apply)
-}
-
-// Shows that the disk has just had room for an order, and that none has been tried since.
-pub check SpareRoom {}
-
-pub fn SpareRoom.change<T: Copy + Owned, E: Copy + Owned>(self, apply: Change<T, E>) -> T {
-  commit(apply)
-}
-
-// On a full disk the store refuses orders, but it keeps a reserve for changes that remove rows, as
-// a death does. So this first writes more than an order would, and fails if it can't. Other changes
-// wait until `work` returns, since one of them could be the first to find the disk full.
-pub fn with_spare_room<T: Any, E>(work: fn(SpareRoom) -> T fails E | error.Error) -> T {
-  take_turn(() => {
-    commit((state, _, _) => state.ballast.put(0, ".".repeat(ballast_size)))
-    work(SpareRoom {})
-  })
-}
-
-// The line that changes wait in. Provide it with one permit.
-pub shared port Turns = semaphore.Semaphore
-
-fn take_turn<T: Any, E>(work: fn() -> T fails E | error.Error) -> T {
-  semaphore.with_permit(Turns, work) catch tasks.CancelReason(_) {
-    fail error.stopped("it was still waiting for its turn")
-  }
-}
-
-fn commit<T: Copy + Owned, E: Copy + Owned>(apply: Change<T, E>) -> T {
-  seed = Random.bytes(8).load_le64(0)
-  database.change(rules.no_caller(), (state, tx) => {
-    var rng = random.new(seed)
-    apply(edit state, edit rng, tx.now)
   })
 }
 

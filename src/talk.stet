@@ -9,7 +9,8 @@ import ./names { FamilyName, capitalized }
 import ./presence { Connected, Presence }
 import ./protocol
 import ./refusal { Refusal }
-import ./state { Login, change, database, with_spare_room }
+import ./saving { change }
+import ./state { Login, database }
 import ./views
 import ./world { World }
 
@@ -165,18 +166,11 @@ fn Session.found(edit self, edit connection: listener.Connection, family: Family
   connection.send("  login {family} {key}\n")
   connection.flush()
 
-  is_founded = change((state, rng, now) => {
-    if state.is_full() { return false }
-    state.found(family, key, now, @keep, edit rng)
-    true
-  })
-
   // In a full world it may retire a family, whose birds count as dead.
-  if not is_founded {
-    with_spare_room(room => {
-      room.change((state, rng, now) => state.found(family, key, now, @keep, edit rng))
-    })
-  }
+  saving.change_checking_space_if(
+    state => state.is_full(),
+    (state, rng, now) => state.found(family, key, now, @keep, edit rng),
+  )
 
   @sign_in(Login { family, key })
   "You guide {title}. `custom` lists the customs that it can keep while you're away."

@@ -1,8 +1,7 @@
-import semaphore
 import system { FakeDisk }
 import server/saved_state
 
-with Fs, Disk, FileInfo, FileControl = FakeDisk.new(), state.Turns = semaphore.Semaphore.new(1)
+with Fs, Disk, FileInfo, FileControl = FakeDisk.new()
 
 test "a connection that has outlasted its family hears no news of the next one with that name" {
   with saved_state.Store = database.open_in("data") {

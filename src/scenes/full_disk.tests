@@ -3,7 +3,7 @@ import tasks
 import server/scenarios { main_host, set_disk_fault, stored_rows, wait, write_bytes_until }
 import ../calendar { Date }
 import ./helpers {
-  found, leave_room, plenty, restart_with, send, send_until_day, set_guide_until_refused,
+  found, leave_space, plenty, restart_with, send, send_until_day, set_guide_until_refused,
   with_server,
 }
 
@@ -24,18 +24,18 @@ test "days stand still while the disk is full, and then go on" {
 
 fn saved_birds() -> List<Text> { stored_rows("world.birds").map(row => row.value) }
 
-test "with no room for orders, no day passes, however often it's tried" {
+test "with no space for orders, no day passes, however often it's tried" {
   with_server(day: "200ms", () => {
     for name in ["reed", "moss"] { _ = found(name) }
     _ = send("reed", "follow wild across")
-    leave_room(0)
+    leave_space(0)
     set_guide_until_refused("reed")
     wait(1m)
     expect send("moss", "follow wild").contains("couldn't be saved")
     expect send("reed", "look").starts_with("-- Year 1, spring, day 1 of 14")
     expect saved_birds().size == 15
 
-    leave_room(plenty)
+    leave_space(plenty)
     _ = send_until_day("reed", "", 2)
   })
 }
@@ -43,12 +43,12 @@ test "with no room for orders, no day passes, however often it's tried" {
 // Wild's eldest is 16, so it's sure to die this winter.
 const deadly_eve = Date { year: 7, season: :autumn, day: 14 }
 
-test "with no room for orders, the season doesn't turn, though a bird is sure to die then" {
+test "with no space for orders, the season doesn't turn, though a bird is sure to die then" {
   with_server(day: "200ms", () => {
     login = found("reed")
     restart_with(world => { world.date = deadly_eve })
     _ = send("again", login)
-    leave_room(0)
+    leave_space(0)
     set_guide_until_refused("again")
     wait(1m)
     expect send("again", "look").starts_with("-- Year 7, autumn, day 14 of 14")
@@ -64,9 +64,9 @@ fn look_if_refused(connection: Str) -> Text? {
   Text(try heard.cut_text("couldn't be saved").1)
 }
 
-// The disk has room for a few changes at most. Reed's order is the last that the day waits
+// The disk has space for a few changes at most. Reed's order is the last that the day waits
 // for, and Moss's comes again before, while or after the end of the day is saved.
-test "once an order is refused for lack of room, no day passes and no bird dies" {
+test "once an order is refused for lack of space, no day passes and no bird dies" {
   set_time_limit(120s)
   with_server(day: "4s", () => {
     (reed, moss) = (found("reed"), found("moss"))
@@ -75,7 +75,7 @@ test "once an order is refused for lack of room, no day passes and no bird dies"
     _ = send("first", reed)
     birds = saved_birds()
     set_disk_fault(:slow(100ms), optional: true)
-    leave_room(60 * each(0..18))
+    leave_space(60 * each(0..18))
     delay = 50ms * each(0..8)
     (first, second) = tasks.all(
       () => look_if_refused("first"),
@@ -93,7 +93,7 @@ test "once an order is refused for lack of room, no day passes and no bird dies"
   })
 }
 
-test "no day passes with too little room for a long order, though none has been refused" {
+test "no day passes with too little space for a long order, though none has been refused" {
   with_server(() => {
     (follower, leader) = ("a".repeat(16), "b".repeat(16))
     login = found(follower)
@@ -102,10 +102,10 @@ test "no day passes with too little room for a long order, though none has been 
     restart_with(world => { world.date = deadly_eve })
     _ = send("again", login)
     birds = saved_birds()
-    leave_room(plenty)
+    leave_space(plenty)
     expect send("again", "follow {leader}").contains("will go where")
     order_size = plenty - main_host().edit_disk(disk => disk.free_bytes)
-    leave_room(order_size - 1)
+    leave_space(order_size - 1)
     wait(3m)
     expect saved_birds() == birds
   })

@@ -5,7 +5,7 @@ import server/scenarios {
 }
 import /test/support/crowd { nth_name }
 import ./helpers {
-  found, leave_room, login_line, plenty, restart_with, send, set_guide_until_refused, with_server,
+  found, leave_space, login_line, plenty, restart_with, send, set_guide_until_refused, with_server,
 }
 
 with scenarios
@@ -37,11 +37,11 @@ test "a full world makes room after 30 days, even if the server was stopped for 
     expect send("later", "found ab").contains("already has that name")
 
     // A retired family's birds count as dead, so nobody is retired while orders are refused.
-    leave_room(0)
+    leave_space(0)
     set_guide_until_refused("again")
     expect send("later", "found late").contains("couldn't be saved")
     expect retired_families("later").is_empty()
-    leave_room(plenty)
+    leave_space(plenty)
 
     expect send("later", "found late").contains("You guide")
     expect send("too-late", logins[1]).contains("don't match")

@@ -1,12 +1,12 @@
 // What the scenes in this folder share. A scene runs the real main on a simulated network, disk and
 // clock.
-import semaphore
 import server/saved_state
 import server/scenarios {
   main_host, send_sigterm, start, stored_rows, wait, write_bytes, write_bytes_until,
 }
 import ../main
-import ../state { Turns, change, database }
+import ../saving { change }
+import ../state { database }
 import ../world { World }
 
 pub const port = 8090
@@ -64,7 +64,7 @@ pub fn expect_dusk(since: MonotonicTime, after: Duration) {
 pub fn restart_with(make_edit: pure fn(edit World) uses nothing) {
   send_sigterm()
   main_host().run_function(() => {
-    with saved_state.Store = database.open_in("data"), Turns = semaphore.Semaphore.new(1) {
+    with saved_state.Store = database.open_in("data") {
       change((state, _, _) => make_edit(edit state.world))
     }
   })
@@ -73,7 +73,7 @@ pub fn restart_with(make_edit: pure fn(edit World) uses nothing) {
 }
 
 // Unlike with `set_disk_fault(:full)`, the server can still use any space that it frees.
-pub fn leave_room(bytes: Int) {
+pub fn leave_space(bytes: Int) {
   main_host().edit_disk(disk => { disk.free_bytes = bytes })
 }
 
