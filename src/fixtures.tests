@@ -12,6 +12,8 @@ import ./protocol
 import ./state { State }
 import ./world { World }
 
+pub const noon = Moment.epoch() + 12h
+
 // The first day of spring, with the wild flock and these new families at the Delta.
 pub fn world_with(families: [Str]) -> World {
   var world = World.new(), rng = random.new(1)
