@@ -136,19 +136,18 @@ fn heading(world: World, name: FamilyName, present: Set<FamilyName>) -> Leg? {
 
 // Where a flock flies today with nobody in front of it, if it does.
 fn own_heading(world: World, name: FamilyName) -> Leg? {
-  match world.family(name).order {
+  match world.family(name).action() {
     none => if waits_out_storm(world, name) { none } else { own_route(world, name).first() }
 
     // The bird who knew the way may have left the flock since the order was given.
     some(:fly(leg)) => if world.flock_knows(name, leg.stretch) { leg } else { none }
-    some(:follow(_) | :follow_across(_) | :keep_following(_)) => none
-    some(:scout(_, _) | :rest | :roost) => none
+    some(:follow(_) | :scout(_, _) | :stay) => none
   }
 }
 
 // Its order was carried over, and its player is away, so it may fly only what it knows.
 fn follows_unwatched(world: World, name: FamilyName, present: Set<FamilyName>) -> Bool {
-  not present.has(name) and world.family(name).order is some(:keep_following(_))
+  not present.has(name) and world.family(name).has_carried_over_order()
 }
 
 // The flock at the front of a line, and its followers from this one on, or none if they follow each
@@ -162,13 +161,13 @@ fn line_from(world: World, name: FamilyName) -> (FamilyName, Set<FamilyName>)? {
   claim laws.is_following(world, name)
     or (result is some((leader, followers)) and leader == name and followers.is_empty())
 
+  place = world.family(name).place
   var leader = name, followers = Set<FamilyName>()
-  while world.family(leader).order
-      is some(:follow(next) | :follow_across(next) | :keep_following(next)) {
+  while world.family(leader).action() is some(:follow(next)) {
     if not followers.add(leader) { return none }
 
     // The flock that it follows may have gone, or lent all its birds, since the order was given.
-    if not world.has_flock_at(next, world.family(name).place) { return none }
+    if not world.has_flock_at(next, place) { return none }
     leader = next
   }
 
@@ -192,8 +191,7 @@ pub fn fly_all(edit world: World, present: Set<FamilyName>, edit rng: random.Rng
   departures =
     world.families.all().keys().filter_map(name => (try heading(world, name, present), name))
   for (name, family) in world.families.all().to_list() {
-    if family.order is some(:fly(_) | :follow(_) | :follow_across(_) | :keep_following(_))
-        and departures.all(it => it.1 != name) {
+    if family.action() is some(:fly(_) | :follow(_)) and departures.all(it => it.1 != name) {
       world.tell(name, "{why_it_stays(world, name, present)}, so your flock stayed where it was.")
     } else if waits_out_storm(world, name) {
       world.tell(name, "Your flock waited out the storm at {family.place}.")

@@ -96,7 +96,7 @@ pub fn still_deciding(world: World) -> List<FamilyName> {
 
 // The families whose orders are carried over.
 pub fn carried_over(world: World) -> List<FamilyName> {
-  world.families.all().keys().filter(name => world.family(name).order is some(:keep_following(_)))
+  world.families.all().keys().filter(name => world.family(name).has_carried_over_order())
 }
 
 // Whether the day may end early.
@@ -121,9 +121,7 @@ pub fn waits_only_for_crossing(world: World) -> Bool {
 fn has_typed_order(world: World) -> Bool {
   claim result == laws.an_order_was_typed(world)
 
-  world.families.all()
-    .values()
-    .any(family => family.order is some(order) and order is not :roost | :keep_following(_))
+  world.families.all().values().any(family => family.order is some(order) and order.is_typed())
 }
 
 fn has_player_crossing(world: World) -> Bool {
@@ -138,8 +136,9 @@ fn is_crossing(world: World, name: FamilyName) -> Bool {
   world.is_playing(name) and not world.has_arrived(name) and world.has_flock(name)
 }
 
-// An order lasts one day, unless it's to follow across. Whoever had one is awaited the next day,
-// unless their flock goes on following, or has arrived and has only to rest.
+// An order lasts one day, unless it's to follow across. Every family that had one is awaited the
+// next day. That includes a flock that roosts or goes on following, but as it begins the day with
+// an order, the day doesn't have to wait for one.
 pub fn expire_all(edit world: World) {
   claim laws.families_stay(old world, world)
   claim laws.orders_expire(old world, world)

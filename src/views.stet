@@ -279,13 +279,12 @@ pub fn families(world: World) -> Text {
 }
 
 fn describe_order(family: Family) -> Text {
-  match family.order {
+  match family.action() {
     none => if family.is_awaited { "deciding" } else { "unattended" }
     some(:fly(leg)) => "to {capitalized(leg.to.name)}"
-    some(:follow(leader) | :follow_across(leader) | :keep_following(leader)) =>
-      "behind {capitalized(leader)}"
+    some(:follow(leader)) => "behind {capitalized(leader)}"
     some(:scout(_, leg)) => "scouting {capitalized(leg.to.name)}"
-    some(:rest | :roost) => "resting"
+    some(:stay) => "resting"
   }
 }
 

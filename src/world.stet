@@ -24,13 +24,33 @@ pub type Order =
   | follow_across(FamilyName)
   | keep_following(FamilyName)
 
+// What an order has its flock do today, however that order came about.
+pub type Action = fly(Leg) | follow(FamilyName) | scout(BirdId, Leg) | stay
+
+pub fn Order.action(self) -> Action {
+  match self {
+    :fly(leg) => :fly(leg)
+    :follow(leader) | :follow_across(leader) | :keep_following(leader) => :follow(leader)
+    :scout(bird, leg) => :scout(bird, leg)
+    :rest | :roost => :stay
+  }
+}
+
+// Whether its player typed it today.
+pub fn Order.is_typed(self) -> Bool {
+  match self {
+    :fly(_) | :follow(_) | :follow_across(_) | :scout(_, _) | :rest => true
+    :roost | :keep_following(_) => false
+  }
+}
+
 // When a player founded a family, signed in, or had a command accepted.
 pub data Visit { date: Date, time: Moment }
 
 pub data Family {
   place: Place,                // where its flock is
   order: Order? = none,        // With none, the flock is unattended.
-  is_awaited: Bool = false,    // whether the day waits for its player to give an order
+  is_awaited: Bool = false,    // whether the day waits for its player while it has no order
   founded: Int,                // the year
   discoveries: Int = 0,        // the stretches that its scouts found when no living bird knew them
   lessons_given: Int = 0,      // by its birds, to the youngsters of other families
@@ -38,6 +58,11 @@ pub data Family {
   customs: List<Custom> = [],  // those that are on
   sign_ins: Int = 0,           // how often its player has signed in, which is to spot a latecomer
 }
+
+// What its flock has been ordered to do today, or none if it's unattended.
+pub fn Family.action(self) -> Action? { (try @order).action() }
+
+pub fn Family.has_carried_over_order(self) -> Bool { @order is some(:keep_following(_)) }
 
 // The family that it's following across, whether that was typed today or carried over.
 pub fn Family.leader_across(self) -> FamilyName? {
