@@ -1,6 +1,7 @@
 import random
 import ./calendar { Date, Season }
 import ./customs
+import ./dusk
 import ./fixtures { jackal_way, keep, old_way, pass_safely, scouted, was_told, world_with }
 import ./land { Stretch }
 import ./orders
@@ -39,7 +40,7 @@ test "the eldest bird that can be spared guides the first stuck flock across, an
   expect loans_in(world) == [("reed", 6, "moss")]
   expect was_told(world, "reed", "{bird} has been lent to guide the Moss flock.")
   expect was_told(world, "moss", "{bird} has been lent to your flock")
-  expect world.has_loan("reed") and not orders.are_all_in(world)
+  expect world.has_loan("reed") and not dusk.are_all_in(world)
 
   for _ in 1..14 {
     pass_safely(edit world)

@@ -1,5 +1,5 @@
 // A player's order for the day. It's checked here, and carried out when the day ends. Until then,
-// another order replaces it. Each function returns what to tell the player.
+// another order replaces it. At dawn it expires, or is carried over.
 import ./flights
 import ./land { Leg, Place }
 import ./laws
@@ -7,6 +7,9 @@ import ./names { FamilyName, capitalized }
 import ./refusal { Refusal }
 import ./scouting
 import ./world { Family, Order, World }
+
+// ## Giving an order
+// The function for each order returns what to tell the player.
 
 fn give(edit world: World, name: FamilyName, order: Order) {
   world.edit_family(name, family => { family.order = order })
@@ -76,65 +79,7 @@ fn open_leg(world: World, name: FamilyName, to: Place) -> Leg {
   leg
 }
 
-// ## Waiting for players
-
-// Its player has just signed in.
-pub fn await_player(edit world: World, name: FamilyName) {
-  world.edit_family(name, family => {
-    family.is_awaited = true
-    family.sign_ins += 1
-  })
-}
-
-pub fn still_deciding(world: World) -> List<FamilyName> {
-  claim result.is_empty() == laws.the_awaited_have_orders(world)
-
-  world.families.all()
-    .keys()
-    .filter(name => world.family(name).is_awaited and world.family(name).order is none)
-}
-
-// The families whose orders are carried over.
-pub fn carried_over(world: World) -> List<FamilyName> {
-  world.families.all().keys().filter(name => world.family(name).has_carried_over_order())
-}
-
-// Whether the day may end early.
-pub fn are_all_in(world: World) -> Bool {
-  claim result == laws.day_may_end_early(world)
-
-  // No player loses time on a day when nobody asked to move on.
-  claim every name: FamilyName {
-    if result and laws.is_player_crossing(world, name) { laws.an_order_was_typed(world) }
-  }
-
-  is_any_roosting = world.families.all().values().any(family => family.order is some(:roost))
-  still_deciding(world).is_empty()
-    and (has_typed_order(world) or (is_any_roosting and not has_player_crossing(world)))
-}
-
-// Whether the day goes on only because players are still crossing, and any order would end it.
-pub fn waits_only_for_crossing(world: World) -> Bool {
-  still_deciding(world).is_empty() and not has_typed_order(world) and has_player_crossing(world)
-}
-
-fn has_typed_order(world: World) -> Bool {
-  claim result == laws.an_order_was_typed(world)
-
-  world.families.all().values().any(family => family.order is some(order) and order.is_typed())
-}
-
-fn has_player_crossing(world: World) -> Bool {
-  claim result == any name: FamilyName { laws.is_player_crossing(world, name) }
-
-  world.families.all().keys().any(name => is_crossing(world, name))
-}
-
-fn is_crossing(world: World, name: FamilyName) -> Bool {
-  claim result == laws.is_player_crossing(world, name)
-
-  world.is_playing(name) and not world.has_arrived(name) and world.has_flock(name)
-}
+// ## At dawn
 
 // An order lasts one day, unless it's to follow across. Every family that had one is awaited the
 // next day. That includes a flock that roosts or goes on following, but as it begins the day with

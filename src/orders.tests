@@ -1,3 +1,4 @@
+import ./dusk
 import ./fixtures {
   eldest, enter, jackal_way, keep, old_way, pass_safely, scouted, was_told, wipe_out, world_with,
 }
@@ -64,20 +65,20 @@ test "a flock rests for a day, and then goes on by itself" {
 test "the day waits for whoever gave an order yesterday, and for nobody else" {
   var world = world_with(["reed", "moss"])
   _ = rest(edit world, "reed")
-  expect not are_all_in(world)
+  expect not dusk.are_all_in(world)
   _ = rest(edit world, "moss")
-  expect are_all_in(world)
+  expect dusk.are_all_in(world)
 
   pass_safely(edit world)
   _ = rest(edit world, "reed")
-  expect not are_all_in(world)
+  expect not dusk.are_all_in(world)
 
   pass_safely(edit world)
   _ = rest(edit world, "reed")
-  expect are_all_in(world)
+  expect dusk.are_all_in(world)
 
   for _ in 0..2 { pass_safely(edit world) }
-  expect not are_all_in(world)
+  expect not dusk.are_all_in(world)
 }
 
 test "a flock that has arrived needs no orders until the next crossing" {
@@ -89,11 +90,11 @@ test "a flock that has arrived needs no orders until the next crossing" {
 
   expect fly(edit world, "reed", none) fails :has_arrived
   for _ in 6..14 {
-    expect are_all_in(world)
+    expect dusk.are_all_in(world)
     pass_safely(edit world)
   }
 
-  expect world.date.season == :autumn and not are_all_in(world)
+  expect world.date.season == :autumn and not dusk.are_all_in(world)
 }
 
 // ## Following across
@@ -153,10 +154,10 @@ test "a flock that follows across stays or goes as its leader does, and isn't wa
   var world = reed_behind("moss")
   enter(edit world, "moss", "rest")
   expect watch(edit world, 1) == (:delta, :keep_following("moss"))
-  if each(false, true) { await_player(edit world, "reed") }
-  expect not are_all_in(world)
+  if each(false, true) { dusk.await_player(edit world, "reed") }
+  expect not dusk.are_all_in(world)
   enter(edit world, "moss", "fly")
-  expect are_all_in(world)
+  expect dusk.are_all_in(world)
   expect watch(edit world, 1) == (:bittern, :keep_following("moss"))
 }
 
@@ -172,7 +173,7 @@ test "following across ends at a dawn when either flock is empty, and the player
   expect watch(edit world, 1) == (:delta, none)
   expect world.news.read(:journal("reed")).last()?.text
     == "Your flock has stopped following Moss, as {reason}."
-  expect still_deciding(world) == ["reed"]
+  expect dusk.still_deciding(world) == ["reed"]
 }
 
 test "following across ends with the season, even short of the goal" {

@@ -9,11 +9,11 @@ import server/saved_state
 import server/store
 import ./calendar
 import ./commands
+import ./dusk
 import ./founding
 import ./land
 import ./laws
 import ./names { FamilyName }
-import ./orders
 import ./protocol { Command, Query }
 import ./refusal { Refusal }
 import ./world { World }

@@ -1,5 +1,6 @@
 import ./customs
 import ./fixtures { noon, pass_safely, wipe_out, world_with }
+import ./orders
 
 // ## When a day may end early
 
@@ -122,7 +123,7 @@ fn expect_fair_days(events: [Event]) {
       }
     }
 
-    expect orders.are_all_in(state.world) == attendance.may_end_early(state.world)
+    expect dusk.are_all_in(state.world) == attendance.may_end_early(state.world)
     for (name, family) in state.world.families.all().to_list() {
       expect (family.leader_across() is not none) == attendance.following_across.has(name)
     }

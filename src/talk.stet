@@ -78,7 +78,7 @@ fn Session.read_line(edit self, edit connection: listener.Connection) -> List<u8
 // Returns what the player hasn't been told yet.
 fn Session.catch_up(edit self, login: Login) -> Text? {
   state = database.state()
-  state.check_login(login) catch _ { return @sign_out(login) }
+  if not state.accepts(login) { return @sign_out(login) }
 
   world = state.world
   var lines = world.news.unread(login.family, @seen.entry).map(entry => "* {entry.text}")

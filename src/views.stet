@@ -3,11 +3,11 @@ import unicode
 import ./birds { Bird }
 import ./calendar
 import ./customs { Custom }
+import ./dusk
 import ./flights
 import ./land { Leg, Stretch }
 import ./names { FamilyName, capitalized, listed }
 import ./news { Entry }
-import ./orders
 import ./tradition { Lesson }
 import ./world { Family, World }
 
@@ -55,7 +55,7 @@ pub fn look(world: World, name: FamilyName) -> Text {
 
   if world.has_arrived(name)
       and not world.has_died_out(name)
-      and orders.waits_only_for_crossing(world) {
+      and dusk.waits_only_for_crossing(world) {
     lines.push("Others are still crossing. `rest` moves the day on.")
   }
 

@@ -1,6 +1,7 @@
 import /test/support/crowd { nth_name }
 import ./commands
 import ./fixtures { eldest, enter, pass_safely, scouted, world_with }
+import ./orders
 import ./protocol
 
 test "stretches that meet are shown as one chain" {
@@ -101,7 +102,7 @@ test "an arrived player is told of others who are crossing, only if nothing else
   expect not look(world, "moss").contains("still crossing")
 
   match each("moss signs in", "moss rests", "reed rests") {
-    "moss signs in" => orders.await_player(edit world, "moss")
+    "moss signs in" => dusk.await_player(edit world, "moss")
     "moss rests" => _ = orders.rest(edit world, "moss")
     else => _ = orders.rest(edit world, "reed")
   }

@@ -56,7 +56,7 @@ pub data Family {
   lessons_given: Int = 0,      // by its birds, to the youngsters of other families
   last_visit: Visit? = none,   // The wild flock has none.
   customs: List<Custom> = [],  // those that are on
-  sign_ins: Int = 0,           // how often its player has signed in, which is to spot a latecomer
+  sign_ins: Int = 0,           // how often its player has signed in, for `dusk.Timer.has_latecomer`
 }
 
 // What its flock has been ordered to do today, or none if it's unattended.

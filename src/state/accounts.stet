@@ -13,20 +13,24 @@ spec fn State.has_key(self, login: Login) -> Bool {
   @accounts.row(login.family) is some(account) and account.key_hash == hash_of(login.key)
 }
 
-// Check this at every use, since a connection can outlast its family, whose name may be taken
-// again.
-pub fn State.check_login(self, login: Login) {
+// Ask this at every use, since a connection can outlast its family, whose name may be taken again.
+pub fn State.accepts(self, login: Login) -> Bool {
+  claim result == @has_key(login)
+
+  @accounts.get(login.family)?.key_hash == hash_of(login.key)
+}
+
+fn State.check_login(self, login: Login) {
   claim succeeds == @has_key(login)
 
-  if @accounts.get(login.family)?.key_hash != hash_of(login.key) { fail Refusal.wrong_key }
+  if not @accepts(login) { fail Refusal.wrong_key }
 }
 
 // The families that these logins are still good for.
 pub fn State.families_of(self, logins: [Login]) -> Set<FamilyName> {
   var families = Set<FamilyName>()
   for login in logins {
-    @check_login(login) catch _ { continue }
-    _ = families.add(login.family)
+    if @accepts(login) { _ = families.add(login.family) }
   }
 
   families
@@ -40,7 +44,7 @@ pub fn State.sign_in(edit self, login: Login, now: Moment) {
   claim laws.orders_stand(old @world, @world)
 
   @check_login(login)
-  orders.await_player(edit @world, login.family)
+  dusk.await_player(edit @world, login.family)
   @world.note_visit(login.family, now)
 }
 

@@ -1,6 +1,7 @@
 import /test/support/crowd { nth_name }
 import ../fixtures { eldest, noon, pass_safely, save, was_told, wipe_out, world_with }
 import ../loans
+import ../orders
 
 // Aa, Ab, Ac and so on, founded a second apart from noon. To be quick, each has just two birds.
 fn state_with_players(count: Int) -> State {

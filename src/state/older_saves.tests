@@ -1,4 +1,5 @@
 import ../fixtures { noon, world_with }
+import ../orders
 
 test "an older save's families count from when it's first opened, and its rests end no day" {
   var state = State { world: world_with(["moss", "reed"]) }
@@ -9,7 +10,7 @@ test "an older save's families count from when it's first opened, and its rests 
   state.adopt_older_save(noon)
   expect state.world.family("moss").last_visit == world.Visit { date: calendar.Date {}, time: noon }
   expect state.world.family("wild").last_visit is none
-  expect not orders.are_all_in(state.world)
+  expect not dusk.are_all_in(state.world)
 
   _ = orders.rest(edit state.world, "reed")
   families = state.world.families.all().to_list()
