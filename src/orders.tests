@@ -62,25 +62,6 @@ test "a flock rests for a day, and then goes on by itself" {
   expect world.family("reed").place == :alder
 }
 
-test "the day waits for whoever gave an order yesterday, and for nobody else" {
-  var world = world_with(["reed", "moss"])
-  _ = rest(edit world, "reed")
-  expect not dusk.are_all_in(world)
-  _ = rest(edit world, "moss")
-  expect dusk.are_all_in(world)
-
-  pass_safely(edit world)
-  _ = rest(edit world, "reed")
-  expect not dusk.are_all_in(world)
-
-  pass_safely(edit world)
-  _ = rest(edit world, "reed")
-  expect dusk.are_all_in(world)
-
-  for _ in 0..2 { pass_safely(edit world) }
-  expect not dusk.are_all_in(world)
-}
-
 test "a flock that has arrived needs no orders until the next crossing" {
   var world = world_with(["reed"])
   for _ in 0..6 {

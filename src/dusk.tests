@@ -1,8 +1,31 @@
+import random
+import ./calendar
 import ./customs
 import ./fixtures { noon, pass_safely, wipe_out, world_with }
+import ./land
 import ./orders
+import ./state { Login }
 
-// ## When a day may end early
+test "the day waits for whoever gave an order yesterday, and for nobody else" {
+  var world = world_with(["reed", "moss"])
+  _ = orders.rest(edit world, "reed")
+  expect not are_all_in(world)
+  _ = orders.rest(edit world, "moss")
+  expect are_all_in(world)
+
+  pass_safely(edit world)
+  _ = orders.rest(edit world, "reed")
+  expect not are_all_in(world)
+
+  pass_safely(edit world)
+  _ = orders.rest(edit world, "reed")
+  expect are_all_in(world)
+
+  for _ in 0..2 { pass_safely(edit world) }
+  expect not are_all_in(world)
+}
+
+// ## When a day may end early, against an account of what the players did
 
 type Player = fen | moss | reed
 
@@ -59,8 +82,8 @@ fn Attendance.act(edit self, edit state: State, name: Str, deed: Deed) {
       }
     }
     :anew => _ = state.run(login, :anew, noon, edit rng)
-    :be_at_goal => state.place(name, state.world.date.season.goal)
-    :be_with_wild => state.place(name, state.world.family("wild").place)
+    :be_at_goal => place_flock(edit state.world, name, state.world.date.season.goal)
+    :be_with_wild => place_flock(edit state.world, name, state.world.family("wild").place)
     :die_out => wipe_out(edit state.world, name)
   }
 
@@ -79,9 +102,9 @@ fn Attendance.act(edit self, edit state: State, name: Str, deed: Deed) {
 }
 
 // An order to fly starts from where the flock is, so that flock stays there.
-fn State.place(edit self, name: Str, place: land.Place) {
-  if @world.family(name).order is some(:fly(_)) { return }
-  @world.edit_family(name, family => { family.place = place })
+fn place_flock(edit world: World, name: Str, place: land.Place) {
+  if world.family(name).order is some(:fly(_)) { return }
+  world.edit_family(name, family => { family.place = place })
 }
 
 fn Attendance.end_day(edit self, edit world: World) {
@@ -112,7 +135,8 @@ fn Attendance.may_end_early(self, world: World) -> Bool {
 }
 
 fn expect_fair_days(events: [Event]) {
-  var state = State { world: world_with([]) }, attendance = Attendance {}
+  var state = State.new(), attendance = Attendance {}
+  state.world = world_with([])
   for event in events {
     match event {
       :deed(player, deed) => attendance.act(edit state, player.name, deed) catch _ {}
@@ -123,7 +147,7 @@ fn expect_fair_days(events: [Event]) {
       }
     }
 
-    expect dusk.are_all_in(state.world) == attendance.may_end_early(state.world)
+    expect are_all_in(state.world) == attendance.may_end_early(state.world)
     for (name, family) in state.world.families.all().to_list() {
       expect (family.leader_across() is not none) == attendance.following_across.has(name)
     }
