@@ -57,9 +57,20 @@ pub fn found(edit world: World, name: FamilyName, edit rng: random.Rng) {
   // Birds that were lent to a family can outlive it, and mustn't be carried off when it starts
   // anew.
   place = if world.flock(name).is_empty() { landing_place(world) } else { world.family(name).place }
-  customs = world.families.get(name)?.customs else []
-  sign_ins = world.families.get(name)?.sign_ins else 0
-  family = Family { place, founded: world.date.year, is_awaited: true, customs, sign_ins }
+  founded = world.date.year
+
+  // A family that starts anew has the same player, so whatever isn't reset here carries on.
+  earlier = world.families.get(name) else Family { place, founded }
+  family = Family {
+    ..earlier,
+    place,
+    founded,
+    order: none,
+    is_awaited: true,
+    discoveries: 0,
+    lessons_given: 0,
+  }
+
   world.families.put(name, family)
   for age in founders_ages { _ = world.add_bird(name, age, edit rng) }
   world.record("The {capitalized(name)} family joined the flyway.")

@@ -14,6 +14,27 @@ test "a family can start anew only once it has died out, and then knows nothing"
   expect state.world.family("reed").place == :tundra
 }
 
+test "starting anew clears a family's order and its credit, and keeps the rest of its record" {
+  var state = State { world: world_with([]) }, rng = random.new(1)
+  login = Login { family: "reed", key: "key" }
+  state.found("reed", "key", noon, 1h, edit rng)
+  wipe_out(edit state.world, "reed")
+  state.world.date.year = 3
+  kept = world.Family { place: :delta, founded: 3, customs: [:teach], sign_ins: 2 }
+  state.world.families.put("reed", world.Family {
+    ..kept,
+    place: :fern,
+    order: :rest,
+    founded: 1,
+    discoveries: 4,
+    lessons_given: 5,
+  })
+
+  _ = state.run(login, :anew, noon, edit rng)
+  last_visit = world.Visit { date: state.world.date, time: noon }
+  expect state.world.family("reed") == world.Family { ..kept, is_awaited: true, last_visit }
+}
+
 test "what's in a journal makes no difference to what anyone else reads" (query: Query) {
   var state = State { world: world_with([]) }, rng = random.new(1)
   for family in ["reed", "reeds", "re"] { state.found(family, "key", noon, 1h, edit rng) }
