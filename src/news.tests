@@ -7,7 +7,7 @@ import ./world { Family, World }
 test "a journal keeps its latest entries, and is only for its family" {
   var news = News.new()
   news.write(:chronicle, Date {}, "for all")
-  for i in 1..=45 { news.write(:journal("reed"), Date {}, "{i}") }
+  for i in 1..=45 { news.write(:own_news("reed"), Date {}, "{i}") }
   expect news.read(:journal("reed")).map(entry => entry.text) == List.filled_by(40, i => "{i + 6}")
   expect news.unread("ree", 0).map(entry => entry.text) == ["for all"]
 }

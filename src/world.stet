@@ -170,12 +170,12 @@ pub fn World.has_died_out(self, name: FamilyName) -> Bool {
 }
 
 pub fn World.tell(edit self, name: FamilyName, text: Str) {
-  @news.write(:journal(name), @date, text)
+  @news.write(:own_news(name), @date, text)
 }
 
 // Tells a family that another's bird has joined its flock, gone home from it or died in it.
 pub fn World.tell_of_guest(edit self, host: FamilyName, text: Str) {
-  @news.write_of_guest(host, @date, text)
+  @news.write(:guest_notices(host), @date, text)
 }
 
 // ## Birds
@@ -289,6 +289,11 @@ pub fn World.retire_birds(edit self, name: FamilyName) {
 fn retirement_notice(name: FamilyName) -> Text { "The {capitalized(name)} family left the flyway." }
 
 // Whether the chronicle tells of this family's retirement, after the entry with this number.
+//
+// It has to match the sentence, because that's the only record left of a retired family: its row,
+// its key and its journal have gone, and a newcomer may have its name. So this wrongly returns
+// false once the chronicle has dropped that entry, 1,000 entries later. A connection asks as soon
+// as its family goes, so only one that has stalled for that long is told that the family died out.
 pub fn World.was_retired(self, name: FamilyName, after: Int) -> Bool {
   notice = retirement_notice(name)
   @news.read(:chronicle, after).any(entry => entry.text == notice)
