@@ -17,7 +17,7 @@ const storm_chance = 20
 // `present` has the families whose players are connected.
 pub fn pass(edit world: World, present: Set<FamilyName>, edit rng: random.Rng) {
   claim laws.memories_last(old world, world)
-  claim laws.no_family_goes(old world, world)
+  claim laws.no_family_is_removed(old world, world)
   claim if laws.is_sound(old world) { laws.only_scouts_discover(old world, world) }
   claim if laws.is_valid(old world) { laws.is_valid(world) }
   claim if laws.is_valid(old world) { laws.families_travel_by_memory(old world, present, world) }
@@ -42,7 +42,7 @@ pub fn pass(edit world: World, present: Set<FamilyName>, edit rng: random.Rng) {
 
 fn pass_until_dawn(edit world: World, present: Set<FamilyName>, edit rng: random.Rng) {
   claim laws.memories_last(old world, world)
-  claim laws.no_family_goes(old world, world)
+  claim laws.no_family_is_removed(old world, world)
   claim if laws.is_sound(old world) { laws.only_scouts_discover(old world, world) }
   claim if laws.is_valid(old world) { laws.is_valid(world) }
   claim if laws.is_valid(old world) { laws.birds_learn_by_flying(old world, present, world) }

@@ -55,8 +55,8 @@ pub fn reach_of(world: World, bird: Bird) -> Set<Place> {
 pub fn send_all_home(edit world: World) {
   claim if laws.is_sound(old world) { laws.birds_only_go_home(old world, world) }
   claim if laws.is_sound(old world) { laws.birds_stay_or_go_home(old world, world) }
-  claim if laws.is_sound(old world) { laws.families_stay_or_start_again(old world, world) }
-  claim laws.no_family_goes(old world, world)
+  claim if laws.is_sound(old world) { laws.families_move_only_to_start_again(old world, world) }
+  claim laws.no_family_is_removed(old world, world)
   claim laws.orders_stand(old world, world)
   claim laws.the_living_have_flocks(world)
   claim if laws.is_sound(old world) { laws.only_the_lost_stay_away(world, world.troubles) }
@@ -66,7 +66,10 @@ pub fn send_all_home(edit world: World) {
     invariant laws.orders_stand(old world, world)
     invariant if laws.is_sound(old world) { laws.birds_only_go_home(old world, world) }
     invariant if laws.is_sound(old world) { laws.birds_stay_or_go_home(old world, world) }
-    invariant if laws.is_sound(old world) { laws.families_stay_or_start_again(old world, world) }
+    invariant if laws.is_sound(old world) {
+      laws.families_move_only_to_start_again(old world, world)
+    }
+
     invariant if laws.is_sound(old world) {
       every bird in leaving {
         (old world).birds.row(bird.id) == bird and bird.flock != bird.family
@@ -77,7 +80,9 @@ pub fn send_all_home(edit world: World) {
       invariant laws.orders_stand(old world, world)
       invariant if laws.is_sound(old world) { laws.birds_only_go_home(old world, world) }
       invariant if laws.is_sound(old world) { laws.birds_stay_or_go_home(old world, world) }
-      invariant if laws.is_sound(old world) { laws.families_stay_or_start_again(old world, world) }
+      invariant if laws.is_sound(old world) {
+        laws.families_move_only_to_start_again(old world, world)
+      }
 
       go_home(edit world, bird)
     }

@@ -85,13 +85,13 @@ fn open_leg(world: World, name: FamilyName, to: Place) -> Leg {
 // next day. That includes a flock that roosts or goes on following, but as it begins the day with
 // an order, the day doesn't have to wait for one.
 pub fn expire_all(edit world: World) {
-  claim laws.families_stay(old world, world)
+  claim laws.families_keep_their_places(old world, world)
   claim laws.orders_expire(old world, world)
   claim every name: FamilyName { laws.following_goes_on(old world, world, name) }
 
   families = world.families.all().to_list()
   for done, (name, family) in families {
-    invariant laws.families_stay(old world, world)
+    invariant laws.families_keep_their_places(old world, world)
     invariant every other: FamilyName {
       world.families.row(other) == (old world).families.row(other)
         or (laws.order_expires(old world, world, other)

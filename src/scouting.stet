@@ -14,7 +14,7 @@ pub fn risk(world: World, leg: Leg) -> Int {
 pub fn send_all(edit world: World, edit rng: random.Rng) {
   claim laws.life_goes_on(old world, world)
   claim if laws.is_sound(old world) { laws.only_scouts_learn(old world, world) }
-  claim laws.orders_stand(old world, world) and laws.families_stay(old world, world)
+  claim laws.orders_stand(old world, world) and laws.families_keep_their_places(old world, world)
 
   for (name, family) in world.families.all().to_list() {
     some(:scout(id, leg)) = family.order else continue
@@ -30,7 +30,7 @@ fn send(edit world: World, scout: Bird, leg: Leg, edit rng: random.Rng) {
     laws.life_goes_on(old world, world) and laws.only_scouts_learn(old world, world)
   }
 
-  claim laws.orders_stand(old world, world) and laws.families_stay(old world, world)
+  claim laws.orders_stand(old world, world) and laws.families_keep_their_places(old world, world)
 
   if happens(edit rng, risk(world, leg)) {
     return world.lose_bird(scout, "never came back from scouting {leg.to}")

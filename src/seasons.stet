@@ -16,11 +16,11 @@ const small_family = 10      // A family with fewer birds than this raises two c
 
 pub fn turn(edit world: World, edit rng: random.Rng) {
   claim laws.memories_last(old world, world)
-  claim laws.no_family_goes(old world, world)
+  claim laws.no_family_is_removed(old world, world)
   claim laws.orders_stand(old world, world)
   claim laws.nobody_learns(old world, world)
   claim if laws.is_sound(old world) { laws.birds_stay_or_go_home(old world, world) }
-  claim if laws.is_sound(old world) { laws.families_stay_or_start_again(old world, world) }
+  claim if laws.is_sound(old world) { laws.families_move_only_to_start_again(old world, world) }
   claim if laws.is_sound(old world) { laws.the_living_have_flocks(world) }
   claim if laws.is_sound(old world) { laws.only_the_lost_stay_away(world, (old world).troubles) }
 

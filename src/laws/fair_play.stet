@@ -15,7 +15,7 @@ pub spec fn others_birds_stay(before: World, after: World, name: FamilyName) -> 
 }
 
 // Every other family has the same order, place and record as before.
-pub spec fn other_families_stay(before: World, after: World, name: FamilyName) -> Bool {
+pub spec fn other_families_are_unchanged(before: World, after: World, name: FamilyName) -> Bool {
   every other: FamilyName {
     other == name or after.families.row(other) == before.families.row(other)
   }
@@ -36,7 +36,7 @@ pub spec fn birds_go_by_known_ways(before: World, after: World) -> Bool {
 pub spec fn is_fair_play(before: World, after: World, name: FamilyName) -> Bool {
   identical(after.lore, before.lore)
     and after.date == before.date
-    and other_families_stay(before, after, name)
+    and other_families_are_unchanged(before, after, name)
     and if is_valid(before) {
       is_valid(after)
         and others_birds_stay(before, after, name)

@@ -3,7 +3,8 @@ part of laws
 
 // ## A day's flights
 
-pub spec fn families_stay(before: World, after: World) -> Bool {
+// The same families are at the same places. The rest of their records may have changed.
+pub spec fn families_keep_their_places(before: World, after: World) -> Bool {
   every name: FamilyName { place_of(after, name) == place_of(before, name) }
 }
 

@@ -72,7 +72,7 @@ pub spec fn has_new_flock(before: World, after: World, name: FamilyName) -> Bool
 }
 
 // A family moves only to start again, without its old flock, where a lent bird of its own was.
-pub spec fn families_stay_or_start_again(before: World, after: World) -> Bool {
+pub spec fn families_move_only_to_start_again(before: World, after: World) -> Bool {
   every name: FamilyName {
     place_of(after, name) == place_of(before, name)
       or (has_new_flock(before, after, name) and any id: BirdId {

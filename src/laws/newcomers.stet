@@ -21,7 +21,7 @@ pub spec fn may_retire(world: World, name: FamilyName, now: Moment, keep: Durati
 }
 
 // Every family is as it was, unless it was extinct or could be retired, and has been removed.
-pub spec fn only_the_extinct_or_abandoned_go(
+pub spec fn removes_only_extinct_or_abandoned(
   before: World,
   after: World,
   now: Moment,
@@ -35,28 +35,29 @@ pub spec fn only_the_extinct_or_abandoned_go(
   }
 }
 
-pub spec fn has_gone(before: World, after: World, name: FamilyName) -> Bool {
+pub spec fn was_removed(before: World, after: World, name: FamilyName) -> Bool {
   before.families.row(name) is not none and after.families.row(name) is none
 }
 
-pub spec fn no_family_goes(before: World, after: World) -> Bool {
-  every name: FamilyName { not has_gone(before, after, name) }
+// Each family still exists, though it may have moved, changed or died out.
+pub spec fn no_family_is_removed(before: World, after: World) -> Bool {
+  every name: FamilyName { not was_removed(before, after, name) }
 }
 
-pub spec fn at_most_one_goes(before: World, after: World) -> Bool {
+pub spec fn at_most_one_is_removed(before: World, after: World) -> Bool {
   every name: FamilyName {
     every other: FamilyName {
-      if has_gone(before, after, name) and has_gone(before, after, other) { other == name }
+      if was_removed(before, after, name) and was_removed(before, after, other) { other == name }
     }
   }
 }
 
-// A family that has gone leaves no birds. Every other bird is as it was, and where it was, and only
-// the newcomer gains any.
+// A family that's removed leaves no birds. Every other bird is as it was, and where it was, and
+// only the newcomer gains any.
 pub spec fn remaining_birds_stay(before: World, after: World, newcomer: FamilyName) -> Bool {
   every id: BirdId {
     match before.birds.row(id) {
-      some(bird) if has_gone(before, after, bird.family) => after.birds.row(id) is none
+      some(bird) if was_removed(before, after, bird.family) => after.birds.row(id) is none
       some(bird) =>
         after.birds.row(id) == bird and place_of(after, bird.flock) == place_of(before, bird.flock)
       none => after.birds.row(id) is none or after.birds.row(id)?.family == newcomer

@@ -15,11 +15,11 @@ pub fn State.found(
   claim if (old @world).families.row(name) is not none { fails }
   claim if fails { identical(self, old self) } else { laws.has_just_played(@world, name, now) }
   claim if (old @accounts).size() < max_players {
-    laws.other_families_stay(old @world, @world, name)
+    laws.other_families_are_unchanged(old @world, @world, name)
   }
 
-  claim laws.only_the_extinct_or_abandoned_go(old @world, @world, now, keep)
-  claim laws.at_most_one_goes(old @world, @world)
+  claim laws.removes_only_extinct_or_abandoned(old @world, @world, now, keep)
+  claim laws.at_most_one_is_removed(old @world, @world)
   claim laws.nobody_starts_following(old @world, @world)
   claim if laws.is_valid(old @world) {
     laws.is_valid(@world) and laws.remaining_birds_stay(old @world, @world, name)
@@ -28,7 +28,7 @@ pub fn State.found(
   claim laws.memories_last(old @world, @world) and laws.nobody_learns(old @world, @world)
   claim laws.lines_of_teachers_stay(old @world, @world)
   claim every other: FamilyName {
-    if laws.has_gone(old @world, @world, other) { @accounts.row(other) is none }
+    if laws.was_removed(old @world, @world, other) { @accounts.row(other) is none }
   }
 
   claim every other: FamilyName {
@@ -44,7 +44,7 @@ pub fn State.found(
 }
 
 fn State.make_room(edit self, name: FamilyName, now: Moment, keep: Duration) {
-  claim laws.only_the_extinct_or_abandoned_go(old @world, @world, now, keep)
+  claim laws.removes_only_extinct_or_abandoned(old @world, @world, now, keep)
   claim laws.memories_last(old @world, @world) and laws.nobody_learns(old @world, @world)
   claim if laws.is_valid(old @world) {
     laws.is_valid(@world) and laws.remaining_birds_stay(old @world, @world, name)

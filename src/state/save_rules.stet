@@ -10,7 +10,7 @@ pub State is saved_state.Stored {
 
     // These are proved of every day, command and founding, and of any change that's added later.
     if not tx.skips_proof {
-      prove if laws.families_stay(before.world, after.world) {
+      prove if laws.families_keep_their_places(before.world, after.world) {
         laws.families_travel_by_memory(before.world, Set(), after.world)
       }
 
@@ -26,7 +26,7 @@ pub State is saved_state.Stored {
 
       // A family goes only from a full world.
       proved require if before.accounts.size() < max_players and laws.is_valid(before.world) {
-        laws.no_family_goes(before.world, after.world)
+        laws.no_family_is_removed(before.world, after.world)
       }
 
       // The checks above never reject the game's own change, which would stop time if it's a day.
