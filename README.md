@@ -72,7 +72,7 @@ living birds does, even a guest from another family.
 | `chronicle [all]` | read the world's history, and what's down to one last bird |
 | `trace PLACE PLACE [BIRD]` | follow a stretch back through its teachers to its scout |
 | `anew` | start again after your family has died out |
-| `help`, `quit` | list the commands, or leave |
+| `help`, `quit` | see all that you can type, or leave |
 
 Only youngsters, who are under 3, learn by following, and a grown bird has to scout. Birds die of
 old age between 10 and 16, so a stretch that no youngster flies is soon forgotten. You may need it,
@@ -126,7 +126,7 @@ out, or else the one that has been abandoned longest, which is retired for good.
 
 ## What's proved
 
-`stet prove` checks everything in this section.
+`stet prove` proves what follows, within [the limits at its end](#what-the-proofs-rely-on).
 
 ### The three rules
 
